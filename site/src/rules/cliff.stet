@@ -1,0 +1,83 @@
+// The cliff, and what the listener has cut into it.
+import ./grid { Cell, cell_at, cell_count, column_of, row_of }
+
+// `open` is the sky, the sea and the caves alike. A vent is a narrow crack.
+pub type Ground = rock | open | vent
+
+// How many cells of rock stand in each column before any digging.
+const skyline = [
+  0, 0, 0, 0, 1, 1, 1, 1, 2, 2, 3, 12, 19, 24, 26, 27,
+  27, 28, 28, 28, 28, 28, 28, 28, 28, 28, 28, 28, 29, 29, 29, 29,
+  29, 29, 29, 29, 29, 30, 30, 30, 30, 30, 30, 30, 30, 30, 30, 30,
+  30, 30, 30, 30, 29, 29, 29, 29, 29, 29, 29, 29, 29, 28, 28, 28,
+]
+
+pub fn is_land(cell: Cell) -> Bool { row_of(cell) < skyline[column_of(cell)] }
+
+pub type Cliff { cells: List<Ground> } where cells.size == cell_count
+  // Nothing can be built in the sea or the sky, so neither can be walled off.
+  claim every cell: Cell { is_land(cell) or @cells[cell] == :open }
+
+pub fn Cliff.new() -> Cliff {
+  claim every cell: Cell { (result.at(cell) == :rock) == is_land(cell) }
+
+  Cliff {
+    cells: List.filled_by(cell_count, cell => if is_land(cell) { Ground.rock } else { :open }),
+  }
+}
+
+pub fn Cliff.at(self, cell: Cell) -> Ground { @cells[cell] }
+
+// A vent can only be cut in rock, so one that's drawn from inside a cave begins at its wall.
+pub fn Cliff.carve(edit self, cell: Cell, ground: Ground) {
+  claim every other: Cell { other == cell or @at(other) == (old self).at(other) }
+  claim if is_land(cell) and (ground != :vent or old @at(cell) == :rock) {
+    @at(cell) == ground
+  } else {
+    @at(cell) == old @at(cell)
+  }
+
+  if not is_land(cell) or (ground == :vent and @cells[cell] == :open) { return }
+  @cells[cell] = ground
+}
+
+// Carves a round patch that's `width` cells across.
+pub fn Cliff.carve_round(edit self, middle: Cell, width: Int, ground: Ground) {
+  reach = width / 2
+  for up in -reach..=reach {
+    for across in -reach..=reach {
+      if up * up + across * across > reach * reach + reach / 2 { continue }
+      cell = cell_at(column_of(middle) + across, row_of(middle) + up) else continue
+      @carve(cell, ground)
+    }
+  }
+}
+
+pub fn Cliff.carve_line(edit self, from: Cell, to: Cell, width: Int, ground: Ground) {
+  for cell in line(from, to) { @carve_round(cell, width, ground) }
+}
+
+// The cells of a line. Each shares a side with the last, or a slanting vent would be blocked.
+fn line(from: Cell, to: Cell) -> List<Cell> {
+  claim result.first() == from and result.last() == to
+  claim every i in 1..result.size { grid.touches(result[i - 1], result[i]) }
+
+  var cells: List<Cell> = [from], here = from
+  while here != to {
+    here = grid.neighbors(here).min_by(next => (steps_between(next, to), stray(next, from, to)))
+      else panic("every cell has neighbors")
+    cells.push(here)
+  }
+
+  cells
+}
+
+fn steps_between(a: Cell, b: Cell) -> Int {
+  (column_of(a) - column_of(b)).abs() + (row_of(a) - row_of(b)).abs()
+}
+
+// Grows with a cell's distance from the straight line between `from` and `to`.
+fn stray(cell: Cell, from: Cell, to: Cell) -> Int {
+  (across, up) = (column_of(to) - column_of(from), row_of(to) - row_of(from))
+  ((column_of(cell) - column_of(from)) * up - (row_of(cell) - row_of(from)) * across).abs()
+}
