@@ -1,0 +1,68 @@
+// How high the sea can stand, and which cells it fills.
+import ./cliff { Cliff }
+import ./flood { flood }
+import ./grid { Cell, cell_count, row_of }
+
+// Heights are whole micrometers, which is fine enough for the slowest tide to move in every frame.
+pub const meter = 1_000_000
+pub const cell_height = meter / 2
+
+// The sea is in band n while its surface is somewhere in row n. Pockets only split and join as it
+// goes from one band to the next.
+pub const band_count = 24
+pub const highest_level = band_count * cell_height - 1
+
+pub type Band = Int where 0 <= it < band_count
+pub type Level = Int where 0 <= it <= highest_level
+
+pub fn band_of(level: Level) -> Band { level / cell_height }
+
+// A tidal cell fills and drains with the sea. A pool lies behind a sill that the sea can top, so
+// it's always full. The sea never gets to a dry cell.
+pub type Wetness = dry | tidal | pool
+
+// A cliff with the sea let in.
+pub type Shore { pub readonly cliff: Cliff, wetness: List<Wetness> }
+  where wetness.size == cell_count
+  claim every cell: Cell {
+    if @cliff.at(cell) == :rock or row_of(cell) >= band_count { @wetness[cell] == :dry }
+  }
+
+pub fn Shore.new(take carved: Cliff) -> Shore {
+  var wetness = List.filled(cell_count, Wetness.dry)
+  for band in 0..band_count {
+    for cell in sea_at(carved, band) {
+      if wetness[cell] == :dry {
+        wetness[cell] = if row_of(cell) == band { :tidal } else { :pool }
+      }
+    }
+  }
+
+  Shore { cliff: carved, wetness }
+}
+
+// The cells that the sea gets to without rising above this band.
+fn sea_at(carved: Cliff, band: Band) -> List<Cell> {
+  claim every cell in result { row_of(cell) <= band and carved.at(cell) != :rock }
+
+  var is_taken = List.filled(cell_count, false)
+  flood(edit is_taken, 0, (_, to) => row_of(to) <= band and carved.at(to) != :rock)
+}
+
+pub fn Shore.wetness_at(self, cell: Cell) -> Wetness { @wetness[cell] }
+
+// A cell that the surface runs through has air in its upper part, and so counts as an air cell.
+pub fn Shore.is_air(self, cell: Cell, band: Band) -> Bool {
+  claim if @cliff.at(cell) == :rock { not result }
+
+  if @cliff.at(cell) == :rock { return false }
+  match @wetness[cell] {
+    :dry => true
+    :tidal => row_of(cell) >= band
+    :pool => false
+  }
+}
+
+pub fn Shore.is_surface(self, cell: Cell, band: Band) -> Bool {
+  @wetness[cell] == :tidal and row_of(cell) == band
+}
