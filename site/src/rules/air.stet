@@ -1,0 +1,82 @@
+// Divides the air into the open sky and the pockets that are sealed off from it.
+import ./flood { flood, is_connected }
+import ./grid { Cell, cell_count, touches }
+import ./water { Band, Shore }
+
+// No land or water comes this high.
+const zenith: Cell = cell_count - 1
+
+pub data Air { sky: List<Cell>, pockets: List<List<Cell>> }
+
+// The sky reaches down a vent, but a vent is too narrow to open up the cave at its far end.
+pub fn sky_passes(shore: Shore, band: Band, from: Cell, to: Cell) -> Bool {
+  shore.is_air(to, band) and not (shore.cliff.at(from) == :vent and shore.cliff.at(to) == :open)
+}
+
+spec fn count_owners(sky: [Cell], pockets: [List<Cell>], cell: Cell) -> Int {
+  pockets.count(pocket => pocket.has(cell)) + (if sky.has(cell) { 1 } else { 0 })
+}
+
+spec fn is_one_piece(shore: Shore, band: Band, pocket: [Cell]) -> Bool {
+  pocket.size > 0
+    and pocket.all_distinct(cell => cell)
+    and is_connected(pocket, (_, to) => shore.is_air(to, band))
+}
+
+// Any air that the pocket touches is its own, or is in a vent that's part of the sky.
+spec fn is_sealed(shore: Shore, band: Band, sky: [Cell], pocket: [Cell]) -> Bool {
+  every inside in pocket {
+    every next: Cell {
+      if touches(inside, next) and shore.is_air(next, band) {
+        pocket.has(next) or (sky.has(next) and shore.cliff.at(next) == :vent)
+      }
+    }
+  }
+}
+
+pub fn divide(shore: Shore, band: Band) -> Air {
+  // Every air cell belongs to exactly one pocket or the open sky, and rock and water to neither.
+  claim every cell: Cell {
+    count_owners(result.sky, result.pockets, cell) == if shore.is_air(cell, band) { 1 } else { 0 }
+  }
+
+  claim result.sky.first() == zenith
+  claim is_connected(result.sky, (from, to) => sky_passes(shore, band, from, to))
+  claim every pocket in result.pockets { is_one_piece(shore, band, pocket) }
+  claim every pocket in result.pockets { is_sealed(shore, band, result.sky, pocket) }
+
+  var is_taken = List.filled(cell_count, false)
+  sky = flood(edit is_taken, zenith, (from, to) => sky_passes(shore, band, from, to))
+  var pockets = List<List<Cell>>()
+  for seed in 0..cell_count {
+    invariant is_taken.size == cell_count
+    invariant every cell: Cell {
+      count_owners(sky, pockets, cell) == if is_taken[cell] { 1 } else { 0 }
+    }
+
+    invariant every cell: Cell {
+      if is_taken[cell] { shore.is_air(cell, band) }
+    }
+
+    invariant every cell in 0..seed {
+      if shore.is_air(cell, band) { is_taken[cell] }
+    }
+
+    invariant every pocket in pockets { is_one_piece(shore, band, pocket) }
+    invariant every pocket in pockets { is_sealed(shore, band, sky, pocket) }
+
+    // Air that's taken only meets air that isn't at the end of a vent.
+    invariant every from: Cell {
+      every to: Cell {
+        if is_taken[from] and touches(from, to) and shore.is_air(to, band) and not is_taken[to] {
+          sky.has(from) and shore.cliff.at(from) == :vent
+        }
+      }
+    }
+
+    if is_taken[seed] or not shore.is_air(seed, band) { continue }
+    pockets.push(flood(edit is_taken, seed, (_, to) => shore.is_air(to, band)))
+  }
+
+  Air { sky, pockets }
+}
