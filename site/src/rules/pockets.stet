@@ -1,0 +1,45 @@
+// The pockets of sealed air at one height of the sea.
+import ./air
+import ./grid { Cell, touches }
+import ./vents { Vent, find_vents }
+import ./water { Band, Level, Shore, cell_height }
+
+// The caves go 2 m back into the picture, so a cell has 1 m² of floor, and each micrometer that the
+// water rises in it takes up a milliliter. Volumes are in milliliters.
+pub const cubic_meter = 1_000_000
+
+// `surface` counts the cells in which the sea's surface is moving.
+pub data Pocket { cells: List<Cell>, band: Band, surface: Size, vents: List<Vent> }
+
+// A pocket only lasts through its own band, so a level outside that counts as the nearest edge.
+pub fn Pocket.volume(self, level: Level) -> Int {
+  depth = (level - @band * cell_height).clamp(0, cell_height)
+  @cells.size * cell_height - @surface * depth
+}
+
+pub fn find_pockets(shore: Shore, band: Band) -> List<Pocket> {
+  spec divided = air.divide(shore, band)
+  claim result.size == divided.pockets.size
+  claim every i, pocket in result { pocket.cells == divided.pockets[i] and pocket.band == band }
+  claim every pocket in result {
+    pocket.surface == pocket.cells.count(cell => shore.is_surface(cell, band))
+  }
+
+  // A pocket is only given a vent if it touches a crack that the sky gets into.
+  claim every pocket in result {
+    every vent in pocket.vents {
+      pocket.cells.has(vent.mouth.inside)
+        and touches(vent.mouth.inside, vent.mouth.outside)
+        and divided.sky.has(vent.mouth.outside)
+    }
+  }
+
+  found = air.divide(shore, band)
+  sky = Set.of(found.sky)
+  found.pockets.map(cells => Pocket {
+    cells,
+    band,
+    surface: cells.count(cell => shore.is_surface(cell, band)),
+    vents: find_vents(shore.cliff, sky, cells),
+  })
+}
