@@ -1,0 +1,64 @@
+// What sounds when the water moves.
+import ./pitch { Note, Tuning, note_for }
+import ./pockets { Pocket, cubic_meter }
+import ./vents { Mouth, Vent }
+import ./water { Level }
+
+// One move of the sea's surface.
+pub data Surge { from: Level, to: Level, milliseconds: Int } where milliseconds > 0
+
+pub type Manner = hooting | breathing
+
+// `flow` is the air that's passing through the vent, in milliliters a second.
+pub data Tone { mouth: Mouth, note: Note, manner: Manner, flow: Int }
+
+// Air that's pushed out more gently than this only breathes, as all air that's drawn in does.
+const hooting_flow = cubic_meter / 4
+
+spec fn is_sung_by(tone: Tone, pocket: Pocket, surge: Surge, tuning: Tuning) -> Bool {
+  pocket.volume(surge.from) != pocket.volume(surge.to)
+    and (tone.manner == :breathing or pocket.volume(surge.to) < pocket.volume(surge.from))
+    and any vent in pocket.vents {
+      tone.mouth == vent.mouth
+        and tone.note == note_for(pocket.volume(surge.to), vent.route.size, tuning)
+    }
+}
+
+pub fn tones_of(sealed: [Pocket], surge: Surge, tuning: Tuning) -> List<Tone> {
+  // A pocket sounds only when water is changing its volume and it has a vent.
+  claim every tone in result {
+    any pocket in sealed { is_sung_by(tone, pocket, surge, tuning) }
+  }
+
+  // And then it does sound, through each of its vents.
+  claim result.size
+    == sealed.sum(pocket => if pocket.volume(surge.from) == pocket.volume(surge.to) {
+      0
+    } else {
+      pocket.vents.size
+    })
+
+  // A calm sea makes no note, and nor do caves that it can't get into.
+  claim if surge.from == surge.to or sealed.all(pocket => pocket.surface == 0) { result.is_empty() }
+
+  var tones = List<Tone>()
+  for pocket in sealed {
+    if pocket.volume(surge.from) == pocket.volume(surge.to) { continue }
+    for vent in pocket.vents { tones.push(tone_through(vent, pocket, surge, tuning)) }
+  }
+
+  tones
+}
+
+fn tone_through(vent: Vent, pocket: Pocket, surge: Surge, tuning: Tuning) -> Tone {
+  outflow = pocket.surface * (surge.to - surge.from) * 1000 / surge.milliseconds / pocket.vents.size
+  Tone {
+    mouth: vent.mouth,
+    note: note_for(pocket.volume(surge.to), vent.route.size, tuning),
+    manner: if outflow >= hooting_flow { :hooting } else { :breathing },
+    flow: outflow.abs(),
+  }
+}
+
+// From 0 for no air to nearly 1 for a gale.
+pub fn Tone.strength(self) -> F64 { F64(@flow) / F64(@flow + cubic_meter) }

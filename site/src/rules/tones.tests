@@ -1,0 +1,60 @@
+import ./organ { Organ }
+import ./sketches { sketch }
+
+// A chamber with 3 m² of floor, which is sealed at 2.5 m and has a vent that's 2 cells long.
+const chamber = """
+  ||...
+  ##...
+  ##...
+  .....
+  """
+
+fn heard(picture: Str, from: Level, to: Level) -> List<Text> {
+  instrument = Organ(sketch(picture))
+  tones_of(instrument.pockets(water.band_of(to)), Surge { from, to, milliseconds: 1000 }, :wild)
+    .map(tone => "{tone.manner.name} {pitch.name_of(tone.note)} {tone.flow}")
+}
+
+test "a swell hoots as it rises, and breathes as it falls" {
+  // At 3 m there's 3 m³ of air, and 3000 / √(3 × 4) is 866 Hz.
+  expect heard(chamber, 2_900_000, 2_999_999) == ["hooting A♭5 299997"]
+  expect heard(chamber, 3_100_000, 3_000_000) == ["breathing A♭5 300000"]
+}
+
+test "a slow rise only breathes" {
+  expect heard(chamber, 3_000_000, 3_001_000) == ["breathing A♭5 3000"]
+}
+
+test "a chamber is silent in still water, with its door open, or when it's drowned" {
+  expect heard(chamber, 3_100_000, 3_100_000) == []
+  expect heard(chamber, 2_100_000, 2_400_000) == []
+  expect heard(chamber, 4_100_000, 4_400_000) == []
+}
+
+test "a pocket is silent with no vent, with no way in for the sea, or over a still pool" {
+  expect heard("##...\n.....", 2_600_000, 2_900_000) == []
+  expect heard("||...\n##...", 2_100_000, 2_400_000) == []
+
+  behind_a_pool = """
+    |||.
+    ###.
+    ..#.
+    #...
+    """
+  expect Organ(sketch(behind_a_pool)).pockets(4).map(pocket => pocket.vents.size) == [1]
+  expect heard(behind_a_pool, 2_100_000, 2_400_000) == []
+  expect heard(behind_a_pool, 2_600_000, 2_900_000).size == 1
+}
+
+test "two vents share a pocket's air, and the longer is deeper" {
+  two_vents = """
+    ||||..
+    ##....
+    ||....
+    ##....
+    ......
+    """
+
+  // There is 7 m³ of air. The upper crack runs along the roof, so only 3 cells of it count.
+  expect heard(two_vents, 2_700_000, 2_500_000) == ["breathing B4 400000", "breathing D♭5 400000"]
+}
