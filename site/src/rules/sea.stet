@@ -1,0 +1,98 @@
+// The swells and the tide, and how they move the water.
+import math { tau }
+import ./tones { Surge }
+import ./water { Level, highest_level, meter }
+
+pub const centimeter = meter / 100
+pub const most_swells = 3
+
+// Heights are in centimeters. A swell's is from trough to crest.
+pub type SwellHeight = Int where 0 <= it <= 200
+pub type TideHeight = Int where 100 <= it <= 1100
+
+// A swell's period is in tenths of a second, and the tide's is in seconds.
+pub type SwellPeriod = Int where 20 <= it <= 160
+pub type TidePeriod = Int where 30 <= it <= 600
+
+pub data Swell { height: SwellHeight, period: SwellPeriod }
+pub data Tide { low: TideHeight, high: TideHeight, period: TidePeriod } where low <= high
+pub data Sea { swells: List<Swell>, tide: Tide } where 2 <= swells.size <= most_swells
+
+// How far the swells can take the water from the tide's level, when their crests meet.
+pub fn Sea.swing(self) -> Int { @swells.sum(swell => swell.height * centimeter / 2) }
+
+// The sea in motion. Each rhythm counts its own turns, so that changing a period doesn't make the
+// water jump. The tide is low at the start of its turn.
+pub type Waves {
+  swell_turns: [F64; most_swells] = [0.0; most_swells],
+  tide_turn: F64 = 0.25,
+  pub readonly tide: Level,
+  pub readonly level: Level,
+}
+
+// Begins at half tide, and rising.
+pub fn Waves.new(sea: Sea) -> Waves {
+  middle: Level = (sea.tide.low + sea.tide.high) * centimeter / 2
+  Waves { tide: middle, level: middle }
+}
+
+pub fn Waves.is_tide_rising(self) -> Bool { @tide_turn < 0.5 }
+
+// This is 10 m a second, which no swells reach. It only softens a sudden change of settings.
+const fastest_rise = centimeter
+
+// While the tide is `held` it waits at that height, and it goes on from there afterward.
+pub fn Waves.advance(edit self, sea: Sea, held: TideHeight?, milliseconds: Int) -> Surge {
+  require milliseconds > 0
+  claim result.from == old @level and result.to == @level
+
+  seconds = F64(milliseconds) / 1000.0
+  for i, swell in sea.swells { @swell_turns[i] += swell.turns_in(seconds) }
+  if held is some(height) {
+    @tide_turn = sea.tide.turn_at(height, @is_tide_rising())
+    @tide = ease(@tide, height * centimeter, seconds)
+  } else {
+    @tide_turn = (@tide_turn + seconds / F64(sea.tide.period)) % 1.0
+    @tide = ease(@tide, sea.tide.level_at(@tide_turn), seconds)
+  }
+
+  from = @level
+  farthest = fastest_rise * milliseconds
+  @level = Int(@level_in(sea, 0.0)).clamp(from - farthest, from + farthest)
+  Surge { from, to: @level, milliseconds }
+}
+
+// Where the swells will put the water in so many seconds, if the tide stays as it is.
+pub fn Waves.level_in(self, sea: Sea, seconds: F64) -> Level {
+  var lift = 0.0
+  for i, swell in sea.swells { lift += @lift_in(i, swell, seconds) }
+  (F64(@tide) + lift).to_int_clamped(0, highest_level)
+}
+
+// How far one swell will lift the water in so many seconds.
+pub fn Waves.lift_in(self, index: Size, swell: Swell, seconds: F64) -> F64 {
+  turns = @swell_turns[index] + swell.turns_in(seconds)
+  F64(swell.height * centimeter) / 2.0 * (tau * turns).sin()
+}
+
+fn Swell.turns_in(self, seconds: F64) -> F64 { seconds * 10.0 / F64(@period) }
+
+fn Tide.level_at(self, turn: F64) -> Level {
+  share = (1.0 - (tau * turn).cos()) / 2.0
+  (F64(@low * centimeter) + F64((@high - @low) * centimeter) * share).to_int_clamped(
+    0,
+    highest_level,
+  )
+}
+
+fn Tide.turn_at(self, height: TideHeight, is_rising: Bool) -> F64 {
+  share = (F64(height - @low) / F64(max(@high - @low, 1))).clamp(0.0, 1.0)
+  turn = (1.0 - 2.0 * share).acos() / tau
+  if is_rising { turn } else { 1.0 - turn }
+}
+
+// The gap is rounded toward zero, so the water does arrive, and its pockets do fall silent.
+fn ease(from: Level, to: Level, seconds: F64) -> Level {
+  gap = (F64(from - to) * (-8.0 * seconds).exp()).trunc()
+  (F64(to) + gap).to_int_clamped(0, highest_level)
+}
