@@ -26,6 +26,21 @@ pub fn Cliff.new() -> Cliff {
   }
 }
 
+// In the picture "." is a cave and "|" is a vent. Its bottom left corner goes at `corner`.
+pub fn Cliff.drawn(picture: Str, corner: Cell = 0) -> Cliff {
+  var carved = Cliff()
+  for up, marks in picture.lines().reversed() {
+    for across, mark in marks.bytes {
+      cell = cell_at(column_of(corner) + across, row_of(corner) + up)
+        else panic("the picture doesn't fit the grid")
+      if mark == '.' { carved.carve(cell, :open) }
+      if mark == '|' { carved.carve(cell, :vent) }
+    }
+  }
+
+  carved
+}
+
 pub fn Cliff.at(self, cell: Cell) -> Ground { @cells[cell] }
 
 // A vent can only be cut in rock, so one that's drawn from inside a cave begins at its wall.
