@@ -1,7 +1,6 @@
 // Compares the organ with a slow, plain model, which shares none of its searches.
 import random
 import ./cliff { Ground }
-import ./grid { cell_count }
 import ./sketches { at }
 
 // Generated caves are dug in this corner, at the foot of the cliff's face.

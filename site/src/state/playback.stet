@@ -1,0 +1,23 @@
+// The moving water, and what it's sounding now.
+import ../rules/sea { Waves }
+import ../rules/tones { Surge, tones_of }
+import ../rules/water { band_of }
+import ./workshop
+
+pub var waves = Waves(workshop.sea)
+var surge = Surge { from: 0, to: 0, milliseconds: 1 }
+
+pub live level = @waves.level
+pub live band = band_of(@level)
+pub live sealed = workshop.instrument.pockets(@band).list()
+pub live sounding = tones_of(@sealed, @surge, workshop.tuning)
+
+task move_water {
+  var last_frame = await Window.next_frame()
+  loop {
+    now = await Window.next_frame()
+    milliseconds = (now.round() - last_frame.round()).to_int_clamped(1, 250)
+    last_frame = now
+    @surge = @waves.advance(workshop.sea, none, milliseconds)
+  }
+}
