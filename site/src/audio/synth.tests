@@ -1,0 +1,84 @@
+import math { tau }
+import ../rules/pitch { Note, hertz }
+import ../rules/tones { Manner }
+import ../rules/vents { Mouth }
+
+const rate = 24_000
+
+fn tone(note: Note, manner: Manner = :hooting, column: Int = 36, flow: Int = 2_000_000) -> Tone {
+  Tone { mouth: Mouth { inside: column, outside: column + 64 }, note, manner, flow }
+}
+
+fn cue(sounding: [Tone], volume: F64 = 1.0) -> Cue {
+  Cue(sounding, Surge { from: 0, to: 0, milliseconds: 16 }, volume)
+}
+
+// Returns the last quarter of a second.
+fn play(edit player: Synth, next: Cue?, seconds: Int = 1) -> List<F32> {
+  var block = List.filled(rate / 2, F32(0.0))
+  for _ in 0..seconds * 4 {
+    if next is some(given) { player.follow(given) }
+    player.fill(edit block)
+  }
+
+  block
+}
+
+fn peak(block: [F32]) -> F64 {
+  var most = 0.0
+  for sample in block { most = max(most, F64(sample).abs()) }
+  most
+}
+
+// How much of this note is in one channel.
+fn amount_of(note: Note, block: [F32], channel: Int = 0) -> F64 {
+  var real = 0.0, imaginary = 0.0
+  for frame in 0..block.size / 2 {
+    angle = tau * hertz(note) * F64(frame) / F64(rate)
+    real += F64(block[2 * frame + channel]) * angle.cos()
+    imaginary += F64(block[2 * frame + channel]) * angle.sin()
+  }
+
+  real.hypot(imaginary) * 4.0 / F64(block.size)
+}
+
+test "a hoot is at its note's pitch, even after sliding from another" {
+  note: Note = each(36, 57, 69, 88)
+  var player = Synth(F64(rate))
+  _ = play(edit player, cue([tone(60)]))
+  block = play(edit player, cue([tone(note)]))
+  wanted = amount_of(note, block)
+  expect wanted > 0.03
+  for other in 36..=88 { expect other == note or amount_of(other, block) < wanted }
+}
+
+test "a breath can be heard, and is much softer than a hoot" {
+  var breather = Synth(F64(rate)), hooter = Synth(F64(rate))
+  breath = play(edit breather, cue([tone(57, manner: :breathing)]))
+  expect peak(breath) > 0.02
+  expect amount_of(57, breath) * 3.0 < amount_of(57, play(edit hooter, cue([tone(57)])))
+}
+
+test "a vent near the sea is heard on the left" {
+  var player = Synth(F64(rate))
+  block = play(edit player, cue([tone(60, column: 12)]))
+  expect amount_of(60, block) > 1.5 * amount_of(60, block, channel: 1)
+}
+
+test "still water is perfectly silent, and so is no volume" {
+  var player = Synth(F64(rate))
+  expect peak(play(edit player, each(cue([]), cue([tone(60)], volume: 0.0)))) == 0.0
+}
+
+test "a note dies away when it's dropped, or when the cues stop coming" {
+  var player = Synth(F64(rate))
+  _ = play(edit player, cue([tone(48)]))
+  expect peak(play(edit player, each(some(cue([])), none), seconds: 4)) < 0.001
+}
+
+test "of a crowd of vents the strongest play, and they don't clip" {
+  crowd = cue(List.filled_by(50, i => tone(36 + i, column: i, flow: i * 1_000_000)))
+  expect crowd.tones.map(it => it.note).min() == 70 and crowd.tones.size == 16
+  var player = Synth(F64(rate))
+  expect 0.1 < peak(play(edit player, crowd)) < 0.9
+}
