@@ -9,7 +9,7 @@
   --foam: #dcfbf7;
 }
 
-body { background: #0b111e }
+html, body, main { background: #0b111e }
 
 main {
   display: grid;
@@ -40,3 +40,7 @@ main {
   border-radius: 0.75rem;
   background: var(--panel);
 }
+
+.listen { display: flex; align-items: center; gap: 0.75rem }
+.listen input { width: 6rem }
+.listen button { min-width: 7rem }

@@ -1,4 +1,7 @@
+import icons { Icon }
+import widgets/toasts
 import ./picture/cutaway { Cutaway }
+import ./state/speaker
 
 view Page() {
   <main class="dark">
@@ -7,9 +10,31 @@ view Page() {
         <h1>"Blowhole Organ Coast"</h1>
         <p>"Carve the cliff, and the sea will play it."</p>
       </hgroup>
+      <Listen/>
     </header>
     <div class="stage">
       <Cutaway/>
     </div>
+    <toasts.ToastList/>
   </main>
+}
+
+view Listen() {
+  <div class="listen">
+    <input
+      type="range"
+      aria-label="Volume"
+      min="0"
+      max="100"
+      value={speaker.volume}
+      on.input={speaker.set_volume(value)}
+    />
+    <button class.primary={not speaker.is_listening} on.click={speaker.toggle()}>
+      if speaker.is_listening {
+        <Icon name={icons.volume_x}/>"Mute"
+      } else {
+        <Icon name={icons.volume_2}/>"Listen"
+      }
+    </button>
+  </div>
 }

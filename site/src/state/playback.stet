@@ -5,19 +5,22 @@ import ../rules/water { band_of }
 import ./workshop
 
 pub var waves = Waves(workshop.sea)
-var surge = Surge { from: 0, to: 0, milliseconds: 1 }
+pub var surge = Surge { from: 0, to: 0, milliseconds: 1 }
 
 pub live level = @waves.level
 pub live band = band_of(@level)
 pub live sealed = workshop.instrument.pockets(@band).list()
 pub live sounding = tones_of(@sealed, @surge, workshop.tuning)
 
+pub fn advance(milliseconds: Int) { @surge = @waves.advance(workshop.sea, none, milliseconds) }
+
 task move_water {
   var last_frame = await Window.next_frame()
   loop {
     now = await Window.next_frame()
-    milliseconds = (now.round() - last_frame.round()).to_int_clamped(1, 250)
+
+    // A long gap means that the tab was hidden, and counts as a short one.
+    advance((now.round() - last_frame.round()).to_int_clamped(1, 250))
     last_frame = now
-    @surge = @waves.advance(workshop.sea, none, milliseconds)
   }
 }

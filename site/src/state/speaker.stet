@@ -1,0 +1,65 @@
+// Runs the synthesizer on the browser's audio thread while the listener wants it.
+import browser
+import sound
+import widgets/toasts
+import ../audio/synth { Cue, Synth }
+import ./playback
+
+pub var is_listening = false
+pub var volume = 80
+
+live cue = Cue(playback.sounding, playback.surge, F64(@volume) / 100.0)
+
+pub fn set_volume(percent: Int) { @volume = percent }
+
+// A browser only allows sound after a press, so this is made at the first one.
+var audio: AudioContext? = none
+
+pub fn toggle() {
+  if not window.supports("AudioContext") { return give_up() }
+  if @audio is none { @audio = AudioContext() }
+  @is_listening = not @is_listening
+}
+
+task play {
+  run while @audio is not none
+
+  context = @audio else return
+  rate = F64(context.sample_rate)
+  var (node, player) =
+    await sound.keep(context, () => Synth(rate), Synth.fill, channels: 2) else return give_up()
+  node.connect(context.destination)
+  loop {
+    await until @is_listening
+    await context.resume() catch _ { return give_up() }
+    while @is_listening {
+      next = @cue
+      await player.run((edit it) => it.follow(next))
+      await sleep(20ms)
+    }
+
+    // Fading out avoids a click, and suspending lets the audio thread rest.
+    await player.run((edit it) => it.follow(Cue { tones: [], surf: 0.0, volume: 0.0 }))
+    await sleep(300ms)
+    await context.suspend() catch _ { return give_up() }
+  }
+}
+
+// A hidden tab gets no frames, but someone who's listening still wants the sea to move.
+task play_while_hidden {
+  run while @is_listening
+
+  loop {
+    await sleep(40ms)
+    if not Window.is_visible() { playback.advance(40) }
+  }
+}
+
+fn give_up() {
+  @is_listening = false
+  @audio = none
+  toasts.show(
+    "The sound couldn't start. It needs Web Audio, and a page that's on https or localhost.",
+    kind: :error,
+  )
+}
