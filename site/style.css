@@ -35,6 +35,7 @@ main {
 .stage {
   display: grid;
   grid-template-columns: minmax(0, 1fr) clamp(17rem, 25%, 22rem);
+  grid-template-areas: "cliff chart" "tools tools";
   overflow: hidden;
   border: 1px solid var(--rule);
   border-radius: 0.75rem;

@@ -1,10 +1,20 @@
 import icons { Icon }
+import widgets/shortcuts
 import widgets/toasts
+import widgets/tooltips
+import ./panels/toolbar { Toolbar }
 import ./picture/cutaway { Cutaway }
 import ./state/speaker
 
 view Page() {
-  <main class="dark">
+  var listener = shortcuts.Listener()
+
+  <main
+    class="dark"
+    on.keydown={
+      if @listener.press(event, toolbar.commands) is some(wanted) { toolbar.perform(wanted) }
+    }
+  >
     <header class="masthead">
       <hgroup>
         <h1>"Blowhole Organ Coast"</h1>
@@ -14,8 +24,10 @@ view Page() {
     </header>
     <div class="stage">
       <Cutaway/>
+      <Toolbar/>
     </div>
     <toasts.ToastList/>
+    <tooltips.Tooltips/>
   </main>
 }
 

@@ -1,0 +1,13 @@
+.toolbar {
+  grid-area: tools;
+  display: flex;
+  flex-wrap: wrap;
+  align-items: center;
+  gap: 0.5rem 0.75rem;
+  padding: 0.6rem 0.75rem;
+  border-top: 1px solid var(--rule);
+}
+
+.dab { aspect-ratio: 1; border-radius: 50%; background: currentColor }
+
+#hint { flex: 1 1 20rem; margin: 0; color: #b9c6da }

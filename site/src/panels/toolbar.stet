@@ -1,0 +1,79 @@
+// The tools, and the keys that go with them.
+import icons { Icon }
+import widgets/shortcuts { Command }
+import ../state/chisel { Brush, Tool }
+import ../state/speaker
+import ../state/workshop
+
+pub type Action = choose(Tool) | undo | redo | cancel | listen
+
+pub const commands: List<Command<Action>> = [
+  Command { id: Action.listen, label: "Listen or mute", keys: "m" },
+  Command { id: Action.choose(:cave), label: "Dig caves", keys: "c" },
+  Command { id: Action.choose(:vent), label: "Cut vents", keys: "v" },
+  Command { id: Action.choose(:fill), label: "Fill with rock", keys: "f" },
+  Command { id: Action.cancel, label: "Drop the stroke you're making", keys: "escape" },
+  Command { id: Action.undo, label: "Undo", keys: "mod+z" },
+  Command { id: Action.redo, label: "Redo", keys: "mod+shift+z" },
+]
+
+pub fn perform(wanted: Action) {
+  match wanted {
+    :choose(tool) => chisel.choose_tool(tool)
+    :undo => if not chisel.cancel() { workshop.step_back() }
+    :redo => if not chisel.cancel() { workshop.step_forward() }
+    :cancel => chisel.cancel()
+    :listen => speaker.toggle()
+  }
+}
+
+pub view Toolbar() {
+  <div class="toolbar">
+    <div class="segmented" role="group" aria-label="Tool">
+      for tool in Tool.all {
+        <button aria-pressed={chisel.tool == tool} on.click={chisel.choose_tool(tool)}>
+          match tool {
+            :cave => <Icon name={icons.pickaxe}/>
+            :vent => <Icon name={icons.wind}/>
+            :fill => <Icon name={icons.brick_wall}/>
+          }
+          {tool.label}
+        </button>
+      }
+    </div>
+    <div class="segmented" role="group" aria-label="Brush">
+      for brush in Brush.all {
+        <button
+          aria-label={brush.label}
+          data-tip={brush.label}
+          aria-pressed={chisel.width == brush.width}
+          disabled={chisel.tool == :vent}
+          on.click={chisel.choose_brush(brush)}
+        >
+          <span class="dab" style.width="{3 + brush.width * 3}px"></span>
+        </button>
+      }
+    </div>
+    <div>
+      <button
+        class="ghost icon"
+        aria-label="Undo"
+        data-tip="Undo"
+        disabled={not workshop.can_undo}
+        on.click={perform(:undo)}
+      >
+        <Icon name={icons.undo_2}/>
+      </button>
+      <button
+        class="ghost icon"
+        aria-label="Redo"
+        data-tip="Redo"
+        disabled={not workshop.can_redo}
+        on.click={perform(:redo)}
+      >
+        <Icon name={icons.redo_2}/>
+      </button>
+    </div>
+    <p id="hint">{chisel.tool.hint}</p>
+  </div>
+}

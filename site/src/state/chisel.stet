@@ -1,0 +1,75 @@
+// The tool in the listener's hand, and the stroke that it's making.
+import ../rules/cliff { Ground }
+import ../rules/grid { Cell }
+import ./workshop
+
+pub table Tool | label: Str | ground: Ground | hint: Str {
+  cave         | "Cave"     | :open          | "Drag through the rock to dig. Bigger chambers sing deeper."
+  vent         | "Vent"     | :vent          | "Drag from a chamber to the sky to give it a voice. Longer vents sing deeper."
+  fill         | "Fill"     | :rock          | "Drag to put the rock back. A wall that hangs from the roof splits a pocket."
+}
+
+// Widths are in cells.
+pub table Brush | label: Str     | width: Int {
+  small         | "Small brush"  | 1
+  medium        | "Medium brush" | 3
+  large         | "Large brush"  | 5
+}
+
+pub var tool = Tool.cave
+pub var brush = Brush.medium
+pub var cursor: Cell? = none
+
+// Only one pointer carves at a time, or a second finger would draw lines across to the first.
+var carving_pointer: Int? = none
+
+pub live width = if @tool == :vent { 1 } else { @brush.width }
+
+pub fn choose_tool(chosen: Tool) { @tool = chosen }
+pub fn choose_brush(chosen: Brush) { @brush = chosen }
+
+pub fn press(pointer: Int, cell: Cell) {
+  if is_another_carving(pointer) { return }
+  @carving_pointer = pointer
+  @cursor = cell
+  cut_to(cell)
+}
+
+pub fn move(pointer: Int, cell: Cell) {
+  if is_another_carving(pointer) { return }
+  if @carving_pointer is none { @cursor = cell } else if @cursor != cell { cut_to(cell) }
+}
+
+// If the pointer comes back still carving, it starts afresh where it comes in.
+pub fn leave(pointer: Int) {
+  if not is_another_carving(pointer) { @cursor = none }
+}
+
+pub fn lift(pointer: Int) {
+  if @carving_pointer != pointer { return }
+  @carving_pointer = none
+  workshop.settle()
+}
+
+// Takes back the stroke that's under way. Returns false if there's none.
+pub fn cancel() -> ignorable Bool {
+  if @carving_pointer is none { return false }
+  @carving_pointer = none
+  workshop.abandon()
+  true
+}
+
+// The keyboard's way to move, and to carve.
+pub fn step(from: Cell, to: Cell, is_cutting: Bool) {
+  @cursor = to
+  if not is_cutting { return }
+  workshop.carve(from, to, @width, @tool.ground)
+  workshop.settle()
+}
+
+fn is_another_carving(pointer: Int) -> Bool { @carving_pointer is some(other) and other != pointer }
+
+fn cut_to(cell: Cell) {
+  workshop.carve(@cursor else cell, cell, @width, @tool.ground)
+  @cursor = cell
+}
