@@ -7,6 +7,7 @@
   --panel: #131b2b;
   --rule: #26324a;
   --foam: #dcfbf7;
+  --mist: #a3b1c9;
 }
 
 html, body, main { background: #0b111e }

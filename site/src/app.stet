@@ -2,6 +2,7 @@ import icons { Icon }
 import widgets/shortcuts
 import widgets/toasts
 import widgets/tooltips
+import ./panels/tide_chart { TideChart }
 import ./panels/toolbar { Toolbar }
 import ./picture/cutaway { Cutaway }
 import ./state/speaker
@@ -25,6 +26,7 @@ view Page() {
     <div class="stage">
       <Cutaway/>
       <Toolbar/>
+      <TideChart/>
     </div>
     <toasts.ToastList/>
     <tooltips.Tooltips/>

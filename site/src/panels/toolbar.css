@@ -10,4 +10,4 @@
 
 .dab { aspect-ratio: 1; border-radius: 50%; background: currentColor }
 
-#hint { flex: 1 1 20rem; margin: 0; color: #b9c6da }
+#hint { flex: 1 1 20rem; margin: 0; color: var(--mist) }

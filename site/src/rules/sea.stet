@@ -87,7 +87,9 @@ fn Tide.level_at(self, turn: F64) -> Level {
 
 fn Tide.turn_at(self, height: TideHeight, is_rising: Bool) -> F64 {
   share = (F64(height - @low) / F64(max(@high - @low, 1))).clamp(0.0, 1.0)
-  turn = (1.0 - 2.0 * share).acos() / tau
+
+  // It stops just short of high water, so that holding the tide there doesn't turn it.
+  turn = min((1.0 - 2.0 * share).acos() / tau, 0.4999)
   if is_rising { turn } else { 1.0 - turn }
 }
 

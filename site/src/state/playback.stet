@@ -1,18 +1,22 @@
 // The moving water, and what it's sounding now.
-import ../rules/sea { Waves }
+import ../rules/sea { TideHeight, Waves }
 import ../rules/tones { Surge, tones_of }
 import ../rules/water { band_of }
 import ./workshop
 
 pub var waves = Waves(workshop.sea)
 pub var surge = Surge { from: 0, to: 0, milliseconds: 1 }
+pub var held: TideHeight? = none
 
 pub live level = @waves.level
 pub live band = band_of(@level)
 pub live sealed = workshop.instrument.pockets(@band).list()
 pub live sounding = tones_of(@sealed, @surge, workshop.tuning)
 
-pub fn advance(milliseconds: Int) { @surge = @waves.advance(workshop.sea, none, milliseconds) }
+// None lets the tide run.
+pub fn hold(height: TideHeight?) { @held = height }
+
+pub fn advance(milliseconds: Int) { @surge = @waves.advance(workshop.sea, @held, milliseconds) }
 
 task move_water {
   var last_frame = await Window.next_frame()

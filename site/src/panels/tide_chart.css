@@ -1,0 +1,57 @@
+/* The sea can reach the lowest 24 of the picture's 36 rows, and the heading goes above those. */
+.chart {
+  --sea-top: calc(100% * 24 / 36);
+  grid-area: chart;
+  position: relative;
+  font-size: 0.68rem;
+  line-height: 1;
+  font-variant-numeric: tabular-nums;
+}
+
+header {
+  position: relative;
+  display: flex;
+  flex-wrap: wrap;
+  align-items: baseline;
+  justify-content: space-between;
+  gap: 0.4rem;
+  padding: 0.8rem 0.9rem 0;
+}
+
+h2 { margin: 0; font-size: 1.15rem; font-weight: 500 }
+p { margin: 0; font-size: 0.82rem; line-height: 1.35 }
+#tide-now { color: var(--foam) }
+.about, .nobody { color: var(--mist) }
+.nobody { position: absolute; inset: 60% 0 auto; text-align: center }
+
+#plot { position: absolute; inset: 0; cursor: ns-resize; user-select: none; outline-offset: -3px }
+#plot > *, .rank > * { position: absolute }
+
+#swell-reach, #tide-reach { left: 0; right: 0; background: #46b5bd17 }
+#tide-reach { border-block: 1px dashed #6fd0d680 }
+#waterline { left: 0; right: 0; border-top: 1.5px solid var(--foam) }
+
+.mark { left: 0.5rem; color: var(--mist); translate: 0 50% }
+.tally { right: 0.6rem; display: grid; place-items: center; height: calc(100% / 36); color: var(--mist) }
+.tally.now { color: #fff; font-weight: 700 }
+.tally-title { right: 0.45rem; bottom: calc(var(--sea-top) + 0.3rem); color: var(--mist); writing-mode: vertical-rl }
+
+.ranks { inset: 0 1.8rem 0 2.5rem; display: flex; justify-content: center }
+.rank { position: relative; flex: 1; max-width: 4rem; container-type: inline-size }
+.rank > * { left: 6%; right: 6%; text-align: center }
+.rank b { bottom: calc(var(--sea-top) + 0.35rem); color: hsl(var(--hue) 80% 74%); font-size: 0.85rem }
+
+.bar {
+  display: grid;
+  place-content: center;
+  border-top: 1px solid var(--panel);
+  border-radius: 3px;
+  background: hsl(var(--hue) 32% 29%);
+  color: hsl(var(--hue) 80% 88%);
+}
+
+.bar.now { background: hsl(var(--hue) 80% 72%); color: #10141f; font-weight: 700 }
+
+/* With many voices there's no room for words. */
+@container (width < 1.3rem) { .bar span { display: none } }
+@container (width < 0.6rem) { .rank b { display: none } }

@@ -1,0 +1,135 @@
+// The tide chart, which has a column for each voice and the same heights as the cliff beside it.
+import ../picture/voices
+import ../rules/chart { bars_of }
+import ../rules/grid { rows }
+import ../rules/pitch { name_of }
+import ../rules/sea { TideHeight, centimeter }
+import ../rules/vents { Mouth }
+import ../rules/water { band_count, cell_height, highest_level, meter }
+import ../state/playback
+import ../state/workshop
+import ./units { meters }
+
+const full_height = rows * cell_height
+
+fn percent(height: Int) -> F64 { (F64(height) * 10_000.0 / F64(full_height)).round() / 100.0 }
+
+fn height_at(event: PointerEvent) -> TideHeight {
+  decimeters = (1.0 - event.y / event.height) * F64(full_height / centimeter / 10)
+  decimeters.round().to_int_clamped(10, 110) * 10
+}
+
+pub view TideChart() {
+  <section class="chart" aria-label="Tide chart">
+    <Plot/>
+    <header>
+      <h2>"Tide chart"</h2>
+      <p id="tide-now">
+        if playback.held is some(height) {
+          "Held at {meters(height * centimeter)}"
+        } else if workshop.sea.tide.low == workshop.sea.tide.high {
+          "Standing at {meters(playback.waves.tide)}"
+        } else {
+          "{meters(playback.waves.tide)} and {if playback.waves.is_tide_rising() { "rising" } else { "falling" }}"
+        }
+      </p>
+      <p class="about">"Who's awake at each height. Drag here to move the tide yourself."</p>
+      if playback.held is not none {
+        <button class="small" on.click={playback.hold(none)}>"Let the tide run"</button>
+      }
+    </header>
+  </section>
+}
+
+// `held_before` is put back if the browser takes the drag over, as it does to scroll.
+data Drag { held_before: TideHeight? }
+
+view Plot() {
+  var drag: Drag? = none
+  live tide = playback.held else playback.waves.tide / centimeter
+
+  fn nudge(centimeters: Int) {
+    playback.hold(((@tide + 5) / 10 * 10 + centimeters).clamp(100, 1100))
+  }
+
+  <div
+    id="plot"
+    role="slider"
+    tabindex="0"
+    aria-label="Tide height"
+    aria-orientation="vertical"
+    aria-valuemin="100"
+    aria-valuemax="1100"
+    aria-valuenow={@tide / 10 * 10}
+    aria-valuetext={meters(@tide * centimeter)}
+    on.pointerdown={
+      if event.button != 0 { return }
+      @drag = @drag else Drag { held_before: playback.held }
+      playback.hold(height_at(event))
+    }
+    on.pointermove={if @drag is not none { playback.hold(height_at(event)) }}
+    on.pointerup={@drag = none}
+    on.pointercancel={if @drag.take() is some(dropped) { playback.hold(dropped.held_before) }}
+    on.keydown.up.prevent={nudge(20)}
+    on.keydown.down.prevent={nudge(-20)}
+  >
+    <Scale/>
+    <div class="ranks">
+      for voice, mouth in workshop.instrument.voices key voice {
+        <Rank voice={voice} mouth={mouth}/>
+      }
+      if workshop.instrument.voices.is_empty() { <p class="nobody">"No voices yet"</p> }
+    </div>
+    <div id="waterline" style.bottom="{percent(playback.level)}%"></div>
+  </div>
+}
+
+// The heights, the number of pockets at each, and how far the tide and the swells go.
+view Scale() {
+  live low = workshop.sea.tide.low * centimeter
+  live high = workshop.sea.tide.high * centimeter
+  live trough = max(@low - workshop.sea.swing(), 0)
+  live crest = min(@high + workshop.sea.swing(), highest_level)
+
+  <div
+    id="swell-reach"
+    style.bottom="{percent(@trough)}%"
+    style.height="{percent(@crest - @trough)}%"
+  ></div>
+  <div
+    id="tide-reach"
+    style.bottom="{percent(@low)}%"
+    style.height="{percent(@high - @low)}%"
+  ></div>
+  for height in 2..=12 by 2 {
+    <span class="mark" style.bottom="{percent(height * meter)}%">"{height} m"</span>
+  }
+  <span class="tally-title">"pockets"</span>
+  for band in 0..band_count {
+    <span
+      class="tally"
+      class.now={band == playback.band}
+      style.bottom="{percent(band * cell_height)}%"
+    >
+      "{workshop.instrument.pockets(band).size}"
+    </span>
+  }
+}
+
+view Rank(voice: Size, mouth: Mouth) {
+  live bars = bars_of(workshop.instrument, mouth, workshop.tuning)
+
+  <div class="rank" style.--hue={voices.hue(voice)}>
+    <b>{voices.initial(voice)}</b>
+    for bar in @bars key bar.lowest {
+      <div
+        class="bar"
+        class.now={bar.lowest <= playback.band <= bar.highest}
+        style.bottom="{percent(bar.lowest * cell_height)}%"
+        style.height="{percent((bar.highest + 1 - bar.lowest) * cell_height)}%"
+      >
+        <span>{name_of(bar.note)}</span>
+      </div>
+    }
+  </div>
+}

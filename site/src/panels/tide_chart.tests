@@ -1,0 +1,38 @@
+import test_tabs { css, open_tab, wait }
+
+with test_tabs
+
+test "dragging on the chart holds the tide there until it's let go" {
+  tab = open_tab("/")
+  box = tab.bounding_box(css("#plot"))
+  cliff = tab.bounding_box(css("#cliff"))
+  expect (box.y, box.height) == (cliff.y, cliff.height)
+
+  tab.point_at(css("#plot"), 100.0, box.height / 2.0)
+  tab.pointer_down()
+  expect tab.texts(css("#tide-now")) == ["Held at 9.0 m"]
+  tab.point_at(css("#plot"), 100.0, box.height * 0.75)
+  tab.pointer_up()
+  tab.point_at(css("#plot"), 100.0, box.height / 2.0)
+  wait(1s)
+  expect tab.texts(css("#tide-now")) == ["Held at 4.5 m"]
+
+  tab.click("Let the tide run")
+  expect tab.texts(css("#tide-now")) == ["4.5 m and rising"]
+}
+
+test "the arrow keys move the tide, as far as its limit" {
+  tab = open_tab("/")
+  tab.press_in(css("#plot"), "down")
+  expect tab.texts(css("#tide-now")) == ["Held at 5.6 m"]
+  for _ in 0..30 { tab.press("up") }
+  expect tab.texts(css("#tide-now")) == ["Held at 11.0 m"]
+}
+
+test "an interrupted touch doesn't leave the tide held" {
+  tab = open_tab("/")
+  tab.finger_down(css("#plot"), 100.0, 300.0)
+  expect tab.is_visible("Let the tide run")
+  tab.cancel_touch()
+  expect not tab.is_visible("Let the tide run")
+}
