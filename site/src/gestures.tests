@@ -1,5 +1,13 @@
 // What the page tests share.
-import test_tabs { BrowserTab, css }
+import test_tabs { BrowserTab, css, open_blank_tab }
+
+// Frames are slow to paint without a GPU, so the tests make do with ten a second.
+pub fn open_page(address: Str = "/", browser: Str = "tab") -> BrowserTab {
+  tab = open_blank_tab(browser: browser)
+  tab.set_frame_rate(10)
+  tab.visit(address)
+  tab
+}
 
 pub fn point(tab: BrowserTab, column: Int, row: Int) {
   tab.point_at(css("#cliff"), F64(column * 10 + 5), F64(355 - row * 10))

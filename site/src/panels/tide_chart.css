@@ -29,7 +29,7 @@ p { margin: 0; font-size: 0.82rem; line-height: 1.35 }
 
 #swell-reach, #tide-reach { left: 0; right: 0; background: #46b5bd17 }
 #tide-reach { border-block: 1px dashed #6fd0d680 }
-#waterline { left: 0; right: 0; border-top: 1.5px solid var(--foam) }
+#waterline { left: 0; right: 1.5rem; border-top: 1.5px solid var(--foam) }
 
 .mark { left: 0.5rem; color: var(--mist); translate: 0 50% }
 .tally { right: 0.6rem; display: grid; place-items: center; height: calc(100% / 36); color: var(--mist) }

@@ -74,13 +74,13 @@ view Plot() {
     on.keydown.down.prevent={nudge(-20)}
   >
     <Scale/>
+    <div id="waterline" style.bottom="{percent(playback.level)}%"></div>
     <div class="ranks">
       for voice, mouth in workshop.instrument.voices key voice {
         <Rank voice={voice} mouth={mouth}/>
       }
       if workshop.instrument.voices.is_empty() { <p class="nobody">"No voices yet"</p> }
     </div>
-    <div id="waterline" style.bottom="{percent(playback.level)}%"></div>
   </div>
 }
 
@@ -118,17 +118,22 @@ view Scale() {
 
 view Rank(voice: Size, mouth: Mouth) {
   live bars = bars_of(workshop.instrument, mouth, workshop.tuning)
+  live heard = playback.tone_at(mouth)?.note
 
   <div class="rank" style.--hue={voices.hue(voice)}>
-    <b>{voices.initial(voice)}</b>
+    <b>{voices.number(voice)}</b>
     for bar in @bars key bar.lowest {
+      is_now = bar.lowest <= playback.band <= bar.highest
+
+      // The note can change within a band, so the lit bar shows the one that's being heard.
+      note = if is_now { @heard else bar.note } else { bar.note }
       <div
         class="bar"
-        class.now={bar.lowest <= playback.band <= bar.highest}
+        class.now={is_now}
         style.bottom="{percent(bar.lowest * cell_height)}%"
         style.height="{percent((bar.highest + 1 - bar.lowest) * cell_height)}%"
       >
-        <span>{name_of(bar.note)}</span>
+        <span>{name_of(note)}</span>
       </div>
     }
   </div>

@@ -1,9 +1,10 @@
-import test_tabs { css, open_tab, wait }
+import test_tabs { css, wait }
+import ../gestures { open_page }
 
 with test_tabs
 
 test "dragging on the chart holds the tide there until it's let go" {
-  tab = open_tab("/")
+  tab = open_page()
   box = tab.bounding_box(css("#plot"))
   cliff = tab.bounding_box(css("#cliff"))
   expect (box.y, box.height) == (cliff.y, cliff.height)
@@ -22,7 +23,7 @@ test "dragging on the chart holds the tide there until it's let go" {
 }
 
 test "the arrow keys move the tide, as far as its limit" {
-  tab = open_tab("/")
+  tab = open_page()
   tab.press_in(css("#plot"), "down")
   expect tab.texts(css("#tide-now")) == ["Held at 5.6 m"]
   for _ in 0..30 { tab.press("up") }
@@ -30,7 +31,7 @@ test "the arrow keys move the tide, as far as its limit" {
 }
 
 test "an interrupted touch doesn't leave the tide held" {
-  tab = open_tab("/")
+  tab = open_page()
   tab.finger_down(css("#plot"), 100.0, 300.0)
   expect tab.is_visible("Let the tide run")
   tab.cancel_touch()

@@ -30,7 +30,7 @@ view SealedAir(pocket: Pocket) {
   live singers = pocket.vents.map(vent => workshop.instrument.voice_at(vent.mouth)).sorted()
   live tone = playback.sounding.first_where(tone => tone.mouth == pocket.vents.first()?.mouth)
   live glow = if @tone is some(tone) {
-    tone.strength() * if tone.manner == :hooting { 0.75 } else { 0.15 }
+    tone.strength() * if tone.manner == :hooting { 0.7 } else { 0.15 }
   } else {
     0.0
   }
@@ -50,7 +50,7 @@ view SealedAir(pocket: Pocket) {
       class="pocket vented"
       d={@shape}
       fill="url(#air-{pocket.cells[0]})"
-      fill-opacity={0.25 + @glow}
+      fill-opacity={0.22 + @glow}
     />
   }
 }

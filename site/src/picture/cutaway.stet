@@ -2,6 +2,7 @@
 import ../rules/grid { Cell, cell_at, column_of, columns, row_of, rows }
 import ../state/chisel
 import ../state/workshop
+import ./blowholes { Blowholes }
 import ./caves { Caves }
 import ./scenery { Backdrop, Rock }
 import ./shapes
@@ -11,6 +12,7 @@ pub view Cutaway() {
     <Backdrop/>
     <Caves/>
     <Rock carved={workshop.carved}/>
+    <Blowholes/>
     <svg
       id="cliff"
       viewBox="0 0 {shapes.width} {shapes.height}"

@@ -38,7 +38,7 @@ pub view Backdrop() {
       stroke-linecap="round"
     />
     <Lighthouse/>
-    <path d={land} fill="#161a26"/>
+    <path d={land} fill="#2b2c45"/>
   </svg>
 }
 
@@ -95,6 +95,9 @@ pub view Rock(carved: Cliff) {
         stroke-linecap="round"
       />
     </mask>
+    <filter id="soft"><feGaussianBlur stdDeviation="6"/></filter>
+    <clipPath id="land"><path d={land}/></clipPath>
+    <path d={@walls} fill="#070a16" opacity="0.75" filter="url(#soft)" clip-path="url(#land)"/>
     <g mask="url(#cut)">
       <rect width={width} height={height} fill="url(#stone)"/>
       for layer in 0..19 {

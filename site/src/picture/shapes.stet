@@ -29,15 +29,15 @@ pub fn polyline(points: [Point]) -> Text { "M" + points.map(point => point.text(
 
 // A box for each run of cells along a row. It overlaps the walls, to fill their rounded corners.
 pub fn boxes(cells: [Cell]) -> Text {
-  overlap = 4
+  (side, edge) = (4, 1)
   in_order = cells.sorted()
   var path = "", run = 0
   for i, cell in in_order {
     run += 1
     if column_of(cell) < columns - 1 and in_order.get(i + 1) == cell + 1 { continue }
-    left = (column_of(cell) + 1 - run) * cell_size - overlap
-    top = height - (row_of(cell) + 1) * cell_size
-    path += "M{left} {top}h{run * cell_size + 2 * overlap}v{cell_size}H{left}z"
+    left = (column_of(cell) + 1 - run) * cell_size - side
+    top = height - (row_of(cell) + 1) * cell_size - edge
+    path += "M{left} {top}h{run * cell_size + 2 * side}v{cell_size + 2 * edge}H{left}z"
     run = 0
   }
 

@@ -1,8 +1,8 @@
 import ../rules/sketches { at, sketch }
 
 expect y_of(0) == 360.0 and y_of(5_250_000) == 255.0
-expect boxes([at(3, 0), at(2, 0), at(2, 1)]) == "M16 350h28v10H16zM16 340h18v10H16z"
-expect boxes([at(63, 0), at(0, 1)]) == "M626 350h18v10H626zM-4 340h18v10H-4z"
+expect boxes([at(3, 0), at(2, 0), at(2, 1)]) == "M16 349h28v12H16zM16 339h18v12H16z"
+expect boxes([at(63, 0), at(0, 1)]) == "M626 349h18v12H626zM-4 339h18v12H-4z"
 expect cracks(sketch("|.")) == "M105.0 315.0Q115.0 315.0 125.0 315.0"
 
 fn count_loops(cells: [Cell]) -> Int {

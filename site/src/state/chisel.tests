@@ -1,10 +1,10 @@
-import test_tabs { css, open_tab }
-import ../gestures { carving, count_trapped, point, stroke }
+import test_tabs { css }
+import ../gestures { carving, count_trapped, open_page, point, stroke }
 
 with test_tabs
 
 test "a new cave is trapped air until it has a vent, and is again once that's plugged" {
-  tab = open_tab("/")
+  tab = open_page()
   stroke(tab, [(41, 24), (43, 24)])
   expect count_trapped(tab) == 2
   tab.click("Vent")
@@ -17,7 +17,7 @@ test "a new cave is trapped air until it has a vent, and is again once that's pl
 }
 
 test "a whole stroke is one step to undo, and one that carves nothing is none" {
-  tab = open_tab("/")
+  tab = open_page()
   before = carving(tab)
   stroke(tab, [(3, 33), (20, 34)])
   expect tab.is_disabled("Undo")
@@ -30,7 +30,7 @@ test "a whole stroke is one step to undo, and one that carves nothing is none" {
 }
 
 test "Escape or Undo in the middle of a stroke drops that stroke alone" {
-  tab = open_tab("/")
+  tab = open_page()
   stroke(tab, [(56, 24)])
   before = carving(tab)
   point(tab, 41, 24)
@@ -43,13 +43,13 @@ test "Escape or Undo in the middle of a stroke drops that stroke alone" {
 }
 
 test "a stroke doesn't carve while it's outside the picture" {
-  tab = open_tab("/")
+  tab = open_page()
   stroke(tab, [(60, 25), (66, 25), (66, 20), (62, 20)])
   expect count_trapped(tab) == 3
 }
 
 test "a second finger doesn't carve, and an interrupted touch is dropped" {
-  tab = open_tab("/")
+  tab = open_page()
   before = carving(tab)
   tab.finger_down(css("#cliff"), 415.0, 115.0)
   tab.finger_down(css("#cliff"), 565.0, 115.0, finger: 2)
@@ -59,10 +59,10 @@ test "a second finger doesn't carve, and an interrupted touch is dropped" {
 }
 
 test "the keyboard carves as the pointer does" {
-  tab = open_tab("/")
+  tab = open_page()
   tab.press_in(css("#cliff"), "up")
   for key in ["up", "left", "space", "shift+up"] { tab.press(key) }
-  other = open_tab("/", browser: "other")
+  other = open_page(browser: "other")
   stroke(other, [(31, 20), (31, 21)])
   expect carving(tab) == carving(other) and count_trapped(tab) == 2
 }

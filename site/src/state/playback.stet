@@ -1,6 +1,7 @@
 // The moving water, and what it's sounding now.
 import ../rules/sea { TideHeight, Waves }
-import ../rules/tones { Surge, tones_of }
+import ../rules/tones { Surge, Tone, tones_of }
+import ../rules/vents { Mouth }
 import ../rules/water { band_of }
 import ./workshop
 
@@ -12,6 +13,8 @@ pub live level = @waves.level
 pub live band = band_of(@level)
 pub live sealed = workshop.instrument.pockets(@band).list()
 pub live sounding = tones_of(@sealed, @surge, workshop.tuning)
+
+pub fn tone_at(mouth: Mouth) -> Tone? { @sounding.first_where(tone => tone.mouth == mouth) }
 
 // None lets the tide run.
 pub fn hold(height: TideHeight?) { @held = height }
