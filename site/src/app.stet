@@ -2,6 +2,7 @@ import icons { Icon }
 import widgets/shortcuts
 import widgets/toasts
 import widgets/tooltips
+import ./panels/sea_panel { SeaPanel }
 import ./panels/tide_chart { TideChart }
 import ./panels/toolbar { Toolbar }
 import ./picture/cutaway { Cutaway }
@@ -28,6 +29,7 @@ view Page() {
       <Toolbar/>
       <TideChart/>
     </div>
+    <SeaPanel/>
     <toasts.ToastList/>
     <tooltips.Tooltips/>
   </main>

@@ -1,5 +1,5 @@
 // What the page tests share.
-import test_tabs { BrowserTab, css, open_blank_tab }
+import test_tabs { BrowserTab, css, open_blank_tab, wait }
 
 // Frames are slow to paint without a GPU, so the tests make do with ten a second.
 pub fn open_page(address: Str = "/", browser: Str = "tab") -> BrowserTab {
@@ -27,3 +27,11 @@ pub fn carving(tab: BrowserTab) -> (Text?, Text?) {
 }
 
 pub fn count_trapped(tab: BrowserTab) -> Int { tab.count(css(".pocket.trapped")) }
+
+// Flattens the swells, and stands the tide at this height, which has to be within its range.
+pub fn becalm(tab: BrowserTab, centimeters: Int) {
+  for swell in 1..tab.count(css(".rhythm")) { tab.type("Swell {swell} height", "0") }
+  tab.type("Low water", "{centimeters}")
+  tab.type("High water", "{centimeters}")
+  wait(3s)
+}

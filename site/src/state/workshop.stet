@@ -5,6 +5,7 @@ import ../rules/cliff { Ground }
 import ../rules/coast { Coast }
 import ../rules/grid { Cell }
 import ../rules/organ { Organ }
+import ../rules/sea { Swell, Tide, most_swells }
 
 // `current` runs ahead of `settled` during a gesture, which then becomes one step to undo.
 var settled = Preset.gannet_head.coast()
@@ -21,6 +22,19 @@ pub live can_redo = @history.can_redo()
 
 pub fn carve(from: Cell, to: Cell, width: Int, ground: Ground) {
   @current.cliff.carve_line(from, to, width, ground)
+}
+
+pub fn set_swell(index: Size, swell: Swell) { @current.sea.swells[index] = swell }
+pub fn set_tide(tide: Tide) { @current.sea.tide = tide }
+
+pub fn add_swell() {
+  if @sea.swells.size < most_swells { @current.sea.swells.push(Swell { height: 40, period: 29 }) }
+  settle()
+}
+
+pub fn remove_swell(index: Size) {
+  if @sea.swells.size == most_swells { _ = @current.sea.swells.remove(index) }
+  settle()
 }
 
 pub fn settle() {

@@ -1,0 +1,124 @@
+// The controls for the swells and the tide.
+import icons { Icon }
+import widgets/range_slider { Range }
+import ../picture/shapes { Point }
+import ../rules/sea { Swell, Tide, centimeter, most_swells }
+import ../state/playback
+import ../state/workshop
+import ./units { meters }
+
+pub view SeaPanel() {
+  <section class="sea" aria-label="The sea">
+    for index, swell in workshop.sea.swells key index { <SwellCard index={index} swell={swell}/> }
+    if workshop.sea.swells.size < most_swells {
+      <button class="add" on.click={workshop.add_swell()}>
+        <Icon name={icons.plus}/>"Add a third swell"
+      </button>
+    }
+    <TideCard/>
+  </section>
+}
+
+view SwellCard(index: Size, swell: Swell) {
+  live name = "Swell {index + 1}"
+
+  <div class="rhythm" on.change={workshop.settle()}>
+    <header>
+      <h2>{@name}</h2>
+      <svg viewBox="-4 -14 128 28" aria-hidden="true">
+        <path d={coming_waves(index, swell)}/>
+        <circle cy={lift(index, swell, 0.0)} r="2.5"/>
+      </svg>
+      if workshop.sea.swells.size == most_swells {
+        <button
+          class="ghost icon small"
+          aria-label="Remove swell {index + 1}"
+          on.click={workshop.remove_swell(index)}
+        >
+          <Icon name={icons.x}/>
+        </button>
+      }
+    </header>
+    <label>
+      "Height"
+      <input
+        type="range"
+        aria-label="{@name} height"
+        min="0"
+        max="200"
+        step="10"
+        value={swell.height}
+        on.input={workshop.set_swell(index, Swell { ..swell, height: value })}
+      />
+      <span class="reading">{meters(swell.height * centimeter)}</span>
+    </label>
+    <label>
+      "Every"
+      <input
+        type="range"
+        aria-label="{@name} period"
+        min="20"
+        max="160"
+        value={swell.period}
+        on.input={workshop.set_swell(index, Swell { ..swell, period: value })}
+      />
+      <span class="reading">"{swell.period / 10}.{swell.period % 10} s"</span>
+    </label>
+  </div>
+}
+
+fn lift(index: Size, swell: Swell, seconds: F64) -> F64 {
+  -0.11 * playback.waves.lift_in(index, swell, seconds) / F64(centimeter)
+}
+
+// The next 16 seconds of one swell.
+fn coming_waves(index: Size, swell: Swell) -> Text {
+  shapes.polyline(List.filled_by(81, step => Point {
+    x: F64(step) * 1.5,
+    y: lift(index, swell, F64(step) / 5.0),
+  }))
+}
+
+view TideCard() {
+  live tide = workshop.sea.tide
+  var range = Range { low: @tide.low, high: @tide.high }
+
+  // The slider needs a var of its own, which has to follow an undo or another coast.
+  task follow_tide {
+    restart on @tide
+
+    @range = Range { low: @tide.low, high: @tide.high }
+  }
+
+  <div class="rhythm" on.change={workshop.settle()}>
+    <header>
+      <h2>"Tide"</h2>
+      <span class="reading">
+        "{meters(@tide.low * centimeter)} to {meters(@tide.high * centimeter)}"
+      </span>
+    </header>
+    <range_slider.Slider
+      aria-label="Tide range"
+      low_label="Low water"
+      high_label="High water"
+      min={100}
+      max={1100}
+      step={10}
+      value={edit @range}
+      on.input={workshop.set_tide(Tide { ..@tide, low: @range.low, high: @range.high })}
+    />
+    <label>
+      "Every"
+      <input
+        type="range"
+        aria-label="Tide period"
+        min="30"
+        max="600"
+        step="30"
+        value={@tide.period}
+        on.input={workshop.set_tide(Tide { ..@tide, period: value })}
+      />
+      <span class="reading">"{(F64(@tide.period) / 60.0).to_fixed(1)} min"</span>
+    </label>
+  </div>
+}

@@ -1,0 +1,38 @@
+import test_tabs { css, wait }
+import ../gestures { becalm, open_page }
+
+with test_tabs
+
+test "each slider changes its own reading, and is one step to undo" {
+  tab = open_page()
+  before = tab.texts(css(".reading"))
+  tab.type("Swell 2 height", "190")
+  tab.type("Swell 3 period", "105")
+  tab.type("Tide period", "450")
+  tab.type("Low water", "420")
+  expect tab.texts(css(".reading"))
+    == ["1.3 m", "7.0 s", "1.9 m", "4.3 s", "0.3 m", "10.5 s", "4.2 m to 8.5 m", "7.5 min"]
+  for _ in 0..4 { tab.click("Undo") }
+  expect tab.texts(css(".reading")) == before and tab.is_disabled("Undo")
+  expect tab.value("Low water") == "300" and tab.value("Swell 2 height") == "70"
+}
+
+test "there are always two or three swells" {
+  tab = open_page()
+  expect not tab.is_visible("Add a third swell")
+  tab.click("Remove swell 1")
+  expect tab.value("Swell 1 period") == "43" and not tab.is_visible("Remove swell 1")
+  tab.click("Add a third swell")
+  expect tab.texts(css(".rhythm h2")) == ["Swell 1", "Swell 2", "Swell 3", "Tide"]
+}
+
+test "a calm sea is drawn flat at its height and is silent, until a swell comes" {
+  tab = open_page()
+  becalm(tab, 450)
+  expect tab.count(css(".sounding")) == 0
+  surface = tab.attribute(css(".surface"), "d") else ""
+  expect surface.starts_with("M0.0 270.0L") and surface.ends_with("L110.0 270.0H640")
+  tab.type("Swell 1 height", "10")
+  wait(1s)
+  expect tab.count(css(".sounding")) == 4
+}
