@@ -1,0 +1,38 @@
+import ./sketches { sketch }
+
+test "a coast comes back from its code" (
+  strokes: List<(Cell, Cell, Ground)>,
+  sea: Sea,
+  tuning: Tuning,
+) {
+  var made = Coast { cliff: Cliff(), sea, tuning }
+  for (from, to, ground) in strokes { made.cliff.carve_line(from, to, 1, ground) }
+  expect Coast.from_code(made.code()) == made
+}
+
+const sample = "fog.300-850-120.130-70_70-43.267r2v2o2033r"
+
+test "a code that was written by hand" {
+  swells = [Swell { height: 130, period: 70 }, Swell { height: 70, period: 43 }]
+  expected = Sea { swells, tide: Tide { low: 300, high: 850, period: 120 } }
+  expect Coast.from_code(sample) == Coast { cliff: sketch("||.."), sea: expected, tuning: :fog }
+}
+
+test "a code that's cut short is refused" {
+  for size in 0..sample.size { expect Coast.from_code(sample.first_bytes(size)) is none }
+}
+
+test "a code with a bad part is refused" {
+  (good, bad) = each(
+    ("fog", "sleet"),
+    ("300-850", "850-300"),
+    ("-120", "-0"),
+    ("130-", "900-"),
+    ("_70-43", ""),
+    ("_70-43", "_70-43_70-43_70-43"),
+    ("2v", "2x"),
+    ("2033r", "2034r"),
+    ("2033r", "99999999999999999999999r"),
+  )
+  expect Coast.from_code(sample.replace(good, bad)) is none
+}
