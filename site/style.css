@@ -21,17 +21,6 @@ main {
   padding: 0.9rem clamp(0.5rem, 2vw, 1.5rem) 3rem;
 }
 
-.masthead {
-  display: flex;
-  flex-wrap: wrap;
-  align-items: center;
-  justify-content: space-between;
-  gap: 0.75rem;
-}
-
-.masthead h1 { font-size: 1.6rem; font-weight: 500 }
-.masthead p { margin: 0 }
-
 /* The cliff and the tide chart stand side by side, and share one scale of heights. */
 .stage {
   display: grid;
@@ -42,7 +31,3 @@ main {
   border-radius: 0.75rem;
   background: var(--panel);
 }
-
-.listen { display: flex; align-items: center; gap: 0.75rem }
-.listen input { width: 6rem }
-.listen button { min-width: 7rem }

@@ -73,6 +73,15 @@ pub view Toolbar() {
       >
         <Icon name={icons.redo_2}/>
       </button>
+      <button
+        class="ghost icon"
+        aria-label="Start this coast over"
+        data-tip="Start this coast over"
+        disabled={not workshop.is_changed}
+        on.click={workshop.replace_with(workshop.place.coast())}
+      >
+        <Icon name={icons.rotate_ccw}/>
+      </button>
     </div>
     <p id="hint">{chisel.tool.hint}</p>
   </div>

@@ -21,6 +21,15 @@ pub fn hold(height: TideHeight?) { @held = height }
 
 pub fn advance(milliseconds: Int) { @surge = @waves.advance(workshop.sea, @held, milliseconds) }
 
+// Each coast opens at its own half tide.
+task start_afresh {
+  restart on workshop.place
+
+  @waves = Waves(workshop.sea)
+  @surge = Surge { from: @level, to: @level, milliseconds: 1 }
+  @held = none
+}
+
 task move_water {
   var last_frame = await Window.next_frame()
   loop {

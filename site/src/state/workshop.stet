@@ -5,10 +5,14 @@ import ../rules/cliff { Ground }
 import ../rules/coast { Coast }
 import ../rules/grid { Cell }
 import ../rules/organ { Organ }
+import ../rules/pitch { Tuning }
 import ../rules/sea { Swell, Tide, most_swells }
+import ./shelf
+
+pub var place = shelf.last_open()
 
 // `current` runs ahead of `settled` during a gesture, which then becomes one step to undo.
-var settled = Preset.gannet_head.coast()
+var settled = shelf.load(@place)
 pub var current = @settled
 var history = undo.History<Coast>.new(max_steps: 200)
 
@@ -17,6 +21,8 @@ pub live sea = @current.sea
 pub live tuning = @current.tuning
 pub live instrument = Organ(@carved)
 
+live original = @place.coast()
+pub live is_changed = @settled != @original
 pub live can_undo = @history.can_undo()
 pub live can_redo = @history.can_redo()
 
@@ -34,6 +40,16 @@ pub fn add_swell() {
 
 pub fn remove_swell(index: Size) {
   if @sea.swells.size == most_swells { _ = @current.sea.swells.remove(index) }
+  settle()
+}
+
+pub fn set_tuning(chosen: Tuning) {
+  @current.tuning = chosen
+  settle()
+}
+
+pub fn replace_with(other: Coast) {
+  @current = other
   settle()
 }
 
@@ -55,4 +71,28 @@ pub fn step_forward() {
   if @history.redo(edit @current) { keep() }
 }
 
-fn keep() { @settled = @current }
+fn keep() {
+  @settled = @current
+  shelf.save(@place, @current)
+}
+
+pub fn open(chosen: Preset) {
+  @place = chosen
+  shelf.note_open(chosen)
+  reload()
+}
+
+// The history is dropped, or Undo would put one coast or one tab's work in place of another.
+fn reload() {
+  @settled = shelf.load(@place)
+  @current = @settled
+  @history.clear()
+}
+
+live saved_code = shelf.saved_code(@place)
+
+task follow_other_tabs {
+  restart on @saved_code
+
+  if shelf.load(@place) != @settled { reload() }
+}

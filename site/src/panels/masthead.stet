@@ -1,0 +1,51 @@
+// The title, the choice of coast and tuning, and the sound.
+import icons { Icon }
+import ../coasts/presets { Preset }
+import ../rules/pitch { Tuning }
+import ../state/links
+import ../state/shelf
+import ../state/speaker
+import ../state/workshop
+
+pub view Masthead() {
+  <header>
+    <hgroup>
+      <h1>"Blowhole Organ Coast"</h1>
+      <p>"Carve the cliff, and the sea will play it."</p>
+    </hgroup>
+    <div class="choices">
+      <select aria-label="Coast" value={workshop.place} on.change={workshop.open(value)}>
+        for preset in Preset.all {
+          if preset != :shared or shelf.has_shared {
+            <option value={preset.name}>{preset.label}</option>
+          }
+        }
+      </select>
+      <select aria-label="Tuning" value={workshop.tuning} on.change={workshop.set_tuning(value)}>
+        for tuning in Tuning.all { <option value={tuning.name}>{tuning.label}</option> }
+      </select>
+      <button class="ghost" on.click={links.share()}><Icon name={icons.link}/>"Share"</button>
+    </div>
+    <Listen/>
+  </header>
+}
+
+view Listen() {
+  <div class="listen">
+    <input
+      type="range"
+      aria-label="Volume"
+      min="0"
+      max="100"
+      value={speaker.volume}
+      on.input={speaker.set_volume(value)}
+    />
+    <button class.primary={not speaker.is_listening} on.click={speaker.toggle()}>
+      if speaker.is_listening {
+        <Icon name={icons.volume_x}/>"Mute"
+      } else {
+        <Icon name={icons.volume_2}/>"Listen"
+      }
+    </button>
+  </div>
+}

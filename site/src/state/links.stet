@@ -1,0 +1,34 @@
+// Sharing a coast by a link, which has its code after the "#".
+import browser
+import router
+import widgets/toasts
+import ../rules/coast { Coast }
+import ./workshop
+
+pub action share() {
+  skip if running
+
+  link = "{window.location.href.cut('#').0}#{workshop.current.code()}"
+  if await Clipboard.write(link) {
+    toasts.show("Copied a link to this coast.", kind: :success)
+  } else {
+    toasts.show("This browser wouldn't copy the link.", kind: :error)
+  }
+}
+
+live code = router.fragment()
+
+task open_link {
+  restart on @code
+
+  if @code.is_empty() { return }
+  if Coast.from_code(@code) is some(received) {
+    workshop.open(:shared)
+    workshop.replace_with(received)
+  } else {
+    toasts.show("That link doesn't hold a whole coast. It may have been cut short.", kind: :error)
+  }
+
+  // Otherwise a reload would open the link again, over any changes.
+  router.replace("/")
+}

@@ -1,0 +1,50 @@
+import test_tabs { wait }
+import ../gestures { open_page }
+
+with test_tabs
+
+test "each coast keeps its own changes, through a switch and a reload" {
+  tab = open_page()
+  tab.type("Swell 1 height", "10")
+  tab.type("Coast", "The Cathedral")
+  expect tab.value("Swell 1 height") == "170" and tab.is_disabled("Undo")
+  tab.type("Tuning", "Wild (every semitone)")
+  tab.reload()
+  expect tab.value("Swell 1 height") == "170" and tab.value("Tuning") == "wild"
+  tab.type("Coast", "Gannet Head")
+  expect tab.value("Swell 1 height") == "10"
+}
+
+test "starting over can be undone" {
+  tab = open_page()
+  expect tab.is_disabled("Start this coast over")
+  tab.type("Swell 1 height", "10")
+  tab.click("Start this coast over")
+  expect tab.value("Swell 1 height") == "130"
+  tab.click("Undo")
+  tab.reload()
+  expect tab.value("Swell 1 height") == "10"
+}
+
+test "two tabs share a coast, and neither undoes the other's work" {
+  (first, second) = (open_page(), open_page())
+  first.type("Swell 1 height", "10")
+  second.type("Swell 2 height", "20")
+  wait(100ms)
+  for tab in [first, second] {
+    expect tab.value("Swell 1 height") == "10" and tab.value("Swell 2 height") == "20"
+  }
+
+  expect first.is_disabled("Undo")
+}
+
+test "the page works when its storage is damaged or full" {
+  tab = open_page()
+  tab.store(:local, "coasts", `{"codes": {"gannet_head": "fair.1"}, "last_open": "moon"}`)
+  tab.reload()
+  expect tab.value("Swell 1 height") == "130"
+  tab.set_storage_full(true)
+  tab.type("Swell 1 height", "10")
+  wait(1s)
+  expect tab.value("Swell 1 height") == "10"
+}
