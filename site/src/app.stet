@@ -5,6 +5,7 @@ import ./panels/masthead { Masthead }
 import ./panels/sea_panel { SeaPanel }
 import ./panels/tide_chart { TideChart }
 import ./panels/toolbar { Toolbar }
+import ./panels/voice_table { VoiceTable }
 import ./picture/cutaway { Cutaway }
 
 view Page() {
@@ -23,6 +24,7 @@ view Page() {
       <TideChart/>
     </div>
     <SeaPanel/>
+    <VoiceTable/>
     <toasts.ToastList/>
     <tooltips.Tooltips/>
   </main>

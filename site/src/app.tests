@@ -1,5 +1,5 @@
-import test_tabs { css, wait }
-import ./gestures { open_page }
+import test_tabs { BrowserTab, css, wait }
+import ./gestures { becalm, open_page, point, stroke }
 
 with test_tabs
 
@@ -39,4 +39,97 @@ test "each voice has a label, and those that are sounding show a note and a draf
   expect tab.texts(css(".number")) == ["1", "2", "3", "4", "5"]
   expect tab.texts(css(".sounding .number")) == ["3", "4", "5"]
   expect tab.count(css(".note")) == 3 and tab.count(css(".draft.hooting")) == 3
+}
+
+fn hint(tab: BrowserTab) -> Text {
+  point(tab, 2, 34)
+  tab.texts(css("#hint")).join("")
+}
+
+test "the hints lead from a bare cliff to a first note" {
+  set_time_limit(120s)
+  tab = open_page()
+  tab.type("Coast", "Bare cliff")
+  expect hint(tab).starts_with("Drag from the sea") and tab.is_visible("No voices yet")
+  stroke(tab, [(8, 6), (25, 6)])
+  expect hint(tab).starts_with("The sea has no air to squeeze")
+  stroke(tab, [(25, 6), (25, 18)])
+  expect tab.has_text(css("#hint"), "It's silent, since it has no vent to the sky.")
+  expect hint(tab).starts_with("The sea can squeeze that air")
+  tab.click("Vent")
+  stroke(tab, [(25, 16), (25, 33)])
+  wait(200ms)
+  expect hint(tab).starts_with("Drag from a chamber") and tab.count(css(".sounding")) == 1
+}
+
+// Two shafts, 1 cell wide, rise to rows 11 and 15 from a hall in rows 8 and 9 that's 5 cells wide.
+// A shaft in rows 6 and 7 joins that to a tunnel in row 5. The clifftop above is at row 28.
+fn carve_twin_shafts(tab: BrowserTab) {
+  tab.type("Coast", "Bare cliff")
+  tab.click("Small brush")
+  stroke(tab, [(9, 5), (22, 5), (22, 8), (20, 8), (24, 8), (24, 15), (24, 9), (20, 9), (20, 11)])
+  tab.click("Vent")
+  stroke(tab, [(20, 11), (20, 33), (24, 33), (24, 15)])
+}
+
+fn table_column(tab: BrowserTab, number: Int) -> List<Text> {
+  tab.texts(css("tbody tr > :nth-child({number})"))
+}
+
+test "the table, the labels and the chart agree with sums done by hand as a pocket splits" {
+  set_time_limit(120s)
+  tab = open_page()
+  carve_twin_shafts(tab)
+  expect table_column(tab, 6) == ["3.0 m to 6.0 m", "3.0 m to 8.0 m"]
+  expect tab.texts(css(".tally")).join("") == "000000111122111100000000"
+
+  // 13 cells are 6.5 m³. 3000 / √(6.5 × 18) is 277 Hz, and 3000 / √(6.5 × 14) is 314 Hz.
+  becalm(tab, 450)
+  expect table_column(tab, 2) == ["Waiting for a wave", "Waiting for a wave"]
+  expect table_column(tab, 3) == ["C4", "D4"]
+  expect table_column(tab, 4) == ["6.5 m³", "6.5 m³"]
+  expect table_column(tab, 5) == ["8.0 m", "6.0 m"]
+  expect tab.count(css(".pocket")) == 1
+
+  // The hall is under water. 3000 / √(0.8 × 18) is 791 Hz, and 3000 / √(2.8 × 14) is 479 Hz.
+  tab.type("High water", "520")
+  becalm(tab, 520)
+  expect table_column(tab, 3) == ["G5", "A4"] == tab.texts(css(".bar.now"))
+  expect table_column(tab, 4) == ["0.8 m³", "2.8 m³"]
+  expect tab.count(css(".pocket")) == 2
+
+  // The shorter shaft has drowned, and 3000 / √(1.5 × 14) is 655 Hz.
+  tab.type("High water", "650")
+  becalm(tab, 650)
+  expect table_column(tab, 2) == ["Drowned", "Waiting for a wave"]
+  tab.press_in(css("#plot"), "down")
+  wait(200ms)
+  expect table_column(tab, 2) == ["Drowned", "Breathing"] and tab.texts(css(".note")) == ["D5"]
+}
+
+// The heights of each match's bottom and top, in half meters on the cliff's own scale.
+fn drawn_heights(tab: BrowserTab, selector: Str) -> List<(F64, F64)> {
+  cliff = tab.bounding_box(css("#cliff"))
+  (seabed, scale) = (cliff.y + cliff.height, 36.0 / cliff.height)
+  tab.bounding_boxes(css(selector)).map(
+    box => (((seabed - box.y - box.height) * scale).round(), ((seabed - box.y) * scale).round())
+  )
+}
+
+test "the chart's bars and lines stand at their heights" {
+  set_time_limit(120s)
+  tab = open_page()
+  carve_twin_shafts(tab)
+  tab.type("Swell 2 height", "80")
+  expect drawn_heights(tab, "#tide-reach") == [(9.0, 14.0)]
+  expect drawn_heights(tab, "#swell-reach") == [(7.0, 16.0)]
+
+  // Halfway up rows 6 to 11, the first voice has 9.75, 9.25, 7.75, 5.25, 0.75 and 0.25 m³.
+  expect tab.texts(css(".rank:first-child .bar")) == ["A3", "D4", "G5", "E6"]
+  expect table_column(tab, 7)[0] == "A3 D4 G5 E6"
+  expect drawn_heights(tab, ".rank:first-child .bar")
+    == [(6.0, 9.0), (9.0, 10.0), (10.0, 11.0), (11.0, 12.0)]
+  becalm(tab, 500)
+  expect drawn_heights(tab, "#waterline") == [(10.0, 10.0)]
+  expect drawn_heights(tab, ".pocket") == [(10.0, 12.0), (10.0, 16.0)]
 }

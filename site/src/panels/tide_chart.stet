@@ -88,8 +88,8 @@ view Plot() {
 view Scale() {
   live low = workshop.sea.tide.low * centimeter
   live high = workshop.sea.tide.high * centimeter
-  live trough = max(@low - workshop.sea.swing(), 0)
-  live crest = min(@high + workshop.sea.swing(), highest_level)
+  live trough = workshop.sea.reach().0
+  live crest = workshop.sea.reach().1
 
   <div
     id="swell-reach"

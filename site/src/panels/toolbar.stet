@@ -2,8 +2,10 @@
 import icons { Icon }
 import widgets/shortcuts { Command }
 import ../state/chisel { Brush, Tool }
+import ../state/playback
 import ../state/speaker
 import ../state/workshop
+import ./hints
 
 pub type Action = choose(Tool) | undo | redo | cancel | listen
 
@@ -28,6 +30,13 @@ pub fn perform(wanted: Action) {
 }
 
 pub view Toolbar() {
+  live advice = hints.advise(workshop.instrument, workshop.sea)
+  live pointed_at = if chisel.cursor is some(cell) {
+    hints.describe(workshop.instrument, cell, playback.level)
+  } else {
+    none
+  }
+
   <div class="toolbar">
     <div class="segmented" role="group" aria-label="Tool">
       for tool in Tool.all {
@@ -83,6 +92,6 @@ pub view Toolbar() {
         <Icon name={icons.rotate_ccw}/>
       </button>
     </div>
-    <p id="hint">{chisel.tool.hint}</p>
+    <p id="hint">{@pointed_at else @advice else chisel.tool.hint}</p>
   </div>
 }

@@ -18,8 +18,11 @@ pub data Swell { height: SwellHeight, period: SwellPeriod }
 pub data Tide { low: TideHeight, high: TideHeight, period: TidePeriod } where low <= high
 pub data Sea { swells: List<Swell>, tide: Tide } where 2 <= swells.size <= most_swells
 
-// How far the swells can take the water from the tide's level, when their crests meet.
-pub fn Sea.swing(self) -> Int { @swells.sum(swell => swell.height * centimeter / 2) }
+// The lowest and highest that the water goes, when the swells and the tide all agree.
+pub fn Sea.reach(self) -> (Level, Level) {
+  swing = @swells.sum(swell => swell.height * centimeter / 2)
+  (max(@tide.low * centimeter - swing, 0), min(@tide.high * centimeter + swing, highest_level))
+}
 
 // The sea in motion. Each rhythm counts its own turns, so that changing a period doesn't make the
 // water jump. The tide is low at the start of its turn.

@@ -9,7 +9,7 @@ test "swells add up" {
   swells = [Swell { height: 100, period: 40 }, Swell { height: 200, period: 120 }]
   sea = Sea { swells, tide: Tide { low: 500, high: 500, period: 60 } }
   var waves = Waves(sea)
-  expect sea.swing() == 1_500_000
+  expect sea.reach() == (3_500_000, 6_500_000)
   expect run(edit waves, sea, 1) == 500 + 50 + 50
   expect run(edit waves, sea, 2) == 500 - 50 + 100
 }

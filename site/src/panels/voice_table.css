@@ -1,0 +1,25 @@
+.voices { --background: var(--panel); --card: var(--panel); --border: var(--rule); font-variant-numeric: tabular-nums }
+
+b {
+  display: inline-grid;
+  place-content: center;
+  min-width: 1.4rem;
+  height: 1.4rem;
+  border-radius: 1rem;
+  background: hsl(var(--hue) 85% 76%);
+  color: #161a26;
+}
+
+.asleep { color: var(--mist) }
+
+/* The line under the word shows how much air is moving. */
+.manner { position: relative; display: inline-block; width: 8rem; color: hsl(var(--hue) 85% 80%) }
+
+.manner::after {
+  content: "";
+  position: absolute;
+  inset: auto 0 -2px;
+  border-top: 2px solid;
+  transform: scaleX(var(--strength));
+  transform-origin: left;
+}
