@@ -12,11 +12,14 @@
 
 html, body, main { background: #0b111e }
 
+h2 { margin: 0; font: 500 1.2rem var(--font-heading); white-space: nowrap }
+
 main {
   display: grid;
   grid-template-columns: minmax(0, 1fr);
   gap: 0.9rem;
-  max-width: 96rem;
+  /* This keeps the whole cliff and its tools in a wide, short window. */
+  max-width: clamp(64rem, 175vh, 110rem);
   margin: auto;
   padding: 0.9rem clamp(0.5rem, 2vw, 1.5rem) 3rem;
 }
@@ -30,4 +33,8 @@ main {
   border: 1px solid var(--rule);
   border-radius: 0.75rem;
   background: var(--panel);
+}
+
+@media (width < 60rem) {
+  .stage { grid-template: "cliff" auto "tools" auto "chart" 29rem / minmax(0, 1fr) }
 }

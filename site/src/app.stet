@@ -1,6 +1,7 @@
 import widgets/shortcuts
 import widgets/toasts
 import widgets/tooltips
+import ./panels/guide { Guide }
 import ./panels/masthead { Masthead }
 import ./panels/sea_panel { SeaPanel }
 import ./panels/tide_chart { TideChart }
@@ -25,6 +26,7 @@ view Page() {
     </div>
     <SeaPanel/>
     <VoiceTable/>
+    <Guide/>
     <toasts.ToastList/>
     <tooltips.Tooltips/>
   </main>

@@ -133,3 +133,16 @@ test "the chart's bars and lines stand at their heights" {
   expect drawn_heights(tab, "#waterline") == [(10.0, 10.0)]
   expect drawn_heights(tab, ".pocket") == [(10.0, 12.0), (10.0, 16.0)]
 }
+
+test "the page fits a phone" {
+  tab = open_page()
+  tab.resize(360, 740)
+  expect not tab.overflows_horizontally(css("html"))
+}
+
+test "random use doesn't break the page" {
+  set_time_limit(240s)
+  tab = open_page()
+  tab.set_frame_rate(2)
+  tab.run_random_steps(40)
+}

@@ -5,7 +5,7 @@
 
 .rhythm {
   display: grid;
-  gap: 0.35rem;
+  gap: 0.1rem;
   padding: 0.6rem 0.9rem 0.75rem;
   border: 1px solid var(--rule);
   border-radius: 0.75rem;
@@ -15,11 +15,11 @@
 .add { height: auto; border: 1px dashed #44547a; border-radius: 0.75rem; background: none; color: var(--mist) }
 
 header { display: flex; align-items: center; justify-content: space-between; gap: 0.5rem; height: 2rem }
-h2 { margin: 0; font-size: 1.1rem; font-weight: 500; white-space: nowrap }
 
 svg { flex: 1; min-width: 0; height: 100% }
 path { fill: none; stroke: #46b5bd; stroke-width: 1.3; stroke-linejoin: round }
 circle { fill: var(--foam) }
 
 label { grid-template-columns: 2.8rem minmax(0, 1fr) 3.6rem; align-items: center; color: var(--mist); font-weight: 400 }
+label > * { grid-column: auto }
 .reading { color: var(--foam); font-variant-numeric: tabular-nums; text-align: right; white-space: nowrap }

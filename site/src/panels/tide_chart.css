@@ -18,7 +18,6 @@ header {
   padding: 0.8rem 0.9rem 0;
 }
 
-h2 { margin: 0; font-size: 1.15rem; font-weight: 500 }
 p { margin: 0; font-size: 0.82rem; line-height: 1.35 }
 #tide-now { color: var(--foam) }
 .about, .nobody { color: var(--mist) }
@@ -55,3 +54,7 @@ p { margin: 0; font-size: 0.82rem; line-height: 1.35 }
 /* With many voices there's no room for words. */
 @container (width < 1.3rem) { .bar span { display: none } }
 @container (width < 0.6rem) { .rank b { display: none } }
+
+/* Where the chart fills the window's width, a finger has to be able to scroll past it. */
+@media (width >= 60rem) { #plot { touch-action: none } }
+@media (width < 60rem) { .chart { border-top: 1px solid var(--rule) } }

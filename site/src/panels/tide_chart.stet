@@ -33,8 +33,9 @@ pub view TideChart() {
           "{meters(playback.waves.tide)} and {if playback.waves.is_tide_rising() { "rising" } else { "falling" }}"
         }
       </p>
-      <p class="about">"Who's awake at each height. Drag here to move the tide yourself."</p>
-      if playback.held is not none {
+      if playback.held is none {
+        <p class="about">"Which voices wake where. Press a height to hold the tide there."</p>
+      } else {
         <button class="small" on.click={playback.hold(none)}>"Let the tide run"</button>
       }
     </header>

@@ -11,3 +11,9 @@
 .dab { aspect-ratio: 1; border-radius: 50%; background: currentColor }
 
 #hint { flex: 1 1 20rem; margin: 0; color: var(--mist) }
+
+@media (width < 34rem) {
+  .toolbar { justify-content: space-between }
+  .segmented:first-child { width: 100% }
+  .segmented:first-child button { flex: 1 }
+}

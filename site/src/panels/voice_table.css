@@ -1,4 +1,13 @@
-.voices { --background: var(--panel); --card: var(--panel); --border: var(--rule); font-variant-numeric: tabular-nums }
+.voices {
+  --border: var(--rule);
+  padding: 0.25rem 0.9rem;
+  border: 1px solid var(--rule);
+  border-radius: 0.75rem;
+  background: var(--panel);
+  font-variant-numeric: tabular-nums;
+}
+
+.voices :global(:is(table, thead, tr, th, td)) { background: var(--panel) }
 
 b {
   display: inline-grid;

@@ -38,10 +38,10 @@ pub view VoiceTable() {
     column("voice", "Voice", width: 72, cell_class: "card-top", has_data: false),
     column("state", "Now", width: 190, cell_class: "card-top", has_data: false),
     column("note", "Note", width: 80, has_data: false),
-    column("air", "Pocket", width: 100, has_data: false),
-    column("vent", "Vent", width: 90, has_data: false),
+    column("air", "Pocket", width: 100, cell_class: "wide-only", has_data: false),
+    column("vent", "Vent", width: 90, cell_class: "wide-only", has_data: false),
     column("heights", "Awake from", sortable: false, cell_class: "wrap"),
-    column("notes", "As the water rises", sortable: false, cell_class: "wrap"),
+    column("notes", "As the water rises", sortable: false, cell_class: "wrap wide-only"),
   ]
   live table = data_table.table(@rows, row => "{row.voice}", @columns)
 

@@ -1,0 +1,9 @@
+footer {
+  display: grid;
+  grid-template-columns: repeat(auto-fit, minmax(15rem, 1fr));
+  align-items: start;
+  gap: 1.25rem 2rem;
+  padding: 0.75rem 0.9rem 0;
+}
+
+p { margin: 0.35rem 0 0; color: var(--mist) }
