@@ -83,7 +83,7 @@ fn Synth.next(edit self) -> (F64, F64) {
   }
 
   // A large chord is turned down, so that it doesn't distort.
-  gain = 0.36 / (1.0 + total).sqrt()
+  gain = 0.42 / (1.0 + total).sqrt()
   (echo_left, echo_right) = @echo.next((left + right) * 0.09)
   @stir_surf()
   ((left + echo_left) * gain + @surf_left, (right + echo_right) * gain + @surf_right)

@@ -6,7 +6,7 @@ import ../audio/synth { Cue, Synth }
 import ./playback
 
 pub var is_listening = false
-pub var volume = 80
+pub var volume = 90
 
 live cue = Cue(playback.sounding, playback.surge, F64(@volume) / 100.0)
 
@@ -41,6 +41,7 @@ task play {
     // Fading out avoids a click, and suspending lets the audio thread rest.
     await player.run((edit it) => it.follow(Cue { tones: [], surf: 0.0, volume: 0.0 }))
     await sleep(300ms)
+    await player.run((edit it) => it = Synth(rate))  // No old echo is left for next time.
     await context.suspend() catch _ { return give_up() }
   }
 }
