@@ -1,5 +1,4 @@
 // The air in the vents, the spray above them, and each voice's label.
-import ../rules/grid { Cell, neighbors }
 import ../rules/pitch { name_of }
 import ../rules/tones { Tone }
 import ../rules/vents { Mouth, Vent }
@@ -30,24 +29,18 @@ pub view Blowholes() {
 
 view Draft(vent: Vent, tone: Tone, has_spray: Bool) {
   live last = vent.route[vent.route.size - 1]
-  live outlet = open_cell_beside(@last, vent.mouth.inside)
   live hue = voices.hue(workshop.instrument.voice_at(vent.mouth))
 
   <g class="draft" style.--hue={@hue} class.hooting={tone.manner == :hooting}>
     <path
-      d={shapes.thread([vent.mouth.inside] + vent.route + [@outlet])}
+      d={shapes.thread([vent.mouth.inside] + vent.route + [vent.outlet])}
       stroke-opacity={tone.strength()}
       stroke-dashoffset={-50.0 * air_moved()}
     />
     if has_spray {
-      <Spray from={center_of(@last)} toward={center_of(@outlet)} tone={tone}/>
+      <Spray from={center_of(@last)} toward={center_of(vent.outlet)} tone={tone}/>
     }
   </g>
-}
-
-fn open_cell_beside(end: Cell, inside: Cell) -> Cell {
-  neighbors(end).first_where(cell => cell != inside and workshop.carved.at(cell) == :open)
-    else panic("a vent ends at the open air")
 }
 
 // The air moves as far as the water does, so it runs backward when the sea falls.

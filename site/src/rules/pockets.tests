@@ -46,4 +46,5 @@ test "a crack into another cave is a vent only until that cave is sealed too" {
 test "a vent's route goes from the cave to the open air" {
   [pocket] = find_pockets(Shore(sketch("||#\n#|.\n##.\n...")), 5) else panic("not one pocket")
   expect pocket.vents.map(vent => vent.route) == [[at(12, 6), at(12, 7), at(11, 7)]]
+  expect pocket.vents[0].outlet == at(10, 7)
 }

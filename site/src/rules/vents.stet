@@ -7,7 +7,11 @@ import ./grid { Cell, cell_count, neighbors, touches }
 pub data Mouth { inside: Cell, outside: Cell }
 
 // `route` is the shortest way from the mouth to the open air, and its size is the vent's length.
-pub data Vent { mouth: Mouth, route: List<Cell> }
+// `outlet` is the open cell that it comes out in.
+pub data Vent { mouth: Mouth, route: List<Cell>, outlet: Cell }
+
+// A route that hasn't reached the open air yet.
+data Way { mouth: Mouth, route: List<Cell> }
 
 // Each separate crack is one vent, even if it meets the pocket in several places.
 pub fn find_vents(carved: Cliff, sky: Set<Cell>, pocket: [Cell]) -> List<Vent> {
@@ -47,7 +51,7 @@ fn find_mouths(sky: Set<Cell>, pocket: [Cell]) -> List<Mouth> {
 fn shortest_way(carved: Cliff, sky: Set<Cell>, mouths: [Mouth]) -> Vent {
   claim mouths.has(result.mouth)
 
-  var ways = mouths.map(mouth => Vent { mouth, route: [mouth.outside] })
+  var ways = mouths.map(mouth => Way { mouth, route: [mouth.outside] })
   var seen = Set.of(mouths.map(mouth => mouth.outside))
   while not ways.is_empty() {
     invariant every way in ways { mouths.has(way.mouth) }
@@ -55,9 +59,12 @@ fn shortest_way(carved: Cliff, sky: Set<Cell>, mouths: [Mouth]) -> Vent {
     way = ways.remove(0)
     for next in neighbors(way.route[way.route.size - 1]) {
       if not sky.has(next) or seen.has(next) { continue }
-      if carved.at(next) == :open { return way }
+      if carved.at(next) == :open {
+        return Vent { mouth: way.mouth, route: way.route, outlet: next }
+      }
+
       seen.add(next)
-      ways.push(Vent { mouth: way.mouth, route: way.route + [next] })
+      ways.push(Way { mouth: way.mouth, route: way.route + [next] })
     }
   }
 
