@@ -15,8 +15,8 @@ html, body, main { background: #0b111e }
 h2 { margin: 0; font: 500 1.2rem var(--font-heading); white-space: nowrap }
 
 main {
-  display: grid;
-  grid-template-columns: minmax(0, 1fr);
+  display: flex;
+  flex-direction: column;
   gap: 0.9rem;
   /* This keeps the whole cliff and its tools in a wide, short window. */
   max-width: clamp(64rem, 175vh, 110rem);

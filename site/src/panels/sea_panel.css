@@ -4,8 +4,6 @@
 @media (width < 34rem) { .sea { grid-template-columns: minmax(0, 1fr) } }
 
 .rhythm {
-  display: grid;
-  gap: 0.1rem;
   padding: 0.6rem 0.9rem 0.75rem;
   border: 1px solid var(--rule);
   border-radius: 0.75rem;
@@ -16,7 +14,7 @@
 
 header { display: flex; align-items: center; justify-content: space-between; gap: 0.5rem; height: 2rem }
 
-svg { flex: 1; min-width: 0; height: 100% }
+svg { flex: 1; min-width: 0; height: 2rem }
 path { fill: none; stroke: #46b5bd; stroke-width: 1.3; stroke-linejoin: round }
 circle { fill: var(--foam) }
 
