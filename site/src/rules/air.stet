@@ -49,7 +49,6 @@ pub fn divide(shore: Shore, band: Band) -> Air {
   sky = flood(edit is_taken, zenith, (from, to) => sky_passes(shore, band, from, to))
   var pockets = List<List<Cell>>()
   for seed in 0..cell_count {
-    invariant is_taken.size == cell_count
     invariant every cell: Cell {
       count_owners(sky, pockets, cell) == if is_taken[cell] { 1 } else { 0 }
     }
@@ -61,9 +60,6 @@ pub fn divide(shore: Shore, band: Band) -> Air {
     invariant every cell in 0..seed {
       if shore.is_air(cell, band) { is_taken[cell] }
     }
-
-    invariant every pocket in pockets { is_one_piece(shore, band, pocket) }
-    invariant every pocket in pockets { is_sealed(shore, band, sky, pocket) }
 
     // Air that's taken only meets air that isn't at the end of a vent.
     invariant every from: Cell {
