@@ -16,7 +16,7 @@ pub view Masthead() {
     <div class="choices">
       <select aria-label="Coast" value={workshop.place} on.change={workshop.open(value)}>
         for preset in Preset.all {
-          if preset != :shared or shelf.has_shared {
+          if preset != :shared or shelf.has_shared or workshop.place == :shared {
             <option value={preset.name}>{preset.label}</option>
           }
         }

@@ -1,4 +1,5 @@
 import test_tabs
+import ../coasts/presets { Preset }
 import ../gestures { carving, open_page, stroke }
 
 with test_tabs
@@ -30,4 +31,17 @@ test "a broken link says so, and changes nothing" {
   tab = open_page(address: "/#fog.300-850-120.50-70_70-43.23")
   expect tab.is_visible("That link doesn't hold a whole coast. It may have been cut short.")
   expect tab.value("Swell 1 height") == "130"
+}
+
+test "a link to an untouched bare cliff still shows as the shared coast" {
+  tab = open_page(address: "/#{Preset.bare.coast().code()}")
+  expect tab.value("Coast") == "shared"
+}
+
+test "Undo brings back the coast that a second link replaced" {
+  tab = open_page(address: "/#fog.300-850-120.50-70_70-43.2304r")
+  tab.visit("/#fog.300-850-120.90-70_70-43.2304r")
+  expect tab.value("Swell 1 height") == "90"
+  tab.click("Undo")
+  expect tab.value("Swell 1 height") == "50"
 }
