@@ -146,3 +146,13 @@ test "random use doesn't break the page" {
   tab.set_frame_rate(2)
   tab.run_random_steps(40)
 }
+
+test "a pit in a tunnel's floor is drawn as a pool, and a closed one isn't" {
+  tab = open_page()
+  tab.type("Coast", "Bare cliff")
+  tab.click("Small brush")
+  stroke(tab, [(9, 8), (20, 8), (20, 7)])
+  stroke(tab, [(30, 7)])
+  expect tab.attribute(css(".pools"), "d") == "M196 279h18v12H196z"
+  expect tab.attribute(css(".trapped"), "d") == "M296 279h18v12H296z"
+}

@@ -36,3 +36,10 @@ test "a calm sea is drawn flat at its height and is silent, until a swell comes"
   wait(1s)
   expect tab.count(css(".sounding")) == 4
 }
+
+test "each card draws its own swell" {
+  tab = open_page()
+  tab.type("Swell 2 height", "10")
+  lines = tab.bounding_boxes(css(".rhythm header > svg path"))
+  expect lines.size == 3 and lines[0].height > lines[2].height > lines[1].height
+}
