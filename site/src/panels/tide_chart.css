@@ -21,7 +21,7 @@ header {
 p { margin: 0; font-size: 0.82rem; line-height: 1.35 }
 #tide-now { color: var(--foam) }
 .about, .nobody { color: var(--mist) }
-.nobody { position: absolute; inset: 60% 0 auto; text-align: center }
+.nobody { position: absolute; inset: 38% 0 auto; text-align: center }
 
 #plot { position: absolute; inset: 0; cursor: ns-resize; user-select: none; outline-offset: -3px }
 #plot > *, .rank > * { position: absolute }
