@@ -105,6 +105,12 @@ test "the table, the labels and the chart agree with sums done by hand as a pock
   tab.press_in(css("#plot"), "down")
   wait(200ms)
   expect table_column(tab, 2) == ["Drowned", "Breathing"] and tab.texts(css(".note")) == ["D5"]
+
+  // It settles at 1.7 m³ and 615 Hz, and the minor scale has no D.
+  tab.type("Tuning", "Dusk (minor pentatonic)")
+  wait(300ms)
+  expect tab.texts(css(".note")) == ["C5"] and table_column(tab, 3) == ["–", "C5"]
+  expect table_column(tab, 7)[0] == "G3 B♭3 C4 G5 E♭6"
 }
 
 // The heights of each match's bottom and top, in half meters on the cliff's own scale.
@@ -155,4 +161,7 @@ test "a pit in a tunnel's floor is drawn as a pool, and a closed one isn't" {
   stroke(tab, [(30, 7)])
   expect tab.attribute(css(".pools"), "d") == "M196 279h18v12H196z"
   expect tab.attribute(css(".trapped"), "d") == "M296 279h18v12H296z"
+
+  // The sea is drawn as far as the tunnel's end.
+  expect (tab.attribute(css("#tidal path"), "d") else "").contains("M-4 269h218v12")
 }
