@@ -61,9 +61,13 @@ pub fn Pipe.release(edit self) { (@hoot.target, @breath.target) = (0.0, 0.0) }
 pub fn Pipe.is_blown(self) -> Bool { @breath.target > 0.0 }
 pub fn Pipe.loudness(self) -> F64 { @hoot.value + @breath.value }
 
+// A slide closes its gap in hertz, and a deep note is out of tune by very few of those. This is
+// quick enough to get from the highest note to the lowest in a tenth of a second.
+const slide_rate = 90.0
+
 // `seconds` is the length of one sample.
 pub fn Pipe.next(edit self, hiss: F64, seconds: F64) -> F64 {
-  frequency = @frequency.step(45.0 * seconds)
+  frequency = @frequency.step(slide_rate * seconds)
   @turn = (@turn + frequency * seconds) % 1.0
 
   // Deep chambers are slower to speak.

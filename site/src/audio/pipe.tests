@@ -1,0 +1,44 @@
+import ../rules/pitch { Note }
+
+fn hoot(note: Note) -> Tone {
+  Tone { mouth: Mouth { inside: 36, outside: 100 }, note, manner: :hooting, flow: 2_000_000 }
+}
+
+// Plays a pipe with no hiss, and times the wave that's under way after so many seconds. The result
+// is a note's number, with a fraction.
+fn pitch_after(edit playing: Pipe, seconds: F64, rate: F64) -> F64 {
+  var time = 0.0, last = 0.0, began = 0.0
+  while time < 1.0 {
+    sample = playing.next(0.0, 1.0 / rate)
+    if last < 0.0 <= sample {
+      crossing = time - sample / (sample - last) / rate
+      if crossing > seconds { return 69.0 - 12.0 * (440.0 * (crossing - began)).log2() }
+      began = crossing
+    }
+
+    (time, last) = (time + 1.0 / rate, sample)
+  }
+
+  panic("the pipe is silent")
+}
+
+test "a new pipe starts on its note" {
+  for note in 36..=88 {
+    var playing = Pipe(hoot(note))
+    expect (pitch_after(edit playing, 0.02, 48_000.0) - F64(note)).abs() < 0.01
+  }
+}
+
+test "after a tenth of a second, even the longest slide is within a tenth of a semitone" {
+  (from, to) = each((88, 36), (36, 88), (79, 62), (62, 79), (37, 36))
+  rate = each(22_050.0, 48_000.0, 96_000.0)
+  var playing = Pipe(hoot(from))
+  playing.blow(hoot(to))
+  expect (pitch_after(edit playing, 0.1, rate) - F64(to)).abs() < 0.1
+}
+
+test "a slide isn't a jump" {
+  var playing = Pipe(hoot(72))
+  playing.blow(hoot(84))
+  expect 73.0 < pitch_after(edit playing, 0.01, 48_000.0) < 83.0
+}
