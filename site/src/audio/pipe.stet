@@ -37,8 +37,15 @@ pub type Pipe {
   band_pass: F64 = 0.0,
 }
 
+// It's this tone's own pipe, and is at its note or on the way there.
+pub spec fn Pipe.is_tuned_to(self, tone: Tone) -> Bool {
+  @mouth == tone.mouth and identical(@frequency.target, hertz(tone.note))
+}
+
 // A vent is heard from the side that it's seen on.
 pub fn Pipe.new(tone: Tone) -> Pipe {
+  claim result.is_tuned_to(tone)
+
   angle = pi / 2.0 * (0.05 + 0.8 * F64(column_of(tone.mouth.outside)) / F64(columns))
   frequency = Glide { value: hertz(tone.note) }
   var made = Pipe { mouth: tone.mouth, left: angle.cos(), right: angle.sin(), frequency }
@@ -47,6 +54,9 @@ pub fn Pipe.new(tone: Tone) -> Pipe {
 }
 
 pub fn Pipe.blow(edit self, tone: Tone) {
+  proved require tone.mouth == @mouth
+  claim @is_tuned_to(tone)
+
   // High notes are played softer, because the ear finds them louder.
   loudness = tone.strength() * (130.0 / hertz(tone.note)).pow(0.3)
   @frequency.target = hertz(tone.note)

@@ -15,6 +15,14 @@ const cue_seconds = 0.5
 pub data Cue { tones: List<Tone>, surf: F64, volume: F64 }
 
 pub fn Cue.new(sounding: [Tone], surge: Surge, volume: F64) -> Cue {
+  // It makes up no tone, and only leaves one out for 16 that are at least as strong.
+  claim result.tones.size == min(sounding.size, 16)
+  claim every tone in result.tones { sounding.has(tone) }
+  claim every tone in sounding {
+    result.tones.has(tone)
+      or (result.tones.size == 16 and result.tones.all(kept => kept.flow >= tone.flow))
+  }
+
   var strongest = sounding.sorted_by(tone => -tone.flow)
   strongest.truncate(most_tones)
   speed = F64(surge.to - surge.from) / F64(meter) * 1000.0 / F64(surge.milliseconds)
@@ -35,10 +43,19 @@ pub type Synth {
   volume: Glide = Glide {},
   cue_age: F64 = 0.0,
 }
+  // No voice is ever played twice over.
+  claim @pipes.all_distinct(playing => playing.mouth)
 
 pub fn Synth.new(rate: F64) -> Synth { Synth { sample_seconds: 1.0 / rate, echo: Echo(rate) } }
 
 pub fn Synth.follow(edit self, cue: Cue) {
+  // A pipe is only blown for a tone of this cue that has the same mouth, and at that tone's note.
+  claim every playing in @pipes {
+    if playing.is_blown() {
+      any tone in cue.tones { playing.is_tuned_to(tone) }
+    }
+  }
+
   @release()
   for tone in cue.tones {
     if @pipes.find_where(playing => playing.mouth == tone.mouth) is some(at) {

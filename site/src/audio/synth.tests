@@ -1,4 +1,5 @@
 import math { tau }
+import random
 import ../rules/pitch { Note, hertz }
 import ../rules/tones { Manner }
 import ../rules/vents { Mouth }
@@ -81,4 +82,55 @@ test "of a crowd of vents the strongest play, and they don't clip" {
   expect crowd.tones.map(it => it.note).min() == 70 and crowd.tones.size == 16
   var player = Synth(F64(rate))
   expect 0.1 < peak(play(edit player, crowd)) < 0.9
+}
+
+// The notes that stand out in a block. A hoot's overtones and its rush of air are much weaker.
+fn notes_in(block: [F32]) -> List<Int> {
+  List.filled_by(53, i => Int(36 + i)).filter(note => amount_of(note, block) > 0.04)
+}
+
+test "two voices are both heard, even if their mouths share a cell" {
+  first = Tone { ..tone(60), mouth: Mouth { inside: 99, outside: 100 } }
+  beside = each(Mouth { inside: 101, outside: 100 }, Mouth { inside: 99, outside: 98 })
+  second = Tone { ..tone(64), mouth: beside }
+  var player = Synth(F64(rate))
+  expect notes_in(play(edit player, cue([first, second]))) == [60, 64]
+  expect notes_in(play(edit player, cue([second]))) == [64]
+}
+
+test "each cue's tones get a pipe apiece, however many older ones are dying away" (seed: u32) {
+  var generator = random.new(seed), player = Synth(F64(rate))
+  for _ in 0..8 {
+    // The mouths come in pairs, on the two sides of one cell.
+    var crowd = List.filled_by(40, i => Tone {
+      ..tone(36 + generator.below(53), flow: 1 + generator.below(9_000_000)),
+      mouth: Mouth { inside: i / 2 + i % 2 * 128, outside: i / 2 + 64 },
+    })
+
+    generator.shuffle(edit crowd)
+    crowd.truncate(generator.below(17))
+    player.follow(cue(crowd))
+    blown = player.pipes.filter(playing => playing.is_blown()).map(playing => playing.mouth)
+    expect blown.size == crowd.size and crowd.all(it => blown.has(it.mouth))
+    expect player.pipes.size <= 24
+
+    var block = List.filled(64, F32(0.0))
+    player.fill(edit block)
+  }
+}
+
+test "turning the volume up makes it louder" {
+  peaks = [0.1, 0.5, 0.9, 1.0].map(volume => {
+    var player = Synth(F64(rate))
+    peak(play(edit player, cue([tone(60)], volume: volume)))
+  })
+
+  expect 0.0 < peaks[0] < peaks[1] < peaks[2] < peaks[3]
+}
+
+test "moving water with no voice makes a quiet surf, and no note" {
+  (from, to) = each((0, meter), (meter, 0))
+  var player = Synth(F64(rate))
+  block = play(edit player, Cue([], Surge { from, to, milliseconds: 1000 }, 1.0))
+  expect 0.01 < peak(block) < 0.1 and notes_in(block) == []
 }
