@@ -1,80 +1,139 @@
 // Compares the organ with a slow, plain model, which shares none of its searches.
-import random
 import ./cliff { Ground }
-import ./sketches { at }
+import ./sketches { at, honeycomb, warren }
 
-// Generated caves are dug in this corner, at the foot of the cliff's face.
-const model_columns = 20
-const model_rows = 14
+// A column and a row.
+type Place = (Int, Int)
+
+fn cell_of(place: Place) -> Int { at(place.0, place.1) }
+fn ground(carved: Cliff, place: Place) -> Ground { carved.at(cell_of(place)) }
+
+fn beside(place: Place) -> List<Place> {
+  (x, y) = place
+  [(x + 1, y), (x - 1, y), (x, y + 1), (x, y - 1)]
+}
+
+// The model only looks at this much of the grid, from its bottom left corner.
+data Corner { columns: Int, rows: Int }
 
 // Spreads marks to the cells beside them until nothing changes.
-fn spread(start: (Int, Int), can_step: fn((Int, Int), (Int, Int)) -> Bool) -> Set<(Int, Int)> {
-  var marked = Set.of([start])
-  loop {
-    before = marked.keys()
-    for (x, y) in before {
-      for next in [(x + 1, y), (x - 1, y), (x, y + 1), (x, y - 1)] {
-        is_inside = 0 <= next.0 < model_columns and 0 <= next.1 < model_rows
-        if is_inside and not marked.has(next) and can_step((x, y), next) { marked.add(next) }
-      }
-    }
-
-    if marked.size == before.size { return marked }
-  }
-}
-
-fn ground(carved: Cliff, place: (Int, Int)) -> Ground { carved.at(at(place.0, place.1)) }
-
-fn sea_up_to(carved: Cliff, row: Int) -> Set<(Int, Int)> {
-  spread((0, 0), (_, to) => to.1 <= row and ground(carved, to) != :rock)
-}
-
-// Each pocket's cells, how many of them the surface is in, and whether it has a vent.
-fn model(carved: Cliff, band: Band) -> List<(List<Int>, Int, Bool)> {
-  seas = List.filled_by(model_rows, row => sea_up_to(carved, row))
-  water = Set.of(
-    seas[model_rows - 1].keys().filter(place => place.1 < band or not seas[place.1].has(place))
-  )
-  air = Set.of(
-    spread((0, 0), (_, _) => true)
-      .keys()
-      .filter(place => ground(carved, place) != :rock and not water.has(place))
-  )
-  open_air = spread((0, model_rows - 1), (_, to) => air.has(to) and ground(carved, to) == :open)
-  sky = spread(
-    (0, model_rows - 1),
-    (_, to) => open_air.has(to) or (air.has(to) and ground(carved, to) == :vent),
-  )
-
-  var found = List<(List<Int>, Int, Bool)>()
-  for seed in air {
-    if sky.has(seed) or found.any(pocket => pocket.0.has(at(seed.0, seed.1))) { continue }
-    pocket = spread(seed, (_, to) => air.has(to) and not sky.has(to)).keys()
-    found.push(
-      (
-        pocket.map(place => Int(at(place.0, place.1))).sorted(),
-        pocket.count(place => place.1 == band and seas[band].has(place)),
-        spread(seed, (_, to) => air.has(to)).has((0, model_rows - 1)),
-      )
-    )
-  }
-
-  found.sorted()
-}
-
-test "pockets, their water and their vents match the model" (seed: u32) {
-  var generator = random.new(seed), carved = Cliff()
-  grounds: List<Ground> = [:rock, :rock, :rock, :open, :open, :open, :vent, :vent]
-  for column in 11..19 {
-    for row in 1..11 {
-      carved.carve(at(column, row), grounds[generator.below(grounds.size)])
+fn Corner.spread(self, start: Place, can_enter: fn(Place) -> Bool) -> Set<Place> {
+  var marked = Set.of([start]), waiting: List<Place> = [start]
+  while waiting.pop() is some(place) {
+    for next in beside(place) {
+      is_inside = 0 <= next.0 < @columns and 0 <= next.1 < @rows
+      if not is_inside or marked.has(next) or not can_enter(next) { continue }
+      marked.add(next)
+      waiting.push(next)
     }
   }
 
-  band: Band = 2 + generator.below(9)
-  found = Organ(carved).pockets(band).map(pocket => {
-    (pocket.cells.map(cell => Int(cell)).sorted(), Int(pocket.surface), not pocket.vents.is_empty())
+  marked
+}
+
+// Counts the cells from each part of a crack to the open air. It works inward, a ring at a time.
+fn depths_in(crack: [Place], open_air: Set<Place>) -> Map<Place, Int> {
+  var depths = Map<Place, Int>(), depth = 1
+  var ring = crack.filter(place => beside(place).any(next => open_air.has(next)))
+  while not ring.is_empty() {
+    for place in ring { depths[place] = depth }
+    around = Set.of(ring.flat_map(beside))
+    ring = crack.filter(place => around.has(place) and not depths.has(place))
+    depth += 1
+  }
+
+  depths
+}
+
+data PlainVent { length: Int, outside: Int, inside: Int }
+data PlainPocket { cells: List<Int>, surface: Int, vents: List<PlainVent> }
+PlainVent is Ordered
+PlainPocket is Ordered
+
+// A crack's vent starts where it's shortest, and of two such places, at the higher.
+fn vent_through(depths: Map<Place, Int>, pocket: [Place]) -> PlainVent? {
+  var choices = List<PlainVent>()
+  for inside in pocket {
+    for outside in beside(inside) {
+      length = depths.get(outside) else continue
+      choices.push(PlainVent { length, outside: cell_of(outside), inside: cell_of(inside) })
+    }
+  }
+
+  choices.min_by(vent => (vent.length, -vent.outside, -vent.inside))
+}
+
+fn Corner.pieces(self, places: [Place]) -> List<List<Place>> {
+  var left = Set.of(places), found = List<List<Place>>()
+  for seed in places {
+    if not left.has(seed) { continue }
+    piece = @spread(seed, place => left.has(place)).keys()
+    for place in piece { left.swap_remove(place) }
+    found.push(piece)
+  }
+
+  found
+}
+
+// The pockets in each band that's below the corner's top row.
+fn Corner.model(self, carved: Cliff) -> List<List<PlainPocket>> {
+  seas = List.filled_by(min(@rows - 1, 24), row => {
+    @spread((0, 0), place => place.1 <= row and ground(carved, place) != :rock)
   })
 
-  expect found.sorted() == model(carved, band)
+  hollows = @spread((0, 0), _ => true).keys().filter(place => ground(carved, place) != :rock)
+  top = (0, @rows - 1)
+
+  List.filled_by(seas.size, band => {
+    air = Set.of(hollows.filter(place => {
+      not seas[seas.size - 1].has(place) or (place.1 >= band and seas[place.1].has(place))
+    }))
+
+    open_air = @spread(top, place => air.has(place) and ground(carved, place) == :open)
+    sky = @spread(
+      top,
+      place => open_air.has(place) or (air.has(place) and ground(carved, place) == :vent),
+    )
+    cracks = @pieces(sky.keys().filter(place => not open_air.has(place)))
+      .map(crack => depths_in(crack, open_air))
+    @pieces(air.keys().filter(place => not sky.has(place)))
+      .map(pocket => PlainPocket {
+        cells: pocket.map(cell_of).sorted(),
+        surface: pocket.count(place => place.1 == band and seas[band].has(place)),
+        vents: cracks.filter_map(depths => vent_through(depths, pocket)).sorted(),
+      })
+      .sorted()
+  })
+}
+
+fn plain(pocket: Pocket) -> PlainPocket {
+  PlainPocket {
+    cells: pocket.cells.map(cell => Int(cell)).sorted(),
+    surface: pocket.surface,
+    vents: pocket.vents
+      .map(vent => PlainVent {
+        length: vent.route.size,
+        outside: vent.mouth.outside,
+        inside: vent.mouth.inside,
+      })
+      .sorted(),
+  }
+}
+
+test "a honeycomb's pockets, water and vents match the model" (seed: u32) {
+  carved = honeycomb(seed)
+  instrument = Organ(carved)
+  expected = Corner { columns: 20, rows: 14 }.model(carved)
+  for band in 0..13 {
+    expect instrument.pockets(band).map(plain).sorted() == expected[band]
+  }
+}
+
+test "a warren's pockets, water and vents match the model at every height" (seed: u32) {
+  carved = warren(seed)
+  instrument = Organ(carved)
+  expected = Corner { columns: 64, rows: 36 }.model(carved)
+  for band in 0..24 {
+    expect instrument.pockets(band).map(plain).sorted() == expected[band]
+  }
 }
