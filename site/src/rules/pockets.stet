@@ -1,7 +1,7 @@
 // The pockets of sealed air at one height of the sea.
 import ./air
 import ./grid { Cell, touches }
-import ./vents { Vent, find_vents }
+import ./vents { Vent, find_vents, has_no_shorter_way, is_way_out, misses_no_way }
 import ./water { Band, Level, Shore, cell_height }
 
 // The caves go 2 m back into the picture, so a cell has 1 m² of floor, and each micrometer that the
@@ -33,6 +33,22 @@ pub fn find_pockets(shore: Shore, band: Band) -> List<Pocket> {
         and divided.sky.has(vent.mouth.outside)
     }
   }
+
+  // Each vent is an unbroken crack to the open air, and is the shortest from its mouth.
+  spec open_sky = Set.of(divided.sky)
+  claim every pocket in result {
+    every vent in pocket.vents {
+      is_way_out(shore.cliff, open_sky, vent)
+        and has_no_shorter_way(shore.cliff, open_sky, vent.mouth, vent.route.size)
+    }
+  }
+
+  // A pocket that has a way out does get a vent, and gets none twice.
+  claim every pocket in result {
+    misses_no_way(shore.cliff, open_sky, pocket.cells, pocket.vents)
+  }
+
+  claim every pocket in result { pocket.vents.all_distinct(vent => vent.mouth) }
 
   found = air.divide(shore, band)
   sky = Set.of(found.sky)
