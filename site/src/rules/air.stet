@@ -17,6 +17,14 @@ spec fn count_owners(sky: [Cell], pockets: [List<Cell>], cell: Cell) -> Int {
   pockets.count(pocket => pocket.has(cell)) + (if sky.has(cell) { 1 } else { 0 })
 }
 
+spec fn spreads_no_further(shore: Shore, band: Band, sky: [Cell]) -> Bool {
+  every from in sky {
+    every to: Cell {
+      if touches(from, to) and sky_passes(shore, band, from, to) { sky.has(to) }
+    }
+  }
+}
+
 spec fn is_one_piece(shore: Shore, band: Band, pocket: [Cell]) -> Bool {
   pocket.size > 0
     and pocket.all_distinct(cell => cell)
@@ -42,6 +50,7 @@ pub fn divide(shore: Shore, band: Band) -> Air {
 
   claim result.sky.first() == zenith
   claim is_connected(result.sky, (from, to) => sky_passes(shore, band, from, to))
+  claim spreads_no_further(shore, band, result.sky)
   claim every pocket in result.pockets { is_one_piece(shore, band, pocket) }
   claim every pocket in result.pockets { is_sealed(shore, band, result.sky, pocket) }
 
@@ -75,4 +84,40 @@ pub fn divide(shore: Shore, band: Band) -> Air {
   }
 
   Air { sky, pockets }
+}
+
+// Rising water never lets the sky in anywhere new.
+pub proof fn sky_only_shrinks(shore: Shore, low: Band, high: Band) {
+  require low <= high
+
+  spec before = divide(shore, low).sky
+  spec after = divide(shore, high).sky
+  claim every cell in after { before.has(cell) }
+
+  first_cells_were_sky(shore, low, high, before, after, after.size)
+}
+
+// The sky came to each cell from an earlier one, by a step that it can take at lower water too.
+proof fn first_cells_were_sky(
+  shore: Shore,
+  low: Band,
+  high: Band,
+  before: [Cell],
+  after: [Cell],
+  count: Size,
+) {
+  require low <= high and count <= after.size
+  require before.has(zenith) and spreads_no_further(shore, low, before)
+  require after.first() == zenith
+  require is_connected(after, (from, to) => sky_passes(shore, high, from, to))
+  claim every i in 0..count { before.has(after[i]) }
+
+  if count > 1 {
+    first_cells_were_sky(shore, low, high, before, after, count - 1)
+    prove any j in 0..count - 1 {
+      touches(after[j], after[count - 1]) and sky_passes(shore, high, after[j], after[count - 1])
+    }
+
+    prove before.has(after[count - 1])
+  }
 }

@@ -10,9 +10,12 @@ pub const cubic_meter = 1_000_000
 
 // `surface` counts the cells in which the sea's surface is moving.
 pub data Pocket { cells: List<Cell>, band: Band, surface: Size, vents: List<Vent> }
+  where surface <= cells.size
 
 // A pocket only lasts through its own band, so a level outside that counts as the nearest edge.
 pub fn Pocket.volume(self, level: Level) -> Int {
+  claim result >= 0
+
   depth = (level - @band * cell_height).clamp(0, cell_height)
   @cells.size * cell_height - @surface * depth
 }
@@ -58,4 +61,40 @@ pub fn find_pockets(shore: Shore, band: Band) -> List<Pocket> {
     surface: cells.count(cell => shore.is_surface(cell, band)),
     vents: find_vents(shore.cliff, sky, cells),
   })
+}
+
+// Whether this is still a way to the open air when the sea is in this band.
+pub spec fn is_open_in(shore: Shore, band: Band, vent: Vent) -> Bool {
+  is_way_out(shore.cliff, Set.of(air.divide(shore, band).sky), vent)
+}
+
+pub spec fn has_vent(shore: Shore, pocket: Pocket, vent: Vent) -> Bool {
+  find_pockets(shore, pocket.band).has(pocket) and pocket.vents.has(vent)
+}
+
+// The vent from one mouth only gets longer when the sea rises and closes the shorter way.
+pub proof fn only_the_sea_lengthens(
+  shore: Shore,
+  first: Pocket,
+  short: Vent,
+  second: Pocket,
+  long: Vent,
+) {
+  require has_vent(shore, first, short) and has_vent(shore, second, long)
+  require short.mouth == long.mouth and short.route.size < long.route.size
+  claim first.band < second.band and not is_open_in(shore, second.band, short)
+
+  prove is_open_in(shore, first.band, short)
+  prove not is_open_in(shore, second.band, short)
+
+  if second.band <= first.band { stays_open_lower(shore, second.band, first.band, short) }
+}
+
+proof fn stays_open_lower(shore: Shore, low: Band, high: Band, vent: Vent) {
+  require low <= high and is_open_in(shore, high, vent)
+  require Set.of(air.divide(shore, low).sky) returns _
+    and Set.of(air.divide(shore, high).sky) returns _
+  claim is_open_in(shore, low, vent)
+
+  air.sky_only_shrinks(shore, low, high)
 }

@@ -1,8 +1,8 @@
 // What sounds when the water moves.
 import ./pitch { Note, Tuning, note_for }
-import ./pockets { Pocket, cubic_meter }
+import ./pockets { Pocket, cubic_meter, has_vent, is_open_in }
 import ./vents { Mouth, Vent }
-import ./water { Level }
+import ./water { Level, Shore }
 
 // One move of the sea's surface.
 pub data Surge { from: Level, to: Level, milliseconds: Int } where milliseconds > 0
@@ -62,3 +62,34 @@ fn tone_through(vent: Vent, pocket: Pocket, surge: Surge, tuning: Tuning) -> Ton
 
 // From 0 for no air to nearly 1 for a gale.
 pub fn Tone.strength(self) -> F64 { F64(@flow) / F64(@flow + cubic_meter) }
+
+// A pocket and one of its vents, with the water at some level.
+pub spec data Sounding { pocket: Pocket, vent: Vent, level: Level }
+
+// One voice's larger pocket sounds higher only as a finger hole does. When the pocket is smaller
+// the sea stands higher, and has closed the larger one's way out, which leaves a longer way.
+pub proof fn higher_only_by_a_finger_hole(
+  shore: Shore,
+  large: Sounding,
+  small: Sounding,
+  tuning: Tuning,
+) {
+  require has_vent(shore, large.pocket, large.vent) and has_vent(shore, small.pocket, small.vent)
+  require large.vent.mouth == small.vent.mouth
+
+  spec more = large.pocket.volume(large.level)
+  spec less = small.pocket.volume(small.level)
+  claim if more >= less
+      and note_for(more, large.vent.route.size, tuning)
+        > note_for(less, small.vent.route.size, tuning) {
+    small.pocket.band > large.pocket.band
+      and not is_open_in(shore, small.pocket.band, large.vent)
+      and small.vent.route.size > large.vent.route.size
+  }
+
+  if large.vent.route.size < small.vent.route.size {
+    pockets.only_the_sea_lengthens(shore, large.pocket, large.vent, small.pocket, small.vent)
+  } else if more >= less {
+    prove more * (large.vent.route.size + 2) >= less * (small.vent.route.size + 2)
+  }
+}

@@ -1,5 +1,6 @@
+import ./cliff { Cliff }
 import ./organ { Organ }
-import ./sketches { sketch }
+import ./sketches { at, drag, sketch }
 
 // A chamber with 3 m² of floor, which is sealed at 2.5 m and has a vent that's 2 cells long.
 const chamber = """
@@ -57,4 +58,22 @@ test "two vents share a pocket's air, and the longer is deeper" {
 
   // There is 7 m³ of air. The upper crack runs along the roof, so only 3 cells of it count.
   expect heard(two_vents, 2_700_000, 2_500_000) == ["breathing B4 400000", "breathing D♭5 400000"]
+}
+
+test "a voice drops as its pocket shrinks, when the sea closes its finger hole" {
+  var carved = Cliff()
+  drag(edit carved, [(8, 4), (17, 4), (17, 18)], 3, :open)
+  drag(edit carved, [(17, 14), (14, 14), (14, 12), (8, 12)], 1, :vent)
+  drag(edit carved, [(14, 14), (14, 33)], 1, :vent)
+  instrument = Organ(carved)
+
+  // The way out of the cliff's face is in row 12, which the sea covers at 6.5 m.
+  (level, volume, length, outlet, name) =
+    each((6_300_000, 10_100_000, 6, at(11, 12), "E4"), (6_600_000, 9_200_000, 12, at(13, 24), "C4"))
+  [pocket] = instrument.pockets(water.band_of(level)) else panic("not one pocket")
+  expect pocket.volume(level) == volume
+  expect pocket.vents.map(vent => (Int(vent.route.size), vent.outlet)) == [(length, outlet)]
+  sounding = tones_of([pocket], Surge { from: level - 1000, to: level, milliseconds: 16 }, :fair)
+  expect sounding.map(tone => tone.mouth) == instrument.voices
+  expect pitch.name_of(sounding[0].note) == name
 }
