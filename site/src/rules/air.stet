@@ -25,6 +25,14 @@ spec fn spreads_no_further(shore: Shore, band: Band, sky: [Cell]) -> Bool {
   }
 }
 
+spec fn are_apart(pockets: [List<Cell>]) -> Bool {
+  every later in 0..pockets.size {
+    every earlier in 0..later {
+      every cell in pockets[earlier] { not pockets[later].has(cell) }
+    }
+  }
+}
+
 spec fn is_one_piece(shore: Shore, band: Band, pocket: [Cell]) -> Bool {
   pocket.size > 0
     and pocket.all_distinct(cell => cell)
@@ -48,6 +56,7 @@ pub fn divide(shore: Shore, band: Band) -> Air {
     count_owners(result.sky, result.pockets, cell) == if shore.is_air(cell, band) { 1 } else { 0 }
   }
 
+  claim are_apart(result.pockets)
   claim result.sky.first() == zenith
   claim is_connected(result.sky, (from, to) => sky_passes(shore, band, from, to))
   claim spreads_no_further(shore, band, result.sky)
@@ -68,6 +77,11 @@ pub fn divide(shore: Shore, band: Band) -> Air {
 
     invariant every cell in 0..seed {
       if shore.is_air(cell, band) { is_taken[cell] }
+    }
+
+    invariant are_apart(pockets)
+    invariant every pocket in pockets {
+      every cell in pocket { is_taken[cell] }
     }
 
     // Air that's taken only meets air that isn't at the end of a vent.

@@ -2,7 +2,7 @@
 // each change to the cliff, so that a frame only has to look its pockets up.
 import ./cliff { Cliff }
 import ./grid { column_of }
-import ./pockets { Pocket, find_pockets }
+import ./pockets { Pocket, find_pockets, share_no_mouth }
 import ./vents { Mouth }
 import ./water { Band, Shore, band_count }
 
@@ -12,8 +12,27 @@ pub type Organ {
   layers: List<List<Pocket>>,
   pub readonly voices: List<Mouth>,
 } where layers.size == band_count
+  claim every band: Band { share_no_mouth(@layers[band]) }
+  claim every band: Band {
+    every pocket in @layers[band] { pocket.band == band }
+  }
+  claim are_voices_of(@layers, @voices)
+
+spec fn opens_at(layer: [Pocket], mouth: Mouth) -> Bool {
+  any pocket in layer {
+    any vent in pocket.vents { vent.mouth == mouth }
+  }
+}
+
+// Every vent's mouth is listed once, and nothing else is.
+spec fn are_voices_of(layers: [List<Pocket>], voices: [Mouth]) -> Bool {
+  voices.all_distinct(mouth => mouth) and every mouth: Mouth {
+    voices.has(mouth) == any layer in layers { opens_at(layer, mouth) }
+  }
+}
 
 pub fn Organ.new(take carved: Cliff) -> Organ {
+  claim result.shore.cliff == old carved
   claim every band: Band { result.pockets(band) == find_pockets(result.shore, band) }
 
   shore = Shore(carved)
@@ -30,12 +49,17 @@ pub fn Organ.voice_at(self, mouth: Mouth) -> Size {
 }
 
 fn list_voices(layers: [List<Pocket>]) -> List<Mouth> {
-  var mouths = Set<Mouth>()
-  for layer in layers {
-    for pocket in layer {
-      for vent in pocket.vents { mouths.add(vent.mouth) }
-    }
+  claim are_voices_of(layers, result)
+  claim every i in 1..result.size {
+    column_of(result[i - 1].outside) <= column_of(result[i].outside)
   }
 
+  mouths = Set.of(layers.flat_map(layer => mouths_of(layer)))
   mouths.keys().sorted_by(mouth => (column_of(mouth.outside), mouth.outside, mouth.inside))
+}
+
+fn mouths_of(layer: [Pocket]) -> List<Mouth> {
+  claim every mouth: Mouth { result.has(mouth) == opens_at(layer, mouth) }
+
+  layer.flat_map(pocket => pocket.vents.map(vent => vent.mouth))
 }

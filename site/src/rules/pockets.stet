@@ -20,6 +20,17 @@ pub fn Pocket.volume(self, level: Level) -> Int {
   @cells.size * cell_height - @surface * depth
 }
 
+// No mouth belongs to two vents, whether of one pocket or of two.
+pub spec fn share_no_mouth(sealed: [Pocket]) -> Bool {
+  every i, first in sealed {
+    every j, second in sealed {
+      every k, one in first.vents {
+        every l, other in second.vents { one.mouth != other.mouth or (i == j and k == l) }
+      }
+    }
+  }
+}
+
 pub fn find_pockets(shore: Shore, band: Band) -> List<Pocket> {
   spec divided = air.divide(shore, band)
   claim result.size == divided.pockets.size
@@ -52,6 +63,7 @@ pub fn find_pockets(shore: Shore, band: Band) -> List<Pocket> {
   }
 
   claim every pocket in result { pocket.vents.all_distinct(vent => vent.mouth) }
+  claim share_no_mouth(result)
 
   found = air.divide(shore, band)
   sky = Set.of(found.sky)

@@ -29,6 +29,8 @@ pub type Shore { pub readonly cliff: Cliff, wetness: List<Wetness> }
   }
 
 pub fn Shore.new(take carved: Cliff) -> Shore {
+  claim result.cliff == old carved
+
   var wetness = List.filled(cell_count, Wetness.dry)
   for band in 0..band_count {
     for cell in sea_at(carved, band) {
