@@ -2,6 +2,7 @@
 import ./organ { Organ }
 import ./pitch { Note, Tuning, note_for }
 import ./pockets { Pocket }
+import ./tones { Surge, Tone, tones_of }
 import ./vents { Mouth }
 import ./water { Band, Level, band_count, band_of, cell_height }
 
@@ -20,6 +21,13 @@ fn has_mouth(pocket: Pocket, mouth: Mouth) -> Bool { pocket.vents.any(vent => ve
 pub fn state_of(instrument: Organ, mouth: Mouth, level: Level) -> State {
   claim (result is :awake(_, _)) == instrument.pockets(band_of(level))
     .any(pocket => pocket.surface > 0 and has_mouth(pocket, mouth))
+  claim every pocket in instrument.pockets(band_of(level)) {
+    every vent in pocket.vents {
+      if pocket.surface > 0 and vent.mouth == mouth {
+        result == :awake(pocket.volume(level), vent.route.size)
+      }
+    }
+  }
 
   for pocket in instrument.pockets(band_of(level)) {
     if pocket.surface > 0 and pocket.vents.first_where(vent => vent.mouth == mouth) is some(vent) {
@@ -49,11 +57,49 @@ fn why_asleep(instrument: Organ, mouth: Mouth, band: Band) -> State {
 // A run of bands in which a voice is awake, and has one note halfway up each of them.
 pub data Bar { lowest: Band, highest: Band, note: Note }
 
+// The voice's note with the water at this level, or none if it's asleep.
+pub spec fn note_at(instrument: Organ, mouth: Mouth, level: Level, tuning: Tuning) -> Note? {
+  :awake(volume, vent_length) = state_of(instrument, mouth, level) else return none
+  note_for(volume, vent_length, tuning)
+}
+
+fn halfway_up(band: Band) -> Level {
+  claim band_of(result) == band
+
+  band * cell_height + cell_height / 2
+}
+
+spec fn are_in_order(bars: [Bar]) -> Bool {
+  (every bar in bars { bar.lowest <= bar.highest })
+    and every i in 1..bars.size { bars[i - 1].highest < bars[i].lowest }
+}
+
 pub fn bars_of(instrument: Organ, mouth: Mouth, tuning: Tuning) -> List<Bar> {
+  // A bar has the voice's note in each of its bands, and a band with a note has just one bar.
+  claim every bar in result {
+    every band: Band {
+      if bar.lowest <= band <= bar.highest {
+        note_at(instrument, mouth, halfway_up(band), tuning) == bar.note
+      }
+    }
+  }
+
+  claim every band: Band {
+    note_at(instrument, mouth, halfway_up(band), tuning) is none
+      or any bar in result { bar.lowest <= band <= bar.highest }
+  }
+
+  claim are_in_order(result)
+
   var bars = List<Bar>()
   for band in 0..band_count {
-    :awake(volume, vent_length) =
-      state_of(instrument, mouth, band * cell_height + cell_height / 2) else continue
+    invariant every bar in bars { bar.highest < band }
+    invariant every done in 0..band {
+      note_at(instrument, mouth, halfway_up(done), tuning) is none
+        or any bar in bars { bar.lowest <= done <= bar.highest }
+    }
+
+    :awake(volume, vent_length) = state_of(instrument, mouth, halfway_up(band)) else continue
     note = note_for(volume, vent_length, tuning)
     if bars.last() is some(below) and below.highest == band - 1 and below.note == note {
       bars[bars.size - 1].highest = band
@@ -63,4 +109,45 @@ pub fn bars_of(instrument: Organ, mouth: Mouth, tuning: Tuning) -> List<Bar> {
   }
 
   bars
+}
+
+// Whatever is heard has a bar at that height, and halfway up the band it has that bar's note.
+pub proof fn heard_is_charted(instrument: Organ, tone: Tone, surge: Surge, tuning: Tuning) {
+  spec band = band_of(surge.to)
+
+  require tones_of(instrument.pockets(band), surge, tuning).has(tone)
+
+  claim note_at(instrument, tone.mouth, surge.to, tuning) == tone.note
+  claim any bar in bars_of(instrument, tone.mouth, tuning) {
+    bar.lowest <= band <= bar.highest and (surge.to != halfway_up(band) or bar.note == tone.note)
+  }
+
+  prove any pocket in instrument.pockets(band) {
+    pocket.surface > 0 and has_mouth(pocket, tone.mouth)
+  }
+
+  prove state_of(instrument, tone.mouth, halfway_up(band)) is :awake(_, _)
+  prove note_at(instrument, tone.mouth, surge.to, tuning) == tone.note
+}
+
+// A voice that has a bar is heard whenever the water moves within one of that bar's bands.
+pub proof fn charted_is_heard(
+  instrument: Organ,
+  mouth: Mouth,
+  bar: Bar,
+  surge: Surge,
+  tuning: Tuning,
+) {
+  spec band = band_of(surge.to)
+
+  require bars_of(instrument, mouth, tuning).has(bar) and bar.lowest <= band <= bar.highest
+  require surge.from != surge.to and band_of(surge.from) == band
+
+  claim any tone in tones_of(instrument.pockets(band), surge, tuning) { tone.mouth == mouth }
+
+  prove state_of(instrument, mouth, halfway_up(band)) is :awake(_, _)
+  prove any pocket in instrument.pockets(band) { pocket.surface > 0 and has_mouth(pocket, mouth) }
+  prove every pocket in instrument.pockets(band) {
+    pocket.surface == 0 or pocket.volume(surge.from) != pocket.volume(surge.to)
+  }
 }

@@ -1,6 +1,5 @@
 import ../coasts/presets { Preset }
-import ./sketches { sketch }
-import ./tones { Surge, tones_of }
+import ./sketches { honeycomb, sketch, warren }
 
 fn states(picture: Str, voice: Size, levels: [Level]) -> List<State> {
   instrument = Organ(sketch(picture))
@@ -17,17 +16,36 @@ test "a voice sleeps if the sea can't reach it, or covers its vent's far end" {
   expect states("#||.\n||#.\n###.\n....", 0, [3_750_000]) == [:blocked]
 }
 
-test "the chart has just the voices and notes that are heard at each height" {
-  made = each(Preset.gannet_head, :giants_stairs, :cathedral).coast()
-  instrument = Organ(made.cliff)
+test "of two mouths of one crack, only the nearer to the air sings until their pocket splits" {
+  cave = """
+    |||||
+    ##.#.
+    ##...
+    .....
+    """
+  levels: List<Level> = [2_750_000, 3_250_000]
+  expect states(cave, 0, levels) == [:awake(1_750_000, 3), :awake(250_000, 3)]
+  expect states(cave, 1, levels) == [:joined, :awake(250_000, 5)]
+}
+
+fn compare_with_tones(instrument: Organ, tuning: Tuning) {
   for mouth in instrument.voices {
-    bars = bars_of(instrument, mouth, made.tuning)
+    bars = bars_of(instrument, mouth, tuning)
     for band in 0..band_count {
       surge = Surge { from: band * 500_000, to: band * 500_000 + 250_000, milliseconds: 500 }
-      heard =
-        tones_of(instrument.pockets(band), surge, made.tuning).filter(tone => tone.mouth == mouth)
+      heard = tones_of(instrument.pockets(band), surge, tuning).filter(tone => tone.mouth == mouth)
       expect bars.filter(bar => bar.lowest <= band <= bar.highest).map(bar => bar.note)
         == heard.map(tone => tone.note)
     }
   }
+}
+
+test "the chart has just the voices and notes that are heard at each height" {
+  made = each(Preset.gannet_head, :giants_stairs, :cathedral).coast()
+  compare_with_tones(Organ(made.cliff), made.tuning)
+}
+
+test "the chart of a generated cliff has just what's heard too" (seed: u32, tuning: Tuning) {
+  compare_with_tones(Organ(honeycomb(seed)), tuning)
+  compare_with_tones(Organ(warren(seed)), tuning)
 }

@@ -137,3 +137,16 @@ test "a warren's pockets, water and vents match the model at every height" (seed
     expect instrument.pockets(band).map(plain).sorted() == expected[band]
   }
 }
+
+test "the generated cliffs do have pockets that the sea plays through several vents" {
+  is_warren = each(true, false)
+  var chords = 0
+  for seed in 0..20 {
+    instrument = Organ(if is_warren { warren(u32(seed)) } else { honeycomb(u32(seed)) })
+    if instrument.layers.any(layer => layer.any(it => it.surface > 0 and it.vents.size > 1)) {
+      chords += 1
+    }
+  }
+
+  expect chords >= 3
+}

@@ -1,6 +1,6 @@
 // The pockets of sealed air at one height of the sea.
 import ./air
-import ./grid { Cell, touches }
+import ./grid { Cell, cell_count, touches }
 import ./vents { Vent, find_vents, has_no_shorter_way, is_way_out, misses_no_way }
 import ./water { Band, Level, Shore, cell_height }
 
@@ -10,7 +10,7 @@ pub const cubic_meter = 1_000_000
 
 // `surface` counts the cells in which the sea's surface is moving.
 pub data Pocket { cells: List<Cell>, band: Band, surface: Size, vents: List<Vent> }
-  where surface <= cells.size
+  where surface <= cells.size <= cell_count
 
 // A pocket only lasts through its own band, so a level outside that counts as the nearest edge.
 pub fn Pocket.volume(self, level: Level) -> Int {

@@ -31,6 +31,14 @@ pub fn tones_of(sealed: [Pocket], surge: Surge, tuning: Tuning) -> List<Tone> {
   }
 
   // And then it does sound, through each of its vents.
+  claim every pocket in sealed {
+    if pocket.volume(surge.from) != pocket.volume(surge.to) {
+      every vent in pocket.vents {
+        any tone in result { tone.mouth == vent.mouth }
+      }
+    }
+  }
+
   claim result.size
     == sealed.sum(pocket => if pocket.volume(surge.from) == pocket.volume(surge.to) {
       0
