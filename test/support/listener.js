@@ -1,0 +1,62 @@
+// Runs inside the page. It works the controls, and hears whatever goes to the loudspeaker.
+globalThis.listener = (() => {
+  let analyser = null;
+  const connect = AudioNode.prototype.connect;
+  AudioNode.prototype.connect = function (target, ...rest) {
+    if (target instanceof AudioDestinationNode) {
+      analyser = connect.call(this, new AnalyserNode(this.context, { fftSize: 16384 }));
+    }
+    return connect.call(this, target, ...rest);
+  };
+
+  // Frames only come when the test asks for them. In between, the page goes on playing the water's
+  // last move, so the same chord is heard however slow the machine is.
+  const frames = new Map();
+  let lastRequest = 0;
+  let now = 0;
+  globalThis.requestAnimationFrame = (callback) => {
+    frames.set(++lastRequest, callback);
+    return lastRequest;
+  };
+  globalThis.cancelAnimationFrame = (request) => frames.delete(request);
+
+  const pause = () => new Promise((resolve) => setTimeout(resolve, 1));
+  const all = (selector) => [...document.querySelectorAll(selector)];
+  const labeled = (label) => document.querySelector(`[aria-label="${label}"]`);
+
+  return {
+    async pass(milliseconds) {
+      for (const end = now + milliseconds; now < end; now += 100) {
+        while (frames.size === 0) await pause();
+        const due = [...frames.values()];
+        frames.clear();
+        for (const callback of due) callback(now);
+        await pause();
+      }
+    },
+
+    click(label) {
+      all("button").find((button) => button.textContent.trim() === label).click();
+    },
+
+    press(label, key) {
+      labeled(label).dispatchEvent(new KeyboardEvent("keydown", { key, bubbles: true }));
+    },
+
+    set(label, value) {
+      const field = labeled(label);
+      field.value = value;
+      for (const type of ["input", "change"]) field.dispatchEvent(new Event(type, { bubbles: true }));
+    },
+
+    notesShown: () => all(".note").map((label) => label.textContent),
+
+    // The last third of a second or so, or null if the audio isn't running.
+    record() {
+      if (analyser?.context.state !== "running") return null;
+      const samples = new Float32Array(analyser.fftSize);
+      analyser.getFloatTimeDomainData(samples);
+      return { samples: [...samples], rate: analyser.context.sampleRate };
+    },
+  };
+})();
