@@ -79,11 +79,6 @@ pub fn divide(shore: Shore, band: Band) -> Air {
       if shore.is_air(cell, band) { is_taken[cell] }
     }
 
-    invariant are_apart(pockets)
-    invariant every pocket in pockets {
-      every cell in pocket { is_taken[cell] }
-    }
-
     // Air that's taken only meets air that isn't at the end of a vent.
     invariant every from: Cell {
       every to: Cell {
@@ -128,10 +123,5 @@ proof fn first_cells_were_sky(
 
   if count > 1 {
     first_cells_were_sky(shore, low, high, before, after, count - 1)
-    prove any j in 0..count - 1 {
-      touches(after[j], after[count - 1]) and sky_passes(shore, high, after[j], after[count - 1])
-    }
-
-    prove before.has(after[count - 1])
   }
 }

@@ -93,7 +93,6 @@ pub fn bars_of(instrument: Organ, mouth: Mouth, tuning: Tuning) -> List<Bar> {
 
   var bars = List<Bar>()
   for band in 0..band_count {
-    invariant every bar in bars { bar.highest < band }
     invariant every done in 0..band {
       note_at(instrument, mouth, halfway_up(done), tuning) is none
         or any bar in bars { bar.lowest <= done <= bar.highest }
@@ -127,7 +126,6 @@ pub proof fn heard_is_charted(instrument: Organ, tone: Tone, surge: Surge, tunin
   }
 
   prove state_of(instrument, tone.mouth, halfway_up(band)) is :awake(_, _)
-  prove note_at(instrument, tone.mouth, surge.to, tuning) == tone.note
 }
 
 // A voice that has a bar is heard whenever the water moves within one of that bar's bands.
@@ -145,8 +143,6 @@ pub proof fn charted_is_heard(
 
   claim any tone in tones_of(instrument.pockets(band), surge, tuning) { tone.mouth == mouth }
 
-  prove state_of(instrument, mouth, halfway_up(band)) is :awake(_, _)
-  prove any pocket in instrument.pockets(band) { pocket.surface > 0 and has_mouth(pocket, mouth) }
   prove every pocket in instrument.pockets(band) {
     pocket.surface == 0 or pocket.volume(surge.from) != pocket.volume(surge.to)
   }

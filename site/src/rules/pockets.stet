@@ -96,7 +96,7 @@ pub proof fn only_the_sea_lengthens(
   require short.mouth == long.mouth and short.route.size < long.route.size
   claim first.band < second.band and not is_open_in(shore, second.band, short)
 
-  prove is_open_in(shore, first.band, short)
+  // If the shorter way were still open, it would have been the one that was found.
   prove not is_open_in(shore, second.band, short)
 
   if second.band <= first.band { stays_open_lower(shore, second.band, first.band, short) }

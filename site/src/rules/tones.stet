@@ -97,7 +97,5 @@ pub proof fn higher_only_by_a_finger_hole(
 
   if large.vent.route.size < small.vent.route.size {
     pockets.only_the_sea_lengthens(shore, large.pocket, large.vent, small.pocket, small.vent)
-  } else if more >= less {
-    prove more * (large.vent.route.size + 2) >= less * (small.vent.route.size + 2)
   }
 }

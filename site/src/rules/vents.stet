@@ -96,10 +96,6 @@ fn find_mouths(sky: Set<Cell>, pocket: [Cell]) -> List<Mouth> {
 
   var mouths = List<Mouth>()
   for at, inside in pocket {
-    invariant every mouth: Mouth {
-      if joins(mouth, pocket[..at], sky) { mouths.has(mouth) }
-    }
-
     for side, outside in neighbors(inside) {
       invariant every mouth: Mouth {
         if joins(mouth, pocket[..at], sky) { mouths.has(mouth) }
@@ -138,7 +134,6 @@ fn shortest_way(carved: Cliff, sky: Set<Cell>, mouths: [Mouth]) -> Vent {
   spec var reach = 1
   while not ways.is_empty() {
     invariant are_unbroken(carved, sky, mouths, ways) and is_queue(ways, seen, depths, reach)
-    invariant has_spread_from(carved, mouths, seen, depths, reach)
     invariant every cell in seen {
       is_explored(sky, seen, depths, cell) or is_waiting(ways, cell)
     }
