@@ -42,3 +42,21 @@ test "a slide isn't a jump" {
   playing.blow(hoot(84))
   expect 73.0 < pitch_after(edit playing, 0.01, 48_000.0) < 83.0
 }
+
+test "a breath's rush of air rings at its note" {
+  note: Note = each(36, 60, 88)
+  breath = Tone { ..hoot(note), manner: :breathing }
+
+  // Each note is tried in place of the hiss, to see which the pipe lets through best.
+  energies = List.filled_by(53, step => {
+    var playing = Pipe(breath), energy = 0.0
+    for frame in 0..12_000 {
+      sample = playing.next((tau * hertz(36 + step) * F64(frame) / 24_000.0).sin(), 1.0 / 24_000.0)
+      energy += sample * sample
+    }
+
+    energy
+  })
+
+  expect energies.all(energy => energy <= energies[note - 36])
+}

@@ -134,3 +134,11 @@ test "moving water with no voice makes a quiet surf, and no note" {
   block = play(edit player, Cue([], Surge { from, to, milliseconds: 1000 }, 1.0))
   expect 0.01 < peak(block) < 0.1 and notes_in(block) == []
 }
+
+test "a note carries on while a busy page sends no cue for half a second" {
+  var player = Synth(F64(rate))
+  var block = play(edit player, cue([tone(60)]), seconds: 2)
+  before = amount_of(60, block)
+  player.fill(edit block)
+  expect amount_of(60, block) > 0.9 * before
+}

@@ -14,6 +14,10 @@ pub live band = band_of(@level)
 pub live sealed = workshop.instrument.pockets(@band).list()
 pub live sounding = tones_of(@sealed, @surge, workshop.tuning)
 
+// What's sounding is right for the water that's on the screen, even as it crosses into a new band.
+tested claim @sealed.all(pocket => pocket.band == band_of(@waves.level))
+tested claim @sounding.is_empty() or @surge.to == @waves.level
+
 pub fn tone_at(mouth: Mouth) -> Tone? { @sounding.first_where(tone => tone.mouth == mouth) }
 
 // None lets the tide run.
