@@ -1,4 +1,4 @@
-import test_tabs
+import test_tabs { wait }
 import ../coasts/presets { Preset }
 import ../gestures { carving, open_page, stroke }
 
@@ -44,4 +44,13 @@ test "Undo brings back the coast that a second link replaced" {
   expect tab.value("Swell 1 height") == "90"
   tab.click("Undo")
   expect tab.value("Swell 1 height") == "50"
+}
+
+test "opening a link again in a new tab leaves the changes that were made to its coast" {
+  link = "/#fog.300-850-120.50-70_70-43.2304r"
+  tab = open_page(address: link)
+  tab.type("Swell 1 height", "10")
+  open_page(address: link).close()
+  wait(100ms)
+  expect tab.value("Swell 1 height") == "10"
 }
