@@ -1,4 +1,5 @@
-import test_tabs { wait }
+import random
+import test_tabs { BrowserTab, css, wait }
 import ../coasts/presets { Preset }
 import ../gestures { carving, open_page, stroke }
 
@@ -54,3 +55,44 @@ test "opening a link again in a new tab leaves the changes that were made to its
   wait(100ms)
   expect tab.value("Swell 1 height") == "10"
 }
+
+type Visit = follow_link | follow_link_in_new_tab | change | choose | reload
+
+// Each change gives the first swell a period that no other coast has, by which it can be found.
+test "whatever links are opened, every changed coast is still on the menu" {
+  set_time_limit(120s)
+  var generator = random.new(each(0..6))
+  visits = List.filled_by(14, _ => Visit.all[generator.below(Visit.all.size)])
+  var tab = open_page(), made = List<Text>()
+  for i, visit in [Visit.follow_link, :change] + visits {
+    match visit {
+      :follow_link | :follow_link_in_new_tab => {
+        if visit == :follow_link_in_new_tab {
+          tab.close()
+          tab = open_page()
+        }
+
+        height = "{10 * generator.below(2)}"
+        tab.visit("/#fog.300-850-120.{height}-20_70-43.2304r")
+        expect tab.value("Swell 1 height") == height and tab.value("Swell 1 period") == "20"
+      }
+      :change => {
+        made.retain(period => period != tab.value("Swell 1 period"))
+        tab.type("Swell 1 period", "{100 + i}")
+        made.push("{100 + i}")
+      }
+      :choose => tab.type("Coast", menu(tab)[generator.below(menu(tab).size)])
+      :reload => tab.reload()
+    }
+  }
+
+  var found = List<Text>()
+  for label in menu(tab) {
+    tab.type("Coast", label)
+    found.push(tab.value("Swell 1 period"))
+  }
+
+  expect made.all(period => found.has(period))
+}
+
+fn menu(tab: BrowserTab) -> List<Text> { tab.texts(css(`[aria-label="Coast"] option`)) }
