@@ -3,13 +3,11 @@ import ../rules/cliff { Cliff }
 import ../rules/coast { Coast }
 import ../rules/sea { Sea, Swell, Tide }
 
-// A coast that comes by a link goes in `shared`, so that it doesn't replace one of the others.
 pub table Preset | label: Str {
   gannet_head    | "Gannet Head"
   giants_stairs  | "Giant's Stairs"
   cathedral      | "The Cathedral"
   bare           | "Bare cliff"
-  shared         | "Shared with you"
 }
 
 const gannet_head: Str = embed "gannet-head.txt"
@@ -46,7 +44,7 @@ pub fn Preset.coast(self) -> Coast {
       },
       tuning: :fog,
     }
-    :bare | :shared => Coast {
+    :bare => Coast {
       cliff: Cliff(),
       sea: Sea {
         swells: [Swell { height: 120, period: 60 }, Swell { height: 60, period: 37 }],

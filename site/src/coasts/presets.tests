@@ -4,7 +4,7 @@ import ../rules/tones { tones_of }
 import ../rules/vents { Mouth }
 import ../rules/water { band_of }
 
-expect Preset.all.map(preset => Organ(preset.coast().cliff).voices.size) == [5, 7, 5, 0, 0]
+expect Preset.all.map(preset => Organ(preset.coast().cliff).voices.size) == [5, 7, 5, 0]
 
 test "every voice of every coast hoots within one tide" {
   made = each(Preset.gannet_head, :giants_stairs, :cathedral).coast()

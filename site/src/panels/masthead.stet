@@ -1,6 +1,6 @@
 // The title, the choice of coast and tuning, and the sound.
 import icons { Icon }
-import ../coasts/presets { Preset }
+import ../coasts/places { Place }
 import ../rules/pitch { Tuning }
 import ../state/links
 import ../state/shelf
@@ -14,13 +14,7 @@ pub view Masthead() {
       <p>"Carve the cliff, and the sea will play it."</p>
     </hgroup>
     <div class="choices">
-      <select aria-label="Coast" value={workshop.place} on.change={workshop.open(value)}>
-        for preset in Preset.all {
-          if preset != :shared or shelf.has_shared or workshop.place == :shared {
-            <option value={preset.name}>{preset.label}</option>
-          }
-        }
-      </select>
+      <CoastMenu/>
       <select aria-label="Tuning" value={workshop.tuning} on.change={workshop.set_tuning(value)}>
         for tuning in Tuning.all { <option value={tuning.name}>{tuning.label}</option> }
       </select>
@@ -28,6 +22,19 @@ pub view Masthead() {
     </div>
     <Listen/>
   </header>
+}
+
+view CoastMenu() {
+  // The open coast isn't on the shelf if the browser's storage has just been cleared.
+  live choices = Set.of(shelf.menu + [workshop.place]).keys()
+
+  <select
+    aria-label="Coast"
+    value={workshop.place.key()}
+    on.change={workshop.open(Place.from_key(value) else panic("each option is a place"))}
+  >
+    for place in @choices key place.key() { <option value={place.key()}>{place.label()}</option> }
+  </select>
 }
 
 view Listen() {

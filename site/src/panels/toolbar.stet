@@ -87,7 +87,7 @@ pub view Toolbar() {
         aria-label="Start this coast over"
         data-tip="Start this coast over"
         disabled={not workshop.is_changed}
-        on.click={workshop.replace_with(workshop.place.coast())}
+        on.click={workshop.start_over()}
       >
         <Icon name={icons.rotate_ccw}/>
       </button>

@@ -3,6 +3,7 @@ import browser
 import router
 import widgets/toasts
 import ../rules/coast { Coast }
+import ./shelf
 import ./workshop
 
 pub action share() {
@@ -23,12 +24,11 @@ task open_link {
 
   if @code.is_empty() { return }
   if Coast.from_code(@code) is some(received) {
-    workshop.open(:shared)
-    workshop.replace_with(received)
+    workshop.open(shelf.receive(received))
   } else {
     toasts.show("That link doesn't hold a whole coast. It may have been cut short.", kind: :error)
   }
 
-  // Otherwise a reload would open the link again, over any changes.
+  // Otherwise a reload would open the link again, and not the coast as it's been changed.
   router.replace("/")
 }

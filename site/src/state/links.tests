@@ -39,12 +39,38 @@ test "a link to an untouched bare cliff still shows as the shared coast" {
   expect tab.value("Coast") == "shared"
 }
 
-test "Undo brings back the coast that a second link replaced" {
+test "a second link gets a place of its own, but the same one twice doesn't" {
   tab = open_page(address: "/#fog.300-850-120.50-70_70-43.2304r")
+  for _ in 0..2 { tab.visit("/#fog.300-850-120.90-70_70-43.2304r") }
+  expect tab.value("Swell 1 height") == "90" and tab.is_disabled("Undo")
+  expect menu(tab)[4..] == ["Shared with you", "Shared with you (2)"]
+  tab.type("Coast", "Shared with you")
+  expect tab.value("Swell 1 height") == "50"
+}
+
+test "a link to the coast that's open keeps its history" {
+  tab = open_page(address: "/#fog.300-850-120.50-70_70-43.2304r")
+  tab.type("Swell 1 height", "90")
   tab.visit("/#fog.300-850-120.90-70_70-43.2304r")
-  expect tab.value("Swell 1 height") == "90"
   tab.click("Undo")
   expect tab.value("Swell 1 height") == "50"
+}
+
+test "links still open when the storage is full" {
+  tab = open_page()
+  tab.set_storage_full(true)
+  for height in [50, 90] { tab.visit("/#fog.300-850-120.{height}-70_70-43.2304r") }
+  expect tab.value("Swell 1 height") == "90"
+  tab.type("Coast", "Shared with you")
+  expect tab.value("Swell 1 height") == "50"
+}
+
+test "a shared coast that an earlier version saved still opens" {
+  tab = open_page()
+  saved = `{"codes": {"shared": "fog.300-850-120.50-70_70-43.2304r"}, "last_open": "shared"}`
+  tab.store(:local, "coasts", saved)
+  tab.reload()
+  expect tab.value("Coast") == "shared" and tab.value("Swell 1 height") == "50"
 }
 
 test "opening a link again in a new tab leaves the changes that were made to its coast" {

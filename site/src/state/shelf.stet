@@ -1,26 +1,46 @@
 // The listener's own version of each coast, which the browser keeps between visits.
 import json { Json }
 import storage
+import ../coasts/places { Place, place_for }
 import ../coasts/presets { Preset }
 import ../rules/coast { Coast }
 
-// `codes` is keyed by each preset's name.
+// `codes` is keyed by each place's key.
 data Shelf { codes: Map<Text, Text> = Map(), last_open: Text = "" }
 Shelf is Json
 
 live slot = storage.slot("coasts", Shelf {})
 
-pub live has_shared = @slot.value.codes.has(Preset.shared.name)
+pub live menu = Preset.all.map(preset => Place.preset(preset))
+  + @slot.value.codes.keys().filter_map(key => Place.from_key(key)).filter(it => it is :shared(_))
 
-pub fn last_open() -> Preset { Preset.from_name(@slot.value.last_open) else :gannet_head }
+pub fn last_open() -> Place { Place.from_key(@slot.value.last_open) else :preset(:gannet_head) }
 
-pub fn saved_code(place: Preset) -> Text { @slot.value.codes.get(place.name) else "" }
+pub fn saved_code(place: Place) -> Text { @slot.value.codes.get(place.key()) else "" }
 
-pub fn load(place: Preset) -> Coast { Coast.from_code(saved_code(place)) else place.coast() }
-
-pub fn save(place: Preset, made: Coast) {
-  code = made.code()
-  @slot.change(it => it.codes[place.name] = copy code)
+// The coast as it was before the listener changed it.
+pub fn original(place: Place) -> Coast {
+  match place {
+    :preset(preset) => preset.coast()
+    :shared(_) => Preset.bare.coast()
+  }
 }
 
-pub fn note_open(place: Preset) { @slot.change(it => it.last_open = place.name) }
+pub fn load(place: Place) -> Coast { Coast.from_code(saved_code(place)) else original(place) }
+
+pub fn save(place: Place, made: Coast) {
+  code = made.code()
+  @slot.change(it => it.codes[place.key()] = copy code)
+}
+
+// Keeps a coast that has come by a link, and returns its place.
+pub fn receive(received: Coast) -> Place {
+  code = received.code()
+  @slot.change(it => {
+    place = place_for(code, it.codes)
+    it.codes[place.key()] = copy code
+    place
+  })
+}
+
+pub fn note_open(place: Place) { @slot.change(it => it.last_open = place.key()) }

@@ -1,6 +1,6 @@
 // The coast that's being made, and its history.
 import extra/undo
-import ../coasts/presets { Preset }
+import ../coasts/places { Place }
 import ../rules/cliff { Ground }
 import ../rules/coast { Coast }
 import ../rules/grid { Cell }
@@ -21,7 +21,7 @@ pub live sea = @current.sea
 pub live tuning = @current.tuning
 pub live instrument = Organ(@carved)
 
-live original = @place.coast()
+live original = shelf.original(@place)
 pub live is_changed = @settled != @original
 pub live can_undo = @history.can_undo()
 pub live can_redo = @history.can_redo()
@@ -48,8 +48,8 @@ pub fn set_tuning(chosen: Tuning) {
   settle()
 }
 
-pub fn replace_with(other: Coast) {
-  @current = other
+pub fn start_over() {
+  @current = @original
   settle()
 }
 
@@ -76,9 +76,10 @@ fn keep() {
   shelf.save(@place, @current)
 }
 
-pub fn open(chosen: Preset) {
-  @place = chosen
+pub fn open(chosen: Place) {
   shelf.note_open(chosen)
+  if chosen == @place { return }
+  @place = chosen
   reload()
 }
 
