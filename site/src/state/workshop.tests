@@ -1,4 +1,4 @@
-import test_tabs { wait }
+import test_tabs { css, wait }
 import ../gestures { open_page }
 
 with test_tabs
@@ -47,4 +47,11 @@ test "the page works when its storage is damaged or full" {
   tab.type("Swell 1 height", "10")
   wait(1s)
   expect tab.value("Swell 1 height") == "10"
+}
+
+test "starting a shared coast over goes back to the coast in its link" {
+  tab = open_page(address: "/#fog.300-850-120.50-70_70-43.267r2v2o2033r")
+  tab.type("Swell 1 height", "10")
+  tab.click("Start this coast over")
+  expect tab.value("Swell 1 height") == "50" and tab.count(css(".rank")) == 1
 }
