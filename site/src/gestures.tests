@@ -26,6 +26,8 @@ pub fn carving(tab: BrowserTab) -> (Text?, Text?) {
   (tab.attribute(css(".walls"), "d"), tab.attribute(css(".cracks"), "d"))
 }
 
+pub fn menu(tab: BrowserTab) -> List<Text> { tab.texts(css(`[aria-label="Coast"] option`)) }
+
 pub fn count_trapped(tab: BrowserTab) -> Int { tab.count(css(".pocket.trapped")) }
 
 // Flattens the swells, and stands the tide at this height, which has to be within its range.

@@ -1,7 +1,7 @@
 import random
-import test_tabs { BrowserTab, css, wait }
+import test_tabs { wait }
 import ../coasts/presets { Preset }
-import ../gestures { carving, open_page, stroke }
+import ../gestures { carving, menu, open_page, stroke }
 
 with test_tabs
 
@@ -120,5 +120,3 @@ test "whatever links are opened, every changed coast is still on the menu" {
 
   expect made.all(period => found.has(period))
 }
-
-fn menu(tab: BrowserTab) -> List<Text> { tab.texts(css(`[aria-label="Coast"] option`)) }

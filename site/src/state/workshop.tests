@@ -1,5 +1,5 @@
 import test_tabs { css, wait }
-import ../gestures { open_page }
+import ../gestures { menu, open_page }
 
 with test_tabs
 
@@ -54,4 +54,24 @@ test "starting a shared coast over goes back to the coast in its link" {
   tab.type("Swell 1 height", "10")
   tab.click("Start this coast over")
   expect tab.value("Swell 1 height") == "50" and tab.count(css(".rank")) == 1
+}
+
+test "every coast starts over as it first was, even after a reload" {
+  set_time_limit(120s)
+  tab = open_page(address: "/#fog.300-850-120.50-70_70-43.267r2v2o2033r")
+  tab.visit("/#dusk.200-400-60.90-30_20-50_10-20.267r1v3o2033r")
+  for label in menu(tab) {
+    tab.type("Coast", label)
+    tab.click("Share")
+    at_first = tab.copied()
+    expect tab.is_disabled("Start this coast over")
+    tab.type("Tuning", "Wild (every semitone)")
+    tab.press_in(css("#cliff"), "up")
+    tab.press("space")
+    tab.reload()
+    tab.click("Start this coast over")
+    tab.set_clipboard("")
+    tab.click("Share")
+    expect tab.copied() == at_first
+  }
 }
