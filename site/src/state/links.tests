@@ -48,11 +48,11 @@ test "a second link gets a place of its own, but the same one twice doesn't" {
   expect tab.value("Swell 1 height") == "50"
 }
 
-test "a link to the coast that's open keeps its history" {
+test "a link to the coast that's open keeps its history and its original" {
   tab = open_page(address: "/#fog.300-850-120.50-70_70-43.2304r")
   tab.type("Swell 1 height", "90")
   tab.visit("/#fog.300-850-120.90-70_70-43.2304r")
-  tab.click("Undo")
+  tab.click(each("Undo", "Start this coast over"))
   expect tab.value("Swell 1 height") == "50"
 }
 

@@ -5,8 +5,13 @@ import ../coasts/places { Place, place_for }
 import ../coasts/presets { Preset }
 import ../rules/coast { Coast }
 
-// `codes` is keyed by each place's key.
-data Shelf { codes: Map<Text, Text> = Map(), last_open: Text = "" }
+// `codes` has the coasts as they are now, and `originals` has the shared ones as they came. Both go
+// by each place's key.
+data Shelf {
+  codes: Map<Text, Text> = Map(),
+  originals: Map<Text, Text> = Map(),
+  last_open: Text = "",
+}
 Shelf is Json
 
 live slot = storage.slot("coasts", Shelf {})
@@ -18,12 +23,11 @@ pub fn last_open() -> Place { Place.from_key(@slot.value.last_open) else :preset
 
 pub fn saved_code(place: Place) -> Text { @slot.value.codes.get(place.key()) else "" }
 
-// The coast as it was before the listener changed it.
+// The coast as it was before the listener changed it. The page's first version didn't keep that for
+// a shared one.
 pub fn original(place: Place) -> Coast {
-  match place {
-    :preset(preset) => preset.coast()
-    :shared(_) => Preset.bare.coast()
-  }
+  if place is :preset(preset) { return preset.coast() }
+  Coast.from_code(@slot.value.originals.get(place.key()) else "") else Preset.bare.coast()
 }
 
 pub fn load(place: Place) -> Coast { Coast.from_code(saved_code(place)) else original(place) }
@@ -39,6 +43,7 @@ pub fn receive(received: Coast) -> Place {
   @slot.change(it => {
     place = place_for(code, it.codes)
     it.codes[place.key()] = copy code
+    if not it.originals.has(place.key()) { it.originals[place.key()] = copy code }
     place
   })
 }
