@@ -94,6 +94,12 @@ await withPage(process.env.SITE, prelude, async (evaluate) => {
   await pass(3000);
   await expectSound("still water is silent, with Listen on", isSilent);
 
+  // The water is on its way to a new height when the frames stop.
+  await press("Tide height", "ArrowUp");
+  await pass(100);
+  await chordShown();
+  await expectSound("a chord doesn't hang on when the browser stops drawing", isSilent);
+
   await set("Coast", "bare");
   await pass(500);
   await expectSound("a bare cliff has only a quiet surf", isSurf);
