@@ -33,6 +33,19 @@ test "the sea moves in a hidden tab only while someone is listening" {
   expect (tab.attribute(css(".surface"), "d") != before) == is_listening
 }
 
+// Any time that the sea loses is time for which notes were played over water that had stopped.
+test "while someone is listening the sea keeps time, however seldom the page is drawn" {
+  set_time_limit(120s)
+  frame_rate: Int? = each(some(1), some(2), some(5), none)
+  tab = open_page()
+  tab.click("Listen")
+  if frame_rate is some(rate) { tab.set_frame_rate(rate) } else { tab.hide() }
+
+  // In a twelfth of its turn, the tide goes halfway from 5.75 m to 8.5 m.
+  wait(10s)
+  expect tab.texts(css("#tide-now")) == ["7.1 m and rising"]
+}
+
 test "each voice has a label, and those that are sounding show a note and a draft" {
   tab = open_page()
   wait(500ms)
