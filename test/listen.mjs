@@ -53,7 +53,7 @@ await withPage(process.env.SITE, prelude, async (evaluate) => {
     console.log(`ok: ${title}`);
   }
 
-  await pass(500);
+  await pass(400);
   const first = await chordShown();
   await expectSound("nothing plays before Listen", isOff);
   await click("Listen");
@@ -94,13 +94,16 @@ await withPage(process.env.SITE, prelude, async (evaluate) => {
   await pass(3000);
   await expectSound("still water is silent, with Listen on", isSilent);
 
-  // The water is on its way to a new height when the frames stop.
-  await press("Tide height", "ArrowUp");
-  await pass(100);
-  await chordShown();
-  await expectSound("a chord doesn't hang on when the browser stops drawing", isSilent);
-
   await set("Coast", "bare");
   await pass(500);
   await expectSound("a bare cliff has only a quiet surf", isSurf);
+
+  // The water is on its way to being held still when the frames stop.
+  await set("Coast", "gannet_head");
+  await pass(100);
+  await press("Tide height", "ArrowUp");
+  await pass(100);
+  await expectSound("the tide alone plays a chord", isChord(await chordShown()));
+  await evaluate("listener.stopDrawing()");
+  await expectSound("the chord doesn't hang on when the browser stops drawing", isSilent);
 });

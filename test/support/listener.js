@@ -9,8 +9,8 @@ globalThis.listener = (() => {
     return connect.call(this, target, ...rest);
   };
 
-  // Frames only come when the test asks for them. In between, the page goes on playing the water's
-  // last move, so the same chord is heard however slow the machine is.
+  // The frames' clock only moves when the test asks it to. In between, the page goes on playing the
+  // water's last move, so the same chord is heard however slow the machine is.
   const frames = new Map();
   let lastRequest = 0;
   let now = 0;
@@ -20,19 +20,38 @@ globalThis.listener = (() => {
   };
   globalThis.cancelAnimationFrame = (request) => frames.delete(request);
 
+  function draw() {
+    const due = [...frames.values()];
+    frames.clear();
+    for (const callback of due) callback(now);
+  }
+
+  // The page's other clock only moves between frames, so that a stall can't make one look late.
+  let isDrawing = true;
+  let elapsed = 0;
+  performance.now = () => elapsed;
+  setInterval(() => {
+    elapsed += 20;
+    if (isDrawing) draw();
+  }, 20);
+
   const pause = () => new Promise((resolve) => setTimeout(resolve, 1));
   const all = (selector) => [...document.querySelectorAll(selector)];
   const labeled = (label) => document.querySelector(`[aria-label="${label}"]`);
 
   return {
     async pass(milliseconds) {
-      for (const end = now + milliseconds; now < end; now += 100) {
+      const start = now;
+      for (let passed = 0; passed <= milliseconds; passed += 100) {
         while (frames.size === 0) await pause();
-        const due = [...frames.values()];
-        frames.clear();
-        for (const callback of due) callback(now);
+        now = start + passed;
+        draw();
         await pause();
       }
+    },
+
+    stopDrawing() {
+      isDrawing = false;
     },
 
     click(label) {

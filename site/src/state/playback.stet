@@ -23,7 +23,21 @@ pub fn tone_at(mouth: Mouth) -> Tone? { @sounding.first_where(tone => tone.mouth
 // None lets the tide run.
 pub fn hold(height: TideHeight?) { @held = height }
 
-pub fn advance(milliseconds: Int) { @surge = @waves.advance(workshop.sea, @held, milliseconds) }
+fn advance(milliseconds: Int) {
+  if milliseconds > 0 { @surge = @waves.advance(workshop.sea, @held, milliseconds) }
+}
+
+// When the last frame came, and by how many milliseconds the water has been moved since.
+var last_drawn = Clock.monotonic()
+var caught_up = 0
+
+// Brings the water up to date if the frames seem to have stopped.
+pub fn catch_up() {
+  waited = (Clock.monotonic() - @last_drawn).ms()
+  if waited < 200 { return }
+  advance(waited - @caught_up)
+  @caught_up = waited
+}
 
 // Each coast opens at its own half tide.
 task start_afresh {
@@ -39,8 +53,10 @@ task move_water {
   loop {
     now = await Window.next_frame()
 
-    // A long gap means that the tab was hidden, and counts as a short one.
-    advance((now.round() - last_frame.round()).to_int_clamped(1, 250))
+    // A long gap means that nobody was watching or listening, and counts as a short one.
+    advance((now.round() - last_frame.round() - F64(@caught_up)).to_int_clamped(0, 250))
     last_frame = now
+    @last_drawn = Clock.monotonic()
+    @caught_up = 0
   }
 }

@@ -46,13 +46,14 @@ task play {
   }
 }
 
-// A hidden tab gets no frames, but someone who's listening still wants the sea to move.
-task play_while_hidden {
+// A page gets no frames in a hidden tab, or in an iframe that's scrolled out of sight. The sea has
+// to go on moving for a listener, or its last chord would hang on.
+task play_while_not_drawn {
   run while @is_listening
 
   loop {
     await sleep(40ms)
-    if not Window.is_visible() { playback.advance(40) }
+    playback.catch_up()
   }
 }
 
