@@ -58,6 +58,16 @@ test "a second finger doesn't carve, and an interrupted touch is dropped" {
   expect carving(tab) == before and tab.is_disabled("Undo")
 }
 
+test "a stroke outlasts a palm that touches the cliff and is rejected" {
+  tab = open_page()
+  point(tab, 41, 24)
+  tab.pointer_down()
+  tab.finger_down(css("#cliff"), 565.0, 115.0)
+  tab.cancel_touch()
+  tab.pointer_up()
+  expect count_trapped(tab) == 2
+}
+
 test "the keyboard carves as the pointer does" {
   tab = open_page()
   tab.press_in(css("#cliff"), "up")
