@@ -1,5 +1,5 @@
 import test_tabs { BrowserTab, css, wait }
-import ./gestures { becalm, open_page, point, stroke }
+import ./gestures { becalm, carving, open_page, point, stroke }
 
 with test_tabs
 
@@ -151,6 +151,26 @@ test "the chart's bars and lines stand at their heights" {
   becalm(tab, 500)
   expect drawn_heights(tab, "#waterline") == [(10.0, 10.0)]
   expect drawn_heights(tab, ".pocket") == [(10.0, 12.0), (10.0, 16.0)]
+}
+
+test "a drag ends the same, whatever a stray finger does in the middle of it" {
+  set_time_limit(120s)
+  target = css(each("#plot", "#cliff"))
+  tab = open_page()
+  var endings = List<((Text?, Text?), Text?)>()
+  for stray in ["none", "lifted", "canceled"] {
+    tab.point_at(target, 200.0, 125.0)
+    tab.pointer_down()
+    if stray != "none" { tab.finger_down(target, 250.0, 200.0) }
+    if stray == "lifted" { tab.finger_up() }
+    if stray == "canceled" { tab.cancel_touch() }
+    tab.point_at(target, 200.0, 300.0)
+    tab.pointer_up()
+    is_held = tab.is_visible("Let the tide run")
+    endings.push((carving(tab), if is_held { tab.texts(css("#tide-now"))[0] } else { none }))
+    expect endings.last() == endings[0]
+    tab.click(if is_held { "Let the tide run" } else { "Undo" })
+  }
 }
 
 test "the page fits a phone" {
