@@ -43,7 +43,7 @@ pub view TideChart() {
 }
 
 // `held_before` is put back if the browser takes the drag over, as it does to scroll.
-data Drag { held_before: TideHeight? }
+data Drag { pointer: Int, held_before: TideHeight? }
 
 view Plot() {
   var drag: Drag? = none
@@ -64,13 +64,18 @@ view Plot() {
     aria-valuenow={@tide / 10 * 10}
     aria-valuetext={meters(@tide * centimeter)}
     on.pointerdown={
-      if event.button != 0 { return }
-      @drag = @drag else Drag { held_before: playback.held }
+      if event.button != 0 or @drag is not none { return }
+      @drag = Drag { pointer: event.id, held_before: playback.held }
       playback.hold(height_at(event))
     }
-    on.pointermove={if @drag is not none { playback.hold(height_at(event)) }}
-    on.pointerup={@drag = none}
-    on.pointercancel={if @drag.take() is some(dropped) { playback.hold(dropped.held_before) }}
+    on.pointermove={if @drag?.pointer == event.id { playback.hold(height_at(event)) }}
+    on.pointerup={if @drag?.pointer == event.id { @drag = none }}
+    on.pointercancel={
+      if @drag is some(drag) and drag.pointer == event.id {
+        playback.hold(drag.held_before)
+        @drag = none
+      }
+    }
     on.keydown.up.prevent={nudge(20)}
     on.keydown.down.prevent={nudge(-20)}
   >

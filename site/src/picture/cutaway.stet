@@ -22,7 +22,7 @@ pub view Cutaway() {
       on.pointerdown={if event.button == 0 { chisel.press(event.id, cell_nearest(event)) }}
       on.pointermove={follow(event)}
       on.pointerup={chisel.lift(event.id)}
-      on.pointercancel={chisel.cancel()}
+      on.pointercancel={chisel.lose(event.id)}
       on.pointerleave={chisel.leave(event.id)}
       on.contextmenu.prevent={}
       on.keydown={press_key(event)}

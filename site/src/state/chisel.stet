@@ -51,6 +51,11 @@ pub fn lift(pointer: Int) {
   workshop.settle()
 }
 
+// The browser has taken this pointer away, as it does for a pinch or a palm.
+pub fn lose(pointer: Int) {
+  if @carving_pointer == pointer { cancel() }
+}
+
 // Takes back the stroke that's under way. Returns false if there's none.
 pub fn cancel() -> ignorable Bool {
   if @carving_pointer is none { return false }
