@@ -37,3 +37,14 @@ test "an interrupted touch doesn't leave the tide held" {
   tab.cancel_touch()
   expect not tab.is_visible("Let the tide run")
 }
+
+test "scrolling past the chart on a phone leaves the tide where it was" {
+  tab = open_page()
+  tab.resize(390, 800)
+  tab.finger_down(css("#plot"), 100.0, 400.0)
+  wait(100ms)
+  tab.finger_move(css("#plot"), 100.0, 250.0)
+  tab.finger_up()
+  wait(1s)
+  expect tab.texts(css("#tide-now")) == ["5.9 m and rising"]
+}
