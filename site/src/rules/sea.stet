@@ -49,6 +49,9 @@ pub fn Waves.advance(edit self, sea: Sea, held: TideHeight?, milliseconds: Int) 
   require milliseconds > 0
   claim result.from == old @level and result.to == @level
 
+  // A hold that's taken back has cost the tide nothing of its place.
+  claim if held is not none { identical(@tide_turn, old @tide_turn) }
+
   seconds = F64(milliseconds) / 1000.0
   for i, swell in sea.swells { @swell_turns[i] += swell.turns_in(seconds) }
   if held is some(height) {
