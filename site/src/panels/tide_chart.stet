@@ -36,7 +36,7 @@ pub view TideChart() {
       if playback.held is none {
         <p class="about">"Which voices wake where. Press a height to hold the tide there."</p>
       } else {
-        <button class="small" on.click={playback.hold(none)}>"Let the tide run"</button>
+        <button class="small" on.click={playback.let_run()}>"Let the tide run"</button>
       }
     </header>
   </section>

@@ -20,6 +20,8 @@ test "dragging on the chart holds the tide there until it's let go" {
 
   tab.click("Let the tide run")
   expect tab.texts(css("#tide-now")) == ["4.5 m and rising"]
+  wait(1s)
+  expect tab.texts(css("#tide-now")) == ["4.6 m and rising"]
 }
 
 test "the arrow keys move the tide, as far as its limit" {

@@ -44,7 +44,7 @@ pub fn Waves.is_tide_rising(self) -> Bool { @tide_turn < 0.5 }
 // This is 10 m a second, which no swells reach. It only softens a sudden change of settings.
 const fastest_rise = centimeter
 
-// While the tide is `held` it waits at that height, and it goes on from there afterward.
+// While the tide is `held` it waits at that height.
 pub fn Waves.advance(edit self, sea: Sea, held: TideHeight?, milliseconds: Int) -> Surge {
   require milliseconds > 0
   claim result.from == old @level and result.to == @level
@@ -55,7 +55,6 @@ pub fn Waves.advance(edit self, sea: Sea, held: TideHeight?, milliseconds: Int) 
   seconds = F64(milliseconds) / 1000.0
   for i, swell in sea.swells { @swell_turns[i] += swell.turns_in(seconds) }
   if held is some(height) {
-    @tide_turn = sea.tide.turn_at(height, @is_tide_rising())
     @tide = ease(@tide, height * centimeter, seconds)
   } else {
     @tide_turn = (@tide_turn + seconds / F64(sea.tide.period)) % 1.0
@@ -66,6 +65,11 @@ pub fn Waves.advance(edit self, sea: Sea, held: TideHeight?, milliseconds: Int) 
   farthest = fastest_rise * milliseconds
   @level = Int(@level_in(sea, 0.0)).clamp(from - farthest, from + farthest)
   Surge { from, to: @level, milliseconds }
+}
+
+// Makes the tide go on from this height, in the direction that it had.
+pub fn Waves.go_on_from(edit self, height: TideHeight, tide: Tide) {
+  @tide_turn = tide.turn_at(height, @is_tide_rising())
 }
 
 // Where the swells will put the water in so many seconds, if the tide stays as it is.

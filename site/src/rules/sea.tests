@@ -26,6 +26,7 @@ test "a held tide comes to a dead stop, and goes on from there" {
   var waves = Waves(sea)
   _ = run(edit waves, sea, 2, held: 400)
   expect waves.advance(sea, 400, 16) == Surge { from: 4_000_000, to: 4_000_000, milliseconds: 16 }
+  waves.go_on_from(400, sea.tide)
   expect run(edit waves, sea, 1) == 402
 }
 

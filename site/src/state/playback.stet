@@ -20,8 +20,13 @@ tested claim @sounding.is_empty() or @surge.to == @waves.level
 
 pub fn tone_at(mouth: Mouth) -> Tone? { @sounding.first_where(tone => tone.mouth == mouth) }
 
-// None lets the tide run.
+// None takes the hold back, and the tide returns to where it was.
 pub fn hold(height: TideHeight?) { @held = height }
+
+// The tide goes on from where it's being held.
+pub fn let_run() {
+  if @held.take() is some(height) { @waves.go_on_from(height, workshop.sea.tide) }
+}
 
 fn advance(milliseconds: Int) {
   if milliseconds > 0 { @surge = @waves.advance(workshop.sea, @held, milliseconds) }
