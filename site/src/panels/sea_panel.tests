@@ -43,3 +43,13 @@ test "each card draws its own swell" {
   lines = tab.bounding_boxes(css(".rhythm header > svg path"))
   expect lines.size == 3 and lines[0].height > lines[2].height > lines[1].height
 }
+
+test "a slider's change is kept when the touch is interrupted" {
+  tab = open_page()
+  tab.finger_down("Swell 1 height", 20.0, 8.0)
+  tab.finger_move("Swell 1 height", 60.0, 8.0)
+  tab.cancel_touch()
+  expect tab.value("Swell 1 height") == "80"
+  tab.reload()
+  expect tab.value("Swell 1 height") == "80"
+}
