@@ -53,3 +53,20 @@ test "a slider's change is kept when the touch is interrupted" {
   tab.reload()
   expect tab.value("Swell 1 height") == "80"
 }
+
+test "however a touch on any slider ends, what the page shows is what's saved" {
+  set_time_limit(120s)
+  is_canceled = each(true, false)
+  tab = open_page()
+  tab.resize(1280, 1400)
+  for slider in ["Swell 2 height", "Swell 3 period", "Low water", "High water", "Tide period"] {
+    before = tab.texts(css(".reading"))
+    box = tab.bounding_box(slider)
+    tab.finger_down(slider, box.width / 2.0, box.height / 2.0)
+    tab.finger_move(slider, box.width / 2.0 + 20.0, box.height / 2.0)
+    if is_canceled { tab.cancel_touch() } else { tab.finger_up() }
+    shown = tab.texts(css(".reading"))
+    tab.reload()
+    expect tab.texts(css(".reading")) == shown and shown != before
+  }
+}
