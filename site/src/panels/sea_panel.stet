@@ -8,7 +8,13 @@ import ../state/workshop
 import ./units { meters }
 
 pub view SeaPanel() {
-  <section class="sea" aria-label="The sea">
+  // A slider sends no change event if the touch on it is canceled.
+  <section
+    class="sea"
+    aria-label="The sea"
+    on.change={workshop.settle()}
+    on.pointercancel={workshop.settle()}
+  >
     for index, swell in workshop.sea.swells key index { <SwellCard index={index} swell={swell}/> }
     if workshop.sea.swells.size < most_swells {
       <button class="add" on.click={workshop.add_swell()}>
@@ -22,7 +28,7 @@ pub view SeaPanel() {
 view SwellCard(index: Size, swell: Swell) {
   live name = "Swell {index + 1}"
 
-  <div class="rhythm" on.change={workshop.settle()}>
+  <div class="rhythm">
     <header>
       <h2>{@name}</h2>
       <svg viewBox="-4 -14 128 28" aria-hidden="true">
@@ -90,7 +96,7 @@ view TideCard() {
     @range = Range { low: @tide.low, high: @tide.high }
   }
 
-  <div class="rhythm" on.change={workshop.settle()}>
+  <div class="rhythm">
     <header>
       <h2>"Tide"</h2>
       <span class="reading">
