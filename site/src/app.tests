@@ -75,6 +75,17 @@ test "the hints lead from a bare cliff to a first note" {
   expect hint(tab).starts_with("Drag from a chamber") and tab.count(css(".sounding")) == 1
 }
 
+// The one voice is awake from 2.5 m to 3.5 m, and the tide stays above 8 m.
+const stranded = "/#fog.800-850-120.50-70_10-43.267r4o62r2o60r2v2o1905r"
+
+test "the advice to drag the tide to a voice goes once it's been taken" {
+  tab = open_page(address: stranded)
+  expect tab.has_text(css("#hint"), "The sea never stands where")
+  for _ in 0..26 { tab.press_in(css("#plot"), "down") }
+  wait(1s)
+  expect tab.count(css(".sounding")) == 1 and tab.has_text(css("#hint"), "Drag through the rock")
+}
+
 // Two shafts, 1 cell wide, rise to rows 11 and 15 from a hall in rows 8 and 9 that's 5 cells wide.
 // A shaft in rows 6 and 7 joins that to a tunnel in row 5. The clifftop above is at row 28.
 fn carve_twin_shafts(tab: BrowserTab) {
