@@ -1,4 +1,4 @@
-import test_tabs { BrowserTab, css, wait }
+import test_tabs { BrowserTab, becomes_true, css, wait }
 import ./gestures { becalm, carving, open_page, point, stroke }
 
 with test_tabs
@@ -75,15 +75,26 @@ test "the hints lead from a bare cliff to a first note" {
   expect hint(tab).starts_with("Drag from a chamber") and tab.count(css(".sounding")) == 1
 }
 
-// The one voice is awake from 2.5 m to 3.5 m, and the tide stays above 8 m.
-const stranded = "/#fog.800-850-120.50-70_10-43.267r4o62r2o60r2v2o1905r"
+// Its one voice is awake from 2.5 m to 3.5 m.
+const low_cave = "267r4o62r2o60r2v2o1905r"
 
 test "the advice to drag the tide to a voice goes once it's been taken" {
-  tab = open_page(address: stranded)
+  tab = open_page(address: "/#fog.800-850-120.50-70_10-43.{low_cave}")
   expect tab.has_text(css("#hint"), "The sea never stands where")
   for _ in 0..26 { tab.press_in(css("#plot"), "down") }
   wait(1s)
   expect tab.count(css(".sounding")) == 1 and tab.has_text(css("#hint"), "Drag through the rock")
+}
+
+test "a voice that the running tide misses gets advice at just the held heights that miss it too" {
+  set_time_limit(120s)
+  tab = open_page(address: "/#fog.420-420-120.30-20_20-20.{low_cave}")
+  for _ in 0..14 {
+    tab.press_in(css("#plot"), "down")
+    wait(1s)
+    is_heard = becomes_true(2s, () => tab.count(css(".sounding")) > 0)
+    expect tab.has_text(css("#hint"), "The sea never stands where") != is_heard
+  }
 }
 
 // Two shafts, 1 cell wide, rise to rows 11 and 15 from a hall in rows 8 and 9 that's 5 cells wide.
