@@ -2,7 +2,8 @@
 import ../rules/cliff { Cliff }
 import ../rules/grid { Cell }
 import ../rules/organ { Organ }
-import ../rules/sea { Sea }
+import ../rules/pockets { Pocket }
+import ../rules/sea { Sea, Tide, TideHeight }
 import ../rules/water { Level, band_count, band_of }
 import ./units { cubic_meters }
 
@@ -20,13 +21,17 @@ table verdict(has_water: Bool, has_vent: Bool) -> Str {
 }
 
 // The next step toward a first note. Returns none once there's a voice that the sea will play.
-pub fn advise(instrument: Organ, sea: Sea) -> Text? {
+pub fn advise(instrument: Organ, sea: Sea, held: TideHeight?) -> Text? {
   layers = List.filled_by(band_count, band => instrument.pockets(band))
   wet = layers.flat_map(layer => layer.filter(pocket => pocket.surface > 0))
   voiced = wet.filter(pocket => pocket.vents.size > 0)
-  (trough, crest) = sea.reach()
 
-  if voiced.any(pocket => band_of(trough) <= pocket.band <= band_of(crest)) { return none }
+  if reaches_any(sea, voiced) { return none }
+  if held is some(height) {
+    standing = Sea { ..sea, tide: Tide { ..sea.tide, low: height, high: height } }
+    if reaches_any(standing, voiced) { return none }
+  }
+
   if voiced.size > 0 {
     return "The sea never stands where your voices wake. Widen the tide, or drag it on the chart."
   }
@@ -40,4 +45,9 @@ pub fn advise(instrument: Organ, sea: Sea) -> Text? {
   }
 
   "The sea has no air to squeeze yet. Dig a tunnel from the sea, and a chamber that rises above it."
+}
+
+fn reaches_any(sea: Sea, sealed: [Pocket]) -> Bool {
+  (trough, crest) = sea.reach()
+  sealed.any(pocket => band_of(trough) <= pocket.band <= band_of(crest))
 }

@@ -11,7 +11,7 @@ test "a pocket is described by its size and what it lacks" {
 test "a voice that the sea never plays gets advice, until the tide goes low enough" {
   instrument = Organ(sketch("||..\n##..\n...."))
   var sea = Preset.bare.coast().sea
-  expect (advise(instrument, sea) else "").starts_with("The sea never stands where")
+  expect (advise(instrument, sea, none) else "").starts_with("The sea never stands where")
   sea.tide.low = 430
-  expect advise(instrument, sea) is none
+  expect advise(instrument, sea, none) is none
 }
