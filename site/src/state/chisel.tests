@@ -76,3 +76,12 @@ test "the keyboard carves as the pointer does" {
   stroke(other, [(31, 20), (31, 21)])
   expect carving(tab) == carving(other) and count_trapped(tab) == 2
 }
+
+test "Space doesn't dig a hole after the pointer has left the cliff" {
+  tab = open_page()
+  stroke(tab, [(41, 24)])
+  before = carving(tab)
+  tab.hover("Share")
+  tab.press("space")
+  expect carving(tab) == before
+}
