@@ -85,3 +85,15 @@ test "Space doesn't dig a hole after the pointer has left the cliff" {
   tab.press("space")
   expect carving(tab) == before
 }
+
+test "a key only carves where the cursor was showing" {
+  key = each("space", "shift+up", "shift+down", "shift+left", "shift+right")
+  tab = open_page()
+  before = carving(tab)
+  tab.focus(css("#cliff"))
+  for _ in 0..2 {
+    was_showing = tab.count(css(".cursor")) == 1
+    tab.press(key)
+    expect (carving(tab) != before) == was_showing and tab.count(css(".cursor")) == 1
+  }
+}
