@@ -64,10 +64,11 @@ pub fn cancel() -> ignorable Bool {
   true
 }
 
-// The keyboard's way to move, and to carve.
+// The keyboard's way to move, and to carve. If no cursor is showing, this only shows it.
 pub fn step(from: Cell, to: Cell, is_cutting: Bool) {
+  was_showing = @cursor is not none
   @cursor = to
-  if not is_cutting { return }
+  if not (is_cutting and was_showing) { return }
   workshop.carve(from, to, @width, @tool.ground)
   workshop.settle()
 }
