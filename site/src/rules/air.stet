@@ -63,6 +63,20 @@ pub fn divide(shore: Shore, band: Band) -> Air {
   claim every pocket in result.pockets { is_one_piece(shore, band, pocket) }
   claim every pocket in result.pockets { is_sealed(shore, band, result.sky, pocket) }
 
+  // These two don't rely on `sky_passes`. A vent never opens its cave up to the sky, and no part of
+  // a crack that the sky gets into is left in a pocket.
+  claim is_connected(
+    result.sky,
+    (from, to) => shore.cliff.at(from) != :vent or shore.cliff.at(to) == :vent,
+  )
+  claim every from in result.sky {
+    every to: Cell {
+      if touches(from, to) and shore.is_air(to, band) and shore.cliff.at(to) == :vent {
+        result.sky.has(to)
+      }
+    }
+  }
+
   var is_taken = List.filled(cell_count, false)
   sky = flood(edit is_taken, zenith, (from, to) => sky_passes(shore, band, from, to))
   var pockets = List<List<Cell>>()
