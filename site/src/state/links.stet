@@ -29,6 +29,6 @@ task open_link {
     toasts.show("That link doesn't hold a whole coast. It may have been cut short.", kind: :error)
   }
 
-  // Otherwise a reload would open the link again, and not the coast as it's been changed.
+  // Otherwise a reload would open the link afresh, and leave the changed coast.
   router.replace("/")
 }

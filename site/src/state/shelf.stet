@@ -12,6 +12,7 @@ data Shelf {
   originals: Map<Text, Text> = Map(),
   last_open: Text = "",
 }
+
 Shelf is Json
 
 live slot = storage.slot("coasts", Shelf {})
@@ -19,7 +20,9 @@ live slot = storage.slot("coasts", Shelf {})
 pub live menu = Preset.all.map(preset => Place.preset(preset))
   + @slot.value.codes.keys().filter_map(key => Place.from_key(key)).filter(it => it is :shared(_))
 
-pub fn last_open() -> Place { Place.from_key(@slot.value.last_open) else :preset(:gannet_head) }
+pub fn last_open() -> Place {
+  Place.from_key(@slot.value.last_open) else :preset(:gannet_head)
+}
 
 pub fn saved_code(place: Place) -> Text { @slot.value.codes.get(place.key()) else "" }
 
