@@ -4,13 +4,13 @@ import ../rules/pitch { Note, hertz }
 import ../rules/tones { Manner }
 import ../rules/vents { Mouth }
 
-const rate = 24_000
+pub const rate = 24_000
 
-fn tone(note: Note, manner: Manner = :hooting, column: Int = 36, flow: Int = 2_000_000) -> Tone {
+pub fn tone(note: Note, manner: Manner = :hooting, column: Int = 36, flow: Int = 2_000_000) -> Tone {
   Tone { mouth: Mouth { inside: column, outside: column + 64 }, note, manner, flow }
 }
 
-fn cue(sounding: [Tone], volume: F64 = 1.0) -> Cue {
+pub fn cue(sounding: [Tone], volume: F64 = 1.0) -> Cue {
   Cue(sounding, Surge { from: 0, to: 0, milliseconds: 16 }, volume)
 }
 
@@ -32,7 +32,7 @@ fn peak(block: [F32]) -> F64 {
 }
 
 // How much of this note is in one channel.
-fn amount_of(note: Note, block: [F32], channel: Int = 0) -> F64 {
+pub fn amount_of(note: Note, block: [F32], channel: Int = 0) -> F64 {
   var real = 0.0, imaginary = 0.0
   for frame in 0..block.size / 2 {
     angle = tau * hertz(note) * F64(frame) / F64(rate)
