@@ -4,9 +4,12 @@ fn hoot(note: Note) -> Tone {
   Tone { mouth: Mouth { inside: 36, outside: 100 }, note, manner: :hooting, flow: 2_000_000 }
 }
 
+// Xorshift never leaves zero, so this gives one steady value, which has no pitch.
+pub const no_noise = Noise { state: 0 }
+
 // Plays a pipe with no hiss, and times the wave that's under way after so many seconds. The result
 // is a note's number, with a fraction.
-fn pitch_after(edit playing: Pipe, seconds: F64, rate: F64) -> F64 {
+pub fn pitch_after(edit playing: Pipe, seconds: F64, rate: F64) -> F64 {
   var time = 0.0, last = 0.0, began = 0.0
   while time < 1.0 {
     sample = playing.next(0.0, 1.0 / rate)

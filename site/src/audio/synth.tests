@@ -3,15 +3,26 @@ import random
 import ../rules/pitch { Note, hertz }
 import ../rules/tones { Manner }
 import ../rules/vents { Mouth }
+import ./pipe { no_noise, pitch_after }
 
 pub const rate = 24_000
 
-pub fn tone(note: Note, manner: Manner = :hooting, column: Int = 36, flow: Int = 2_000_000) -> Tone {
+pub fn tone(
+  note: Note,
+  manner: Manner = :hooting,
+  column: Int = 36,
+  flow: Int = 2_000_000,
+) -> Tone {
   Tone { mouth: Mouth { inside: column, outside: column + 64 }, note, manner, flow }
 }
 
 pub fn cue(sounding: [Tone], volume: F64 = 1.0) -> Cue {
   Cue(sounding, Surge { from: 0, to: 0, milliseconds: 16 }, volume)
+}
+
+// It has no rush of air, which is random, and its first echo takes over two seconds.
+pub fn dry_synth() -> Synth {
+  Synth { ..Synth(F64(rate)), echo: Echo(32.0 * F64(rate)), noise: no_noise }
 }
 
 // Returns the last quarter of a second.
@@ -141,4 +152,23 @@ test "a note carries on while a busy page sends no cue for half a second" {
   before = amount_of(60, block)
   player.fill(edit block)
   expect amount_of(60, block) > 0.9 * before
+}
+
+test "a voice that joins another keeps its slide and its pitch, and leaves the other's alone" {
+  (from, to) = each((57, 60), (62, 60), (37, 36), (88, 36), (36, 88))
+  var player = Synth(F64(rate)), block = List.filled(4800 + 814 * each(0..16), F32(0.0))
+  player.follow(cue([tone(to, column: 26), tone(from, column: 30)]))
+  player.fill(edit block)
+  player.follow(cue([tone(to, column: 26), tone(to, column: 30), tone(to, column: 34)]))
+
+  // The pipes are the holder's, the slider's and the new voice's.
+  for (index, seconds) in [(0, 0.03), (0, 0.1), (1, 0.1), (2, 0.04), (2, 0.1)] {
+    var playing = copy player.pipes[index]
+    expect (pitch_after(edit playing, seconds, F64(rate)) - F64(to)).abs() < 0.1
+  }
+
+  if (from - to).abs() > 1 {
+    early = pitch_after(edit player.pipes[1], 0.008, F64(rate))
+    expect F64(min(from, to)) + 0.1 < early < F64(max(from, to)) - 0.1
+  }
 }

@@ -1,8 +1,9 @@
 // Voices that share a note.
 import math { tau }
+import random
 import ../rules/pitch { Note, hertz }
 import ../rules/tones { Manner, Tone }
-import ./synth { Synth, amount_of, cue, rate, tone }
+import ./synth { Synth, amount_of, cue, dry_synth, rate, tone }
 
 const a3 = 57
 const c4 = 60
@@ -22,8 +23,8 @@ fn Part.tone_at(self, time: Int) -> Tone? {
 }
 
 // Returns left and right samples in turn.
-fn perform(parts: [Part], milliseconds: Int) -> List<F32> {
-  var player = Synth(F64(rate)), sound = List<F32>()
+fn perform(parts: [Part], milliseconds: Int, is_dry: Bool = false) -> List<F32> {
+  var player = if is_dry { dry_synth() } else { Synth(F64(rate)) }, sound = List<F32>()
   var block = List.filled(2 * rate / 1000, F32(0.0))
   for time in 0..milliseconds {
     player.follow(cue(parts.filter_map(part => part.tone_at(time))))
@@ -50,8 +51,9 @@ fn mixed_amount(note: Note, sound: [F32], from: Int) -> F64 {
   real.hypot(imaginary) / F64(frames)
 }
 
-fn expect_as_strong(note: Note, parts: [Part], fewer: [Part], from: Int) {
-  (together, apart) = (perform(parts, from + 300), perform(fewer, from + 300))
+fn expect_as_strong(note: Note, parts: [Part], fewer: [Part], from: Int, is_dry: Bool = false) {
+  together = perform(parts, from + 300, is_dry: is_dry)
+  apart = perform(fewer, from + 300, is_dry: is_dry)
   for time in from..from + 300 by 100 {
     expect mixed_amount(note, together, time) >= mixed_amount(note, apart, time) > 0.0
   }
@@ -80,4 +82,59 @@ test "voices that slide up and down to a held note are as strong as any of them 
 
   for part in parts[..2] { expect_as_strong(c4, parts, [part], up + 200) }
   for part in parts { expect_as_strong(c4, parts, [part], down + 200) }
+}
+
+// Two to five hooting voices, from the gentlest to a gale. They come, go and slide among three
+// notes at any moment, often in the middle of a slide, and are all heading for `note` by 400 ms.
+fn gather_on(note: Note, seed: u32) -> List<Part> {
+  var generator = random.new(seed), columns = List.filled_by(64, column => Int(column))
+  generator.shuffle(edit columns)
+  choices: List<Note?> = [none, note, 36 + generator.below(53), 36 + generator.below(53)]
+  columns[..2 + generator.below(4)].map(column => {
+    times = List.filled_by(4, _ => 100 + generator.below(300)).sorted()
+    line = ([0] + times[..3]).map(time => (time, choices[generator.below(4)]))
+    Part { column, line: line + [(times[3], note)], flow: 250_000 << generator.below(9) }
+  })
+}
+
+test "however voices come to a note, it's as strong as from one alone, or without one" (
+  note: Note,
+  seed: u32,
+) {
+  set_time_limit(120s)
+  parts = gather_on(note, seed)
+  from = 200 + (parts.map(part => part.line[4].0).max() else 0)
+  for part in parts {
+    expect_as_strong(note, parts, [part], from, is_dry: true)
+    expect_as_strong(note, parts, parts.filter(it => it.column != part.column), from, is_dry: true)
+  }
+}
+
+// A click is a corner in the wave, which is far sharper than any bend of this note or its
+// overtones.
+fn expect_no_click(sound: [F32], highest: Note) {
+  peak = sound.map(sample => F64(sample).abs()).max() else 0.0
+  limit = peak * (6.0 * (tau * hertz(highest) / F64(rate)).pow(2.0) + 0.002)
+  for at in 4..sound.size {
+    expect F64(sound[at] - 2.0 * sound[at - 2] + sound[at - 4]).abs() < limit
+  }
+}
+
+test "nothing clicks as voices join a note, and leave it" (note: Note, seed: u32) {
+  parts = gather_on(note, seed)
+  highest = parts.flat_map(part => part.line.filter_map(((_, it)) => it)).max() else note
+  expect_no_click(perform(parts, 600, is_dry: true), highest)
+}
+
+test "when the first of two voices stops, the other goes on at the note with no click" {
+  first = Part { column: 26, line: [(0, a3), (600, none)] }
+  second = Part { column: 30, line: [(each(25, 100, 125), a3)] }
+  sound = perform([first, second], 1800, is_dry: true)
+  expect_no_click(sound, a3)
+  alone = perform([second], 1800, is_dry: true)
+  for time in 600..1800 by 100 {
+    expect mixed_amount(a3, sound, time) >= mixed_amount(a3, alone, time)
+  }
+
+  expect mixed_amount(a3, sound, 1700) < 1.01 * mixed_amount(a3, alone, 1700)
 }
