@@ -1,7 +1,7 @@
 // The sound of one vent: a hollow tone, and the rush of air that rings at the same pitch.
 import math { pi, tau }
 import ../rules/grid { column_of, columns }
-import ../rules/pitch { hertz }
+import ../rules/pitch { Note, hertz }
 import ../rules/tones { Tone }
 import ../rules/vents { Mouth }
 
@@ -33,6 +33,8 @@ pub type Pipe {
   hoot: Glide = Glide {},
   breath: Glide = Glide {},
   turn: F64 = 0.0,
+  // The part of a turn that the wave has yet to make up, to be in step with others on its note.
+  lag: F64 = 0.0,
   low_pass: F64 = 0.0,
   band_pass: F64 = 0.0,
 }
@@ -69,16 +71,36 @@ pub fn Pipe.blow(edit self, tone: Tone) {
 pub fn Pipe.release(edit self) { (@hoot.target, @breath.target) = (0.0, 0.0) }
 
 pub fn Pipe.is_blown(self) -> Bool { @breath.target > 0.0 }
+pub fn Pipe.is_on(self, note: Note) -> Bool { @frequency.target == hertz(note) }
 pub fn Pipe.loudness(self) -> F64 { @hoot.value + @breath.value }
 
 // A slide closes its gap in hertz, and a deep note is out of tune by very few of those. This is
 // quick enough to get from the highest note to the lowest in a tenth of a second.
 const slide_rate = 90.0
 
-// `seconds` is the length of one sample.
+// In turns a second. Making up a lag bends the pitch, so this is about the gentlest rate that gets
+// through half a turn before a slide has to be over.
+const catch_up_rate = 6.25
+
+// Where the wave would be now if it had already finished its slide and made up its lag. Two pipes
+// on one note end up in step if they agree on this. `seconds` is the length of one sample.
+pub fn Pipe.settled_turn(self, seconds: F64) -> F64 {
+  @turn + @lag + (@frequency.value - @frequency.target) * (1.0 / slide_rate - seconds)
+}
+
+// Heads for another pipe's settled turn by the shorter way round. Only a silent pipe can jump there
+// without a click.
+pub fn Pipe.fall_in_with(edit self, settled_turn: F64, seconds: F64) {
+  gap = @lag + settled_turn - @settled_turn(seconds)
+  @lag = gap - gap.round()
+  if @loudness() == 0.0 { (@turn, @lag) = (@turn + @lag, 0.0) }
+}
+
 pub fn Pipe.next(edit self, hiss: F64, seconds: F64) -> F64 {
   frequency = @frequency.step(slide_rate * seconds)
-  @turn = (@turn + frequency * seconds) % 1.0
+  made_up = @lag.clamp(-catch_up_rate * seconds, catch_up_rate * seconds)
+  @lag -= made_up
+  @turn = (@turn + frequency * seconds + made_up) % 1.0
 
   // Deep chambers are slower to speak.
   hoot = @hoot.step((4.0 + frequency / 50.0) * seconds)

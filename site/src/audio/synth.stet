@@ -58,11 +58,12 @@ pub fn Synth.follow(edit self, cue: Cue) {
 
   @release()
   for tone in cue.tones {
-    if @pipes.find_where(playing => playing.mouth == tone.mouth) is some(at) {
-      @pipes[at].blow(tone)
-    } else {
-      @pipes.push(Pipe(tone))
-    }
+    // Waves that are out of step cancel, so a pipe falls in with any that were on its note first.
+    shared_turn =
+      @pipes.first_where(playing => playing.is_on(tone.note))?.settled_turn(@sample_seconds)
+    at = @pipes.find_where(playing => playing.mouth == tone.mouth) else @pipes.size
+    if at < @pipes.size { @pipes[at].blow(tone) } else { @pipes.push(Pipe(tone)) }
+    if shared_turn is some(turn) { @pipes[at].fall_in_with(turn, @sample_seconds) }
   }
 
   @pipes.retain(playing => playing.is_blown() or playing.loudness() > 0.0001)
