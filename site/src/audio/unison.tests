@@ -138,3 +138,10 @@ test "when the first of two voices stops, the other goes on at the note with no 
 
   expect mixed_amount(a3, sound, 1700) < 1.01 * mixed_amount(a3, alone, 1700)
 }
+
+// The breath is measured late, since starting a dry synthesizer's pipe makes it ring for a moment.
+test "a voice that only breathes doesn't weaken a hoot on its note" {
+  hoot = Part { column: 34, line: [(0, a3)], flow: 8_000_000 }
+  breath = Part { column: 12, line: [(100, a3)], flow: 240_000, manner: :breathing }
+  expect_as_strong(a3, [hoot, breath], [hoot], 800, is_dry: true)
+}
