@@ -112,7 +112,9 @@ test "however voices come to a note, it's as strong as from one alone, or withou
 
 // A click is a corner in the wave, which is far sharper than any bend of this note or its
 // overtones.
-fn expect_no_click(sound: [F32], highest: Note) {
+fn expect_no_click(parts: [Part], milliseconds: Int) {
+  sound = perform(parts, milliseconds, is_dry: true)
+  highest = parts.flat_map(part => part.line.filter_map(((_, note)) => note)).max() else a3
   peak = sound.map(sample => F64(sample).abs()).max() else 0.0
   limit = peak * (6.0 * (tau * hertz(highest) / F64(rate)).pow(2.0) + 0.002)
   for at in 4..sound.size {
@@ -122,15 +124,14 @@ fn expect_no_click(sound: [F32], highest: Note) {
 
 test "nothing clicks as voices join a note, and leave it" (note: Note, seed: u32) {
   parts = gather_on(note, seed)
-  highest = parts.flat_map(part => part.line.filter_map(((_, it)) => it)).max() else note
-  expect_no_click(perform(parts, 600, is_dry: true), highest)
+  expect_no_click(parts, 600)
 }
 
 test "when the first of two voices stops, the other goes on at the note with no click" {
   first = Part { column: 26, line: [(0, a3), (600, none)] }
   second = Part { column: 30, line: [(each(25, 100, 125), a3)] }
+  expect_no_click([first, second], 1800)
   sound = perform([first, second], 1800, is_dry: true)
-  expect_no_click(sound, a3)
   alone = perform([second], 1800, is_dry: true)
   for time in 600..1800 by 100 {
     expect mixed_amount(a3, sound, time) >= mixed_amount(a3, alone, time)
@@ -144,4 +145,15 @@ test "a voice that only breathes doesn't weaken a hoot on its note" {
   hoot = Part { column: 34, line: [(0, a3)], flow: 8_000_000 }
   breath = Part { column: 12, line: [(100, a3)], flow: 240_000, manner: :breathing }
   expect_as_strong(a3, [hoot, breath], [hoot], 800, is_dry: true)
+}
+
+test "whichever voices hoot or breathe on a note, it's no weaker for having one more" (
+  note: Note,
+  seed: u32,
+) {
+  set_time_limit(120s)
+  var generator = random.new(seed), parts = gather_on(note, seed)
+  for edit part in parts { part.manner = Manner.all[generator.below(2)] }
+  expect_as_strong(note, parts, parts[..parts.size - 1], 1000, is_dry: true)
+  expect_no_click(parts, 600)
 }
