@@ -32,6 +32,8 @@ pub type Pipe {
   frequency: Glide,
   hoot: Glide = Glide {},
   breath: Glide = Glide {},
+  // How much of the breath counts toward turning the whole sound down.
+  counted_breath: Glide = Glide {},
   turn: F64 = 0.0,
   // The part of a turn that the wave has yet to make up, to be in step with others on its note.
   lag: F64 = 0.0,
@@ -66,13 +68,26 @@ pub fn Pipe.blow(edit self, tone: Tone) {
     :hooting => (loudness, 0.3 * loudness)
     :breathing => (0.06 * loudness, 0.55 * loudness)
   }
+
+  @counted_breath.target = @breath.target
 }
 
-pub fn Pipe.release(edit self) { (@hoot.target, @breath.target) = (0.0, 0.0) }
+pub fn Pipe.release(edit self) {
+  (@hoot.target, @breath.target, @counted_breath.target) = (0.0, 0.0, 0.0)
+}
+
+pub fn Pipe.leads(self, other: Pipe) -> Bool {
+  @frequency.target == other.frequency.target and @hoot.target > other.hoot.target
+}
+
+// For a pipe that another leads. Its breath might otherwise turn their note down by more than its
+// hoot adds to it.
+pub fn Pipe.discount_breath(edit self) { @counted_breath.target = 0.0 }
 
 pub fn Pipe.is_blown(self) -> Bool { @breath.target > 0.0 }
 pub fn Pipe.is_on(self, note: Note) -> Bool { @frequency.target == hertz(note) }
 pub fn Pipe.loudness(self) -> F64 { @hoot.value + @breath.value }
+pub fn Pipe.counted_loudness(self) -> F64 { @hoot.value + @counted_breath.value }
 
 // A slide closes its gap in hertz, and a deep note is out of tune by very few of those. This is
 // quick enough to get from the highest note to the lowest in a tenth of a second.
@@ -96,6 +111,8 @@ pub fn Pipe.fall_in_with(edit self, settled_turn: F64, seconds: F64) {
   if @loudness() == 0.0 { (@turn, @lag) = (@turn + @lag, 0.0) }
 }
 
+const breath_rate = 10.0
+
 pub fn Pipe.next(edit self, hiss: F64, seconds: F64) -> F64 {
   frequency = @frequency.step(slide_rate * seconds)
   made_up = @lag.clamp(-catch_up_rate * seconds, catch_up_rate * seconds)
@@ -105,8 +122,9 @@ pub fn Pipe.next(edit self, hiss: F64, seconds: F64) -> F64 {
   // Deep chambers are slower to speak.
   hoot = @hoot.step((4.0 + frequency / 50.0) * seconds)
   ring = @resonate(hiss, frequency * seconds)
-  hoot * hollow_wave(@turn, hoot) * (1.0 + 0.25 * ring)
-    + @breath.step(10.0 * seconds) * (ring + 0.02 * hiss)
+  breath = @breath.step(breath_rate * seconds)
+  _ = @counted_breath.step(breath_rate * seconds)
+  hoot * hollow_wave(@turn, hoot) * (1.0 + 0.25 * ring) + breath * (ring + 0.02 * hiss)
 }
 
 // A state-variable filter, scaled so that its noise is as strong at any pitch.

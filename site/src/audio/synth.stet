@@ -66,6 +66,16 @@ pub fn Synth.follow(edit self, cue: Cue) {
     if shared_turn is some(turn) { @pipes[at].fall_in_with(turn, @sample_seconds) }
   }
 
+  for at in 0..@pipes.size {
+    invariant every playing in @pipes {
+      if playing.is_blown() {
+        any tone in cue.tones { playing.is_tuned_to(tone) }
+      }
+    }
+
+    if @pipes.any(other => other.leads(@pipes[at])) { @pipes[at].discount_breath() }
+  }
+
   @pipes.retain(playing => playing.is_blown() or playing.loudness() > 0.0001)
   @pipes.sort_by(playing => not playing.is_blown())
   @pipes.truncate(most_pipes)
@@ -97,7 +107,7 @@ fn Synth.next(edit self) -> (F64, F64) {
     sample = playing.next(@noise.next(), @sample_seconds)
     left += sample * playing.left
     right += sample * playing.right
-    total += playing.loudness()
+    total += playing.counted_loudness()
   }
 
   // A large chord is turned down, so that it doesn't distort.
