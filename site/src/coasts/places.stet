@@ -19,6 +19,9 @@ pub fn Place.from_key(key: Str) -> Place? {
   Place.shared(try (try key.strip_prefix("shared_")).to_int())
 }
 
+// So no two places are saved under one key.
+claim every place: Place { Place.from_key(place.key()) == place }
+
 pub fn Place.label(self) -> Text {
   match self {
     :preset(preset) => preset.label

@@ -1,24 +1,13 @@
 // The listener's own version of each coast, which the browser keeps between visits.
-import json { Json }
 import storage
-import ../coasts/places { Place, place_for }
+import ../coasts/places { Place }
 import ../coasts/presets { Preset }
+import ../coasts/shelving { Shelf }
 import ../rules/coast { Coast }
-
-// `codes` has the coasts as they are now, and `originals` has the shared ones as they came. Both go
-// by each place's key.
-data Shelf {
-  codes: Map<Text, Text> = Map(),
-  originals: Map<Text, Text> = Map(),
-  last_open: Text = "",
-}
-
-Shelf is Json
 
 live slot = storage.slot("coasts", Shelf {})
 
-pub live menu = Preset.all.map(preset => Place.preset(preset))
-  + @slot.value.codes.keys().filter_map(key => Place.from_key(key)).filter(it => it is :shared(_))
+pub live menu = @slot.value.menu()
 
 pub fn last_open() -> Place {
   Place.from_key(@slot.value.last_open) else :preset(:gannet_head)
@@ -37,18 +26,13 @@ pub fn load(place: Place) -> Coast { Coast.from_code(saved_code(place)) else ori
 
 pub fn save(place: Place, made: Coast) {
   code = made.code()
-  @slot.change(it => it.codes[place.key()] = copy code)
+  @slot.change(it => it.save(place, code))
 }
 
 // Keeps a coast that has come by a link, and returns its place.
 pub fn receive(received: Coast) -> Place {
   code = received.code()
-  @slot.change(it => {
-    place = place_for(code, it.codes)
-    it.codes[place.key()] = copy code
-    if not it.originals.has(place.key()) { it.originals[place.key()] = copy code }
-    place
-  })
+  @slot.change(it => it.receive(code))
 }
 
 pub fn note_open(place: Place) { @slot.change(it => it.last_open = place.key()) }
