@@ -1,6 +1,6 @@
 // What the browser keeps of each coast, and the ways in which that can change.
 import json { Json }
-import ./places { Place, place_for }
+import ./places { Place, place_for, shared_numbers }
 import ./presets { Preset }
 
 // `codes` has the coasts as they are now, and `originals` has the shared ones as they came. Both go
@@ -25,7 +25,7 @@ spec fn differ_only_at(place: Place, before: Shelf, after: Shelf) -> Bool {
 
 pub fn Shelf.menu(self) -> List<Place> {
   Preset.all.map(preset => Place.preset(preset))
-    + @codes.keys().filter_map(key => Place.from_key(key)).filter(it => it is :shared(_))
+    + shared_numbers(@codes).map(number => Place.shared(number))
 }
 
 pub fn Shelf.save(edit self, place: Place, code: Str) {
