@@ -13,6 +13,7 @@
 html, body, main { background: #0b111e }
 
 h2 { margin: 0; font: 500 1.2rem var(--font-heading); white-space: nowrap }
+dialog h2 { margin-bottom: 1rem; white-space: normal }
 
 main {
   display: flex;

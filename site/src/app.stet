@@ -1,3 +1,4 @@
+import widgets/dialog
 import widgets/shortcuts
 import widgets/toasts
 import widgets/tooltips
@@ -8,6 +9,10 @@ import ./panels/tide_chart { TideChart }
 import ./panels/toolbar { Toolbar }
 import ./panels/voice_table { VoiceTable }
 import ./picture/cutaway { Cutaway }
+import ./state/shelf
+
+// A removal can't be undone, so it's only made when the listener has agreed to it.
+claim before shelf.remove(_) { dialog.confirm returned true }
 
 view Page() {
   var listener = shortcuts.Listener()
@@ -27,6 +32,7 @@ view Page() {
     <SeaPanel/>
     <VoiceTable/>
     <Guide/>
+    <dialog.ConfirmDialog/>
     <toasts.ToastList/>
     <tooltips.Tooltips/>
   </main>

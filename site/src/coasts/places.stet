@@ -4,6 +4,9 @@ import ./presets { Preset }
 // Shared coasts are numbered from 1. One that's removed leaves a gap, which the next link fills.
 pub type Place = preset(Preset) | shared(Int)
 
+// The coast that opens when there's no other to go back to.
+pub const home = Place.preset(:gannet_head)
+
 // What the place is saved under, so these can't change.
 pub fn Place.key(self) -> Text {
   match self {

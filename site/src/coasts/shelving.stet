@@ -40,8 +40,28 @@ pub fn Shelf.receive(edit self, code: Str) -> Place {
   claim @codes.get(result.key()) == code
   claim differ_only_at(result, old self, self)
 
+  // A new coast inherits nothing from one that once had its name.
+  claim if not (old @codes).has(result.key()) { @originals.get(result.key()) == code }
+
   place = place_for(code, @codes)
-  @codes[place.key()] = code
-  if not @originals.has(place.key()) { @originals[place.key()] = code }
+  key = place.key()
+  if not (@codes.has(key) and @originals.has(key)) { @originals[key] = code }
+  @codes[key] = code
   place
+}
+
+// Forgets a shared coast. The page's own can't be removed.
+pub fn Shelf.remove(edit self, place: Place) {
+  claim if place is :shared(_) {
+    not @codes.has(place.key()) and not @originals.has(place.key())
+  } else {
+    identical(self, old self)
+  }
+
+  // Removing a coast changes no other coast.
+  claim differ_only_at(place, old self, self)
+
+  if place is :preset(_) { return }
+  _ = @codes.swap_remove(place.key())
+  _ = @originals.swap_remove(place.key())
 }

@@ -29,6 +29,7 @@ view CoastMenu() {
   live choices = Set.of(shelf.menu + [workshop.place]).keys()
 
   <select
+    id="coast"
     aria-label="Coast"
     value={workshop.place.key()}
     on.change={workshop.open(Place.from_key(value) else panic("each option is a place"))}

@@ -1,6 +1,8 @@
 // The tools, and the keys that go with them.
 import icons { Icon }
+import widgets/dialog
 import widgets/shortcuts { Command }
+import ../coasts/places { Place }
 import ../state/chisel { Brush, Tool }
 import ../state/playback
 import ../state/speaker
@@ -92,6 +94,29 @@ pub view Toolbar() {
         <Icon name={icons.rotate_ccw}/>
       </button>
     </div>
+    if workshop.place is :shared(_) {
+      <RemoveButton key={workshop.place.key()} place={workshop.place}/>
+    }
     <p id="hint">{@pointed_at else @advice else chisel.tool.hint}</p>
   </div>
+}
+
+// If another coast is opened while it's asking, the button goes, and the question with it.
+view RemoveButton(place: Place) {
+  action ask() {
+    skip if running
+
+    is_agreed = await dialog.confirm(
+      "Remove “{place.label()}”?",
+      detail: "This forgets the coast and your changes to it, and can't be undone.",
+      accept: "Remove",
+      is_destructive: true,
+    )
+
+    if not is_agreed { return }
+    Window.focus("coast")
+    workshop.remove(place)
+  }
+
+  <button class="ghost" on.click={ask()}><Icon name={icons.trash_2}/>"Remove this coast"</button>
 }

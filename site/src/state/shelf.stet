@@ -1,6 +1,6 @@
 // The listener's own version of each coast, which the browser keeps between visits.
 import storage
-import ../coasts/places { Place }
+import ../coasts/places { Place, home }
 import ../coasts/presets { Preset }
 import ../coasts/shelving { Shelf }
 import ../rules/coast { Coast }
@@ -9,9 +9,7 @@ live slot = storage.slot("coasts", Shelf {})
 
 pub live menu = @slot.value.menu()
 
-pub fn last_open() -> Place {
-  Place.from_key(@slot.value.last_open) else :preset(:gannet_head)
-}
+pub fn last_open() -> Place { Place.from_key(@slot.value.last_open) else home }
 
 pub fn saved_code(place: Place) -> Text { @slot.value.codes.get(place.key()) else "" }
 
@@ -34,5 +32,7 @@ pub fn receive(received: Coast) -> Place {
   code = received.code()
   @slot.change(it => it.receive(code))
 }
+
+pub fn remove(place: Place) { @slot.change(it => it.remove(place)) }
 
 pub fn note_open(place: Place) { @slot.change(it => it.last_open = place.key()) }

@@ -1,6 +1,6 @@
 // The coast that's being made, and its history.
 import extra/undo
-import ../coasts/places { Place }
+import ../coasts/places { Place, home }
 import ../rules/cliff { Ground }
 import ../rules/coast { Coast }
 import ../rules/grid { Cell }
@@ -81,6 +81,11 @@ pub fn open(chosen: Place) {
   if chosen == @place { return }
   @place = chosen
   reload()
+}
+
+pub fn remove(unwanted: Place) {
+  shelf.remove(unwanted)
+  open(home)
 }
 
 // The history is dropped, or Undo would put one coast or one tab's work in place of another.

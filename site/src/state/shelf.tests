@@ -1,0 +1,119 @@
+import test_tabs { BrowserTab, css, role }
+import ../gestures { carving, menu, open_page }
+
+with test_tabs
+
+// Their first swells are 0.5, 0.9 and 1.2 m high.
+const link_a = "/#fog.300-850-120.50-70_70-43.2304r"
+const link_b = "/#fog.300-850-120.90-70_70-43.2304r"
+const link_c = "/#fog.300-850-120.120-70_70-43.2304r"
+
+fn open_links(links: [Str]) -> BrowserTab {
+  tab = open_page()
+  for link in links { tab.visit(link) }
+  tab
+}
+
+fn remove_open_coast(tab: BrowserTab) {
+  tab.click("Remove this coast")
+  tab.click("Remove")
+}
+
+fn shared_menu(tab: BrowserTab) -> List<Text> { menu(tab)[4..] }
+
+// The open coast's key, and the height of its first swell.
+fn showing(tab: BrowserTab) -> (Text, Text) { (tab.value("Coast"), tab.value("Swell 1 height")) }
+
+fn dig(tab: BrowserTab) {
+  tab.press_in(css("#cliff"), "up")
+  tab.press("space")
+}
+
+test "only a shared coast can be removed" {
+  tab = open_links([link_a])
+  for label in menu(tab) {
+    tab.type("Coast", label)
+    expect tab.is_visible("Remove this coast") == (label == "Shared with you")
+  }
+}
+
+test "removing a coast asks first by name, and declining changes nothing" {
+  tab = open_links([link_a, link_b, link_c])
+  tab.type("Coast", "Shared with you (2)")
+  tab.type("Swell 1 height", "10")
+  saved = tab.stored(:local, "coasts")
+  tab.click("Remove this coast")
+  expect tab.has_text(role(:dialog), "Remove “Shared with you (2)”?")
+  tab.press("control+z")
+  if each(true, false) { tab.click("Cancel") } else { tab.press("escape") }
+  expect tab.count(role(:dialog)) == 0 and tab.stored(:local, "coasts") == saved
+  expect shared_menu(tab) == ["Shared with you", "Shared with you (2)", "Shared with you (3)"]
+  expect showing(tab) == ("shared_2", "10") and tab.is_enabled("Undo")
+}
+
+test "agreeing opens Gannet Head as it was left, and the other coasts stay" {
+  tab = open_page()
+  tab.type("Swell 1 height", "20")
+  for link in [link_a, link_b, link_c] { tab.visit(link) }
+  tab.type("Coast", "Shared with you (2)")
+  tab.type("Swell 1 height", "10")
+  remove_open_coast(tab)
+  expect tab.is_focused("Coast")
+  if each(true, false) { tab.reload() }
+  expect showing(tab) == ("gannet_head", "20") and tab.is_disabled("Undo")
+  expect not tab.is_visible("Remove this coast")
+  expect shared_menu(tab) == ["Shared with you", "Shared with you (3)"]
+  for (label, height) in [("Shared with you", "50"), ("Shared with you (3)", "120")] {
+    tab.type("Coast", label)
+    expect tab.value("Swell 1 height") == height
+  }
+}
+
+test "nothing of a removed coast is left in the browser" {
+  tab = open_links([link_a])
+  tab.type("Swell 1 height", "10")
+  expect (tab.stored(:local, "coasts") else "").contains("fog.")
+  remove_open_coast(tab)
+  expect tab.stored_keys(:local).all(key => not (tab.stored(:local, key) else "").contains("fog."))
+}
+
+test "a link still opens its own coast when an earlier one has been removed" {
+  tab = open_links([link_a, link_b])
+  tab.type("Coast", "Shared with you")
+  remove_open_coast(tab)
+  tab.visit(link_b)
+  expect showing(tab) == ("shared_2", "90") and shared_menu(tab) == ["Shared with you (2)"]
+  tab.visit(link_c)
+  expect shared_menu(tab) == ["Shared with you", "Shared with you (2)"]
+}
+
+test "a new link takes a removed coast's name, and nothing else of it" {
+  tab = open_links([link_a])
+  uncut = carving(tab)
+  dig(tab)
+  expect carving(tab) != uncut
+  remove_open_coast(tab)
+  tab.visit(link_c)
+  expect shared_menu(tab) == ["Shared with you"] and showing(tab) == ("shared", "120")
+  expect carving(tab) == uncut and tab.is_disabled("Undo")
+  tab.type("Swell 1 height", "10")
+  tab.click("Start this coast over")
+  expect tab.value("Swell 1 height") == "120"
+}
+
+test "a link that comes during the question takes the question away" {
+  tab = open_links([link_a])
+  tab.click("Remove this coast")
+  tab.visit(link_b)
+  expect tab.count(role(:dialog)) == 0
+  expect shared_menu(tab) == ["Shared with you", "Shared with you (2)"]
+}
+
+test "the button and its question fit a phone" {
+  tab = open_links([link_a, link_b])
+  tab.resize(360, 740)
+  expect not tab.overflows_horizontally(css("html"))
+  tab.click("Remove this coast")
+  expect not tab.overflows_horizontally(css("dialog"))
+  expect not tab.bounding_box(css("dialog h2")).overlaps(tab.bounding_box(css("dialog p")))
+}
