@@ -25,16 +25,13 @@ pub view Masthead() {
 }
 
 view CoastMenu() {
-  // The open coast isn't on the shelf if the browser's storage has just been cleared.
-  live choices = Set.of(shelf.menu + [workshop.place]).keys()
-
   <select
     id="coast"
     aria-label="Coast"
     value={workshop.place.key()}
     on.change={workshop.open(Place.from_key(value) else panic("each option is a place"))}
   >
-    for place in @choices key place.key() { <option value={place.key()}>{place.label()}</option> }
+    for place in shelf.menu key place.key() { <option value={place.key()}>{place.label()}</option> }
   </select>
 }
 

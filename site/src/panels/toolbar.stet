@@ -2,7 +2,7 @@
 import icons { Icon }
 import widgets/dialog
 import widgets/shortcuts { Command }
-import ../coasts/places { Place }
+import ../coasts/shelving { Listing }
 import ../state/chisel { Brush, Tool }
 import ../state/playback
 import ../state/speaker
@@ -95,28 +95,33 @@ pub view Toolbar() {
       </button>
     </div>
     if workshop.place is :shared(_) {
-      <RemoveButton key={workshop.place.key()} place={workshop.place}/>
+      <RemoveButton key={workshop.listing} listing={workshop.listing}/>
     }
     <p id="hint">{@pointed_at else @advice else chisel.tool.hint}</p>
   </div>
 }
 
 // If another coast is opened while it's asking, the button goes, and the question with it.
-view RemoveButton(place: Place) {
-  action ask() {
-    skip if running
+view RemoveButton(listing: Listing) {
+  var is_asking = false
+
+  task ask {
+    run while @is_asking
 
     is_agreed = await dialog.confirm(
-      "Remove “{place.label()}”?",
+      "Remove “{listing.place.label()}”?",
       detail: "This forgets the coast and your changes to it, and can't be undone.",
       accept: "Remove",
       is_destructive: true,
     )
 
-    if not is_agreed { return }
-    Window.focus("coast")
-    workshop.remove(place)
+    if is_agreed {
+      Window.focus("coast")
+      workshop.remove(listing)
+    }
+
+    @is_asking = false
   }
 
-  <button class="ghost" on.click={ask()}><Icon name={icons.trash_2}/>"Remove this coast"</button>
+  <button class="ghost" on.click={@is_asking = true}><Icon name={icons.trash_2}/>"Remove this coast"</button>
 }

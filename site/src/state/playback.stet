@@ -46,7 +46,7 @@ pub fn catch_up() {
 
 // Each coast opens at its own half tide.
 task start_afresh {
-  restart on workshop.place
+  restart on workshop.listing
 
   @waves = Waves(workshop.sea)
   @surge = Surge { from: @level, to: @level, milliseconds: 1 }

@@ -1,15 +1,17 @@
 // The listener's own version of each coast, which the browser keeps between visits.
 import storage
-import ../coasts/places { Place, home }
+import ../coasts/places { Place }
 import ../coasts/presets { Preset }
-import ../coasts/shelving { Shelf }
+import ../coasts/shelving { Listing, Shelf }
 import ../rules/coast { Coast }
 
-live slot = storage.slot("coasts", Shelf {})
+live slot = storage.slot("coasts", Shelf())
 
 pub live menu = @slot.value.menu()
 
-pub fn last_open() -> Place { Place.from_key(@slot.value.last_open) else home }
+pub fn last_open() -> Listing { @slot.value.last_opened() }
+pub fn listing(place: Place) -> Listing { @slot.value.listing(place) }
+pub fn has(listing: Listing) -> Bool { @slot.value.has(listing) }
 
 pub fn saved_code(place: Place) -> Text { @slot.value.codes.get(place.key()) else "" }
 
@@ -22,9 +24,9 @@ pub fn original(place: Place) -> Coast {
 
 pub fn load(place: Place) -> Coast { Coast.from_code(saved_code(place)) else original(place) }
 
-pub fn save(place: Place, made: Coast) {
+pub fn save(listing: Listing, made: Coast) {
   code = made.code()
-  @slot.change(it => it.save(place, code))
+  @slot.change(it => it.save(listing, code))
 }
 
 // Keeps a coast that has come by a link, and returns its place.
@@ -33,6 +35,6 @@ pub fn receive(received: Coast) -> Place {
   @slot.change(it => it.receive(code))
 }
 
-pub fn remove(place: Place) { @slot.change(it => it.remove(place)) }
+pub fn remove(listing: Listing) { @slot.change(it => it.remove(listing)) }
 
-pub fn note_open(place: Place) { @slot.change(it => it.last_open = place.key()) }
+pub fn note_open(place: Place) -> Listing { @slot.change(it => it.note_open(place)) }

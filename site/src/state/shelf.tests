@@ -1,4 +1,4 @@
-import test_tabs { BrowserTab, css, role }
+import test_tabs { BrowserTab, css, role, wait }
 import ../gestures { carving, menu, open_page }
 
 with test_tabs
@@ -49,6 +49,8 @@ test "removing a coast asks first by name, and declining changes nothing" {
   expect tab.count(role(:dialog)) == 0 and tab.stored(:local, "coasts") == saved
   expect shared_menu(tab) == ["Shared with you", "Shared with you (2)", "Shared with you (3)"]
   expect showing(tab) == ("shared_2", "10") and tab.is_enabled("Undo")
+  remove_open_coast(tab)
+  expect shared_menu(tab) == ["Shared with you", "Shared with you (3)"]
 }
 
 test "agreeing opens Gannet Head as it was left, and the other coasts stay" {
@@ -116,4 +118,87 @@ test "the button and its question fit a phone" {
   tab.click("Remove this coast")
   expect not tab.overflows_horizontally(css("dialog"))
   expect not tab.bounding_box(css("dialog h2")).overlaps(tab.bounding_box(css("dialog p")))
+}
+
+test "a removed coast goes from every tab, and stays gone" {
+  first = open_links([link_a])
+  (second, third) = (open_page(), open_page())
+  third.type("Coast", "The Cathedral")
+  second.type("Swell 1 height", "10")
+  remove_open_coast(first)
+  wait(100ms)
+  expect showing(third) == ("cathedral", "170") and shared_menu(third) == []
+  for _ in 0..2 {
+    for tab in [first, second] {
+      expect showing(tab) == ("gannet_head", "130") and tab.is_disabled("Undo")
+      expect shared_menu(tab) == []
+      tab.reload()
+    }
+  }
+}
+
+test "a tab that's asking about a coast stops when another tab removes it" {
+  (first, second) = (open_links([link_a]), open_page())
+  second.click("Remove this coast")
+  remove_open_coast(first)
+  wait(100ms)
+  expect second.count(role(:dialog)) == 0 and showing(second) == ("gannet_head", "130")
+}
+
+// Removes "Shared with you" and opens these links, as another tab would, without this one hearing.
+fn sleep_through_removal(asleep: BrowserTab, links: [Str]) {
+  awake = open_page(browser: "elsewhere")
+  awake.store(:local, "coasts", asleep.stored(:local, "coasts"))
+  awake.reload()
+  awake.type("Coast", "Shared with you")
+  remove_open_coast(awake)
+  for link in links { awake.visit(link) }
+  asleep.store(:local, "coasts", awake.stored(:local, "coasts"), is_heard: false)
+}
+
+type Deed = carve | set_swell | undo | start_over | remove
+
+test "a tab that missed a removal can't bring the coast back, or touch one that has its name" {
+  set_time_limit(120s)
+  (links, heights): (List<Str>, List<Text>) =
+    each(([], []), ([link_a], ["50"]), ([link_c], ["120"]))
+  tab = open_links([link_a])
+  tab.type("Swell 1 height", "10")
+  sleep_through_removal(tab, links)
+  uncut = carving(tab)
+  expect showing(tab) == ("shared", "10")
+  match Deed.all[each(0..5)] {
+    :carve => dig(tab)
+    :set_swell => tab.type("Swell 1 height", "20")
+    :undo => tab.click("Undo")
+    :start_over => tab.click("Start this coast over")
+    :remove => remove_open_coast(tab)
+  }
+
+  expect showing(tab) == ("gannet_head", "130") and tab.is_disabled("Start this coast over")
+  tab.reload()
+  expect shared_menu(tab).size == heights.size
+  for height in heights {
+    tab.type("Coast", "Shared with you")
+    expect showing(tab) == ("shared", height) and carving(tab) == uncut
+  }
+}
+
+test "a link that takes the name of a tab's removed coast opens there with no history" {
+  tab = open_links([link_a])
+  tab.type("Swell 1 height", "10")
+  sleep_through_removal(tab, [])
+  tab.visit(link_c)
+  expect showing(tab) == ("shared", "120") and tab.is_disabled("Undo")
+}
+
+test "choosing a removed coast from an old menu opens Gannet Head, also after a reload" {
+  tab = open_links([link_a])
+  tab.type("Coast", "The Cathedral")
+  sleep_through_removal(tab, [])
+  tab.type("Coast", "Shared with you")
+  for _ in 0..2 {
+    expect showing(tab) == ("gannet_head", "130") and shared_menu(tab) == []
+    tab.reload()
+  }
 }

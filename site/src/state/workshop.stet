@@ -1,6 +1,7 @@
 // The coast that's being made, and its history.
 import extra/undo
 import ../coasts/places { Place, home }
+import ../coasts/shelving { Listing }
 import ../rules/cliff { Ground }
 import ../rules/coast { Coast }
 import ../rules/grid { Cell }
@@ -9,7 +10,8 @@ import ../rules/pitch { Tuning }
 import ../rules/sea { Swell, Tide, most_swells }
 import ./shelf
 
-pub var place = shelf.last_open()
+pub var listing = shelf.last_open()
+pub live place = @listing.place
 
 // `current` runs ahead of `settled` during a gesture, which then becomes one step to undo.
 var settled = shelf.load(@place)
@@ -73,17 +75,18 @@ pub fn step_forward() {
 
 fn keep() {
   @settled = @current
-  shelf.save(@place, @current)
+  shelf.save(@listing, @current)
 }
 
-pub fn open(chosen: Place) {
-  shelf.note_open(chosen)
-  if chosen == @place { return }
-  @place = chosen
+pub fn open(chosen: Place) { move_to(shelf.note_open(chosen)) }
+
+fn move_to(next: Listing) {
+  if next == @listing { return }
+  @listing = next
   reload()
 }
 
-pub fn remove(unwanted: Place) {
+pub fn remove(unwanted: Listing) {
   shelf.remove(unwanted)
   open(home)
 }
@@ -96,9 +99,12 @@ fn reload() {
 }
 
 live saved_code = shelf.saved_code(@place)
+live is_removed = not shelf.has(@listing)
 
 task follow_other_tabs {
-  restart on @saved_code
+  restart on @saved_code, @is_removed
 
+  // This saves nothing, since tabs that all saved at once could undo the other's next change.
+  if @is_removed { return move_to(shelf.listing(home)) }
   if shelf.load(@place) != @settled { reload() }
 }
