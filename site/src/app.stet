@@ -10,6 +10,7 @@ import ./panels/toolbar { Toolbar }
 import ./panels/voice_table { VoiceTable }
 import ./picture/cutaway { Cutaway }
 import ./state/shelf
+import ./state/workshop
 
 // A removal can't be undone, so it's only made when the listener has agreed to it.
 claim before shelf.remove(_) { dialog.confirm returned true }
@@ -29,7 +30,8 @@ view Page() {
       <Toolbar/>
       <TideChart/>
     </div>
-    <SeaPanel/>
+    // The key ends a drag on a slider when its coast goes.
+    <SeaPanel key={workshop.listing}/>
     <VoiceTable/>
     <Guide/>
     <dialog.ConfirmDialog/>

@@ -64,6 +64,13 @@ pub fn cancel() -> ignorable Bool {
   true
 }
 
+// Another tab can remove the coast in the middle of a stroke, which mustn't go on in the next one.
+task drop_stroke {
+  restart on workshop.listing
+
+  cancel()
+}
+
 // The keyboard's way to move, and to carve. If no cursor is showing, this only shows it.
 pub fn step(from: Cell, to: Cell, is_cutting: Bool) {
   was_showing = @cursor is not none

@@ -202,3 +202,34 @@ test "choosing a removed coast from an old menu opens Gannet Head, also after a 
     tab.reload()
   }
 }
+
+test "a drag that's under way when its coast is removed doesn't go on in Gannet Head" {
+  set_time_limit(120s)
+
+  // On the cliff, the drag is in rock that Gannet Head has left whole.
+  (target, x, y) = each(
+    (css("#cliff"), 500.0, 345.0),
+    ("Swell 1 height", 70.0, 8.0),
+    ("Low water", 8.0, 8.0),
+    ("Tide period", 70.0, 8.0),
+  )
+
+  (first, second) = (open_links([link_a]), open_page())
+  second.resize(1280, 1400)
+  second.point_at(target, x, y)
+  second.pointer_down()
+  second.point_at(target, x + 20.0, y)
+  expect carving(second) != carving(first)
+    or second.texts(css(".reading")) != first.texts(css(".reading"))
+  remove_open_coast(first)
+  wait(100ms)
+  second.point_at(target, x + 50.0, y)
+  second.pointer_up()
+  wait(100ms)
+  for tab in [first, second] {
+    expect showing(tab) == ("gannet_head", "130") and tab.is_disabled("Start this coast over")
+    expect shared_menu(tab) == []
+  }
+
+  expect carving(second) == carving(first)
+}
