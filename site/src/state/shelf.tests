@@ -233,3 +233,20 @@ test "a drag that's under way when its coast is removed doesn't go on in Gannet 
 
   expect carving(second) == carving(first)
 }
+
+test "coasts that earlier versions saved can be removed, and the rest start over as they did" {
+  tab = open_page()
+  (a, b, c) = (link_a[2..], link_b[2..], link_c[2..])
+  saved = """
+    \{"codes": \{"shared": "{a}", "shared_2": "{b}"}, "originals": \{"shared_2": "{c}"},
+      "last_open": "shared"}
+    """
+  tab.store(:local, "coasts", saved)
+  tab.reload()
+  remove_open_coast(tab)
+  expect shared_menu(tab) == ["Shared with you (2)"]
+  tab.type("Coast", "Shared with you (2)")
+  expect showing(tab) == ("shared_2", "90")
+  tab.click("Start this coast over")
+  expect showing(tab) == ("shared_2", "120")
+}
