@@ -157,3 +157,11 @@ test "whichever voices hoot or breathe on a note, it's no weaker for having one 
   expect_as_strong(note, parts, parts[..parts.size - 1], 1000, is_dry: true)
   expect_no_click(parts, 600)
 }
+
+test "the gentlest hoot doesn't weaken fifteen gales, which are at the limit of the sound" {
+  set_time_limit(120s)
+  (note, first, last) = (each(36, 57, 88), each(1, 28, 48), each(0, 63))
+  gales = List.filled_by(15, i => Part { column: first + i, line: [(i, note)], flow: 64_000_000 })
+  gentle = Part { column: last, line: [(125, note)], flow: 250_000 }
+  expect_as_strong(note, gales + [gentle], gales, 325, is_dry: true)
+}
