@@ -35,7 +35,8 @@ pub fn Shelf.has(self, listing: Listing) -> Bool {
 }
 
 spec fn Shelf.has_removed(self, listing: Listing) -> Bool {
-  listing.place is :shared(_) and listing.earlier_removals < @listing(listing.place).earlier_removals
+  listing.place is :shared(_)
+    and listing.earlier_removals < @listing(listing.place).earlier_removals
 }
 
 // Every other coast has the same place, the same changes and the same original on both shelves.
@@ -69,7 +70,7 @@ pub fn Shelf.save(edit self, listing: Listing, code: Str) {
 
 // Keeps a coast that has come by a link, and returns its place.
 pub fn Shelf.receive(edit self, code: Str) -> Place {
-  claim @codes.get(result.key()) == code
+  claim result == place_for(code, old @codes) and @codes.get(result.key()) == code
   claim differ_only_at(result, old self, self) and nothing_comes_back(old self, self)
 
   // A new coast inherits nothing from one that once had its name.
