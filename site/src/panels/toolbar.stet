@@ -1,17 +1,17 @@
 // The tools, and the keys that go with them.
 import icons { Icon }
-import widgets/dialog
 import widgets/shortcuts { Command }
-import ../coasts/shelving { Listing }
 import ../state/chisel { Brush, Tool }
 import ../state/playback
 import ../state/speaker
 import ../state/workshop
 import ./hints
+import ./remove_button { RemoveButton }
 
 pub type Action = choose(Tool) | undo | redo | cancel | listen
 
-pub const commands: List<Command<Action>> = [
+// As a constant, this would stop the proof in app.stet, which can't tell that its keys are valid.
+pub live commands: List<Command<Action>> = [
   Command { id: Action.listen, label: "Listen or mute", keys: "m" },
   Command { id: Action.choose(:cave), label: "Dig caves", keys: "c" },
   Command { id: Action.choose(:vent), label: "Cut vents", keys: "v" },
@@ -99,29 +99,4 @@ pub view Toolbar() {
     }
     <p id="hint">{@pointed_at else @advice else chisel.tool.hint}</p>
   </div>
-}
-
-// If another coast is opened while it's asking, the button goes, and the question with it.
-view RemoveButton(listing: Listing) {
-  var is_asking = false
-
-  task ask {
-    run while @is_asking
-
-    is_agreed = await dialog.confirm(
-      "Remove “{listing.place.label()}”?",
-      detail: "This forgets the coast and your changes to it, and can't be undone.",
-      accept: "Remove",
-      is_destructive: true,
-    )
-
-    if is_agreed {
-      Window.focus("coast")
-      workshop.remove(listing)
-    }
-
-    @is_asking = false
-  }
-
-  <button class="ghost" on.click={@is_asking = true}><Icon name={icons.trash_2}/>"Remove this coast"</button>
 }
