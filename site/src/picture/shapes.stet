@@ -53,7 +53,7 @@ pub fn cracks(carved: Cliff) -> Text {
     ends = neighbors(cell).filter_map(next => match carved.at(next) {
       :rock => none
       :open => some(center_of(next))
-      :vent => some(halfway(middle, center_of(next)))
+      :vent | :sluice(_) => some(halfway(middle, center_of(next)))
     })
 
     path += match ends {

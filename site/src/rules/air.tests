@@ -25,3 +25,8 @@ test "a vent to the sky is part of the sky, and its cave isn't" {
   expect found.sky.has(at(12, 4))
   expect found.pockets == [[at(13, 4), at(14, 4)]]
 }
+
+test "a sluice holds no air, and lets none by" {
+  expect sizes("..A...", 0) == [3] and sizes("||B..", 0) == [2]
+  expect not divide(Shore(sketch("..A...")), 0).sky.has(at(13, 4))
+}

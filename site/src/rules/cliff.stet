@@ -1,8 +1,17 @@
 // The cliff, and what the listener has cut into it.
 import ./grid { Cell, cell_at, cell_count, column_of, row_of }
 
-// `open` is the sky, the sea and the caves alike. A vent is a narrow crack.
-pub type Ground = rock | open | vent
+pub table Letter | label: Str {
+  a              | "A"
+  b              | "B"
+  c              | "C"
+}
+
+// `open` is the sky, the sea and the caves alike. A vent is a narrow crack. A sluice is a cave to
+// water, and rock to air.
+pub type Ground = rock | open | vent | sluice(Letter)
+
+pub fn Ground.holds_air(self) -> Bool { self is :open | :vent }
 
 // How many cells of rock stand in each column before any digging.
 const skyline = [
@@ -26,7 +35,8 @@ pub fn Cliff.new() -> Cliff {
   }
 }
 
-// In the picture "." is a cave and "|" is a vent. Its bottom left corner goes at `corner`.
+// In the picture "." is a cave, "|" is a vent, and "A", "B" and "C" are sluices. Its bottom left
+// corner goes at `corner`.
 pub fn Cliff.drawn(picture: Str, corner: Cell = 0) -> Cliff {
   var carved = Cliff()
   for up, marks in picture.lines().reversed() {
@@ -35,6 +45,7 @@ pub fn Cliff.drawn(picture: Str, corner: Cell = 0) -> Cliff {
         else panic("the picture doesn't fit the grid")
       if mark == '.' { carved.carve(cell, :open) }
       if mark == '|' { carved.carve(cell, :vent) }
+      if 'A' <= mark <= 'C' { carved.lay(cell, :sluice(Letter.all[mark - 'A'])) }
     }
   }
 
@@ -43,17 +54,31 @@ pub fn Cliff.drawn(picture: Str, corner: Cell = 0) -> Cliff {
 
 pub fn Cliff.at(self, cell: Cell) -> Ground { @cells[cell] }
 
-// A vent can only be cut in rock, so one that's drawn from inside a cave begins at its wall.
+// A vent can only be cut in rock, so one that's drawn from inside a cave begins at its wall. A
+// sluice can only stand in a cave, so one that's drawn from rock to rock just fills the passage.
 pub fn Cliff.carve(edit self, cell: Cell, ground: Ground) {
   claim every other: Cell { other == cell or @at(other) == (old self).at(other) }
-  claim if is_land(cell) and (ground != :vent or old @at(cell) == :rock) {
+  claim if is_land(cell)
+      and (ground != :vent or old @at(cell) == :rock)
+      and (ground is not :sluice(_) or old @at(cell) is :open | :sluice(_)) {
     @at(cell) == ground
   } else {
     @at(cell) == old @at(cell)
   }
 
-  if not is_land(cell) or (ground == :vent and @cells[cell] == :open) { return }
-  @cells[cell] = ground
+  if is_land(cell) and can_replace(ground, @cells[cell]) { @cells[cell] = ground }
+}
+
+table can_replace(new: Ground, was: Ground) -> Bool {
+  :vent      | :open or :sluice(_) => false
+  :sluice(_) | :rock or :vent      => false
+  _          | _                   => true
+}
+
+// Carves a cell of untouched rock, and first digs the cave that a sluice needs.
+pub fn Cliff.lay(edit self, cell: Cell, ground: Ground) {
+  if ground is :sluice(_) { @carve(cell, :open) }
+  @carve(cell, ground)
 }
 
 // Carves a round patch that's `width` cells across.

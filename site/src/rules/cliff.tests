@@ -32,3 +32,16 @@ test "filling puts the cliff back, and builds nothing beyond it" {
 
 expect line(at(0, 0), at(4, 1)) == [at(0, 0), at(1, 0), at(2, 0), at(2, 1), at(3, 1), at(4, 1)]
 expect line(at(3, 3), at(3, 3)) == [at(3, 3)]
+
+test "a sluice only changes caves and other sluices" {
+  var carved = sketch(".#|B.#")
+  carved.carve_line(at(5, 4), at(20, 4), 1, :sluice(:a))
+  expect carved == sketch("A#|AA#") and carved.at(at(14, 4)) == :sluice(:a)
+}
+
+test "Cave reopens a sluice, Fill makes it rock, and Vent leaves it alone" {
+  (ground, picture) = each((Ground.open, "."), (Ground.rock, "#"), (Ground.vent, "C"))
+  var carved = sketch("C")
+  carved.carve(at(11, 4), ground)
+  expect carved == sketch(picture)
+}

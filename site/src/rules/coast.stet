@@ -46,11 +46,16 @@ fn read_tide(code: Str) -> Tide? {
 
 fn numbers_in(code: Str) -> List<Int?> { code.split('-').list().map(part => part.to_int()) }
 
-table letter_for(ground: Ground) -> Char {
-  :rock => 'r'
-  :open => 'o'
-  :vent => 'v'
+table mark_for(ground: Ground) -> Char {
+  :rock       => 'r'
+  :open       => 'o'
+  :vent       => 'v'
+  :sluice(:a) => 'a'
+  :sluice(:b) => 'b'
+  :sluice(:c) => 'c'
 }
+
+const grounds: List<Ground> = [:rock, :open, :vent, :sluice(:a), :sluice(:b), :sluice(:c)]
 
 // Each run of like cells is written as its length and a letter.
 fn write_cliff(carved: Cliff) -> Text {
@@ -58,7 +63,7 @@ fn write_cliff(carved: Cliff) -> Text {
   for cell in 0..cell_count {
     run += 1
     if cell + 1 < cell_count and carved.at(cell + 1) == carved.at(cell) { continue }
-    code += "{run}{letter_for(carved.at(cell))}"
+    code += "{run}{mark_for(carved.at(cell))}"
     run = 0
   }
 
@@ -73,8 +78,8 @@ fn read_cliff(code: Str) -> Cliff? {
       run = run * 10 + digit
       if done + run > cell_count { return none }
     } else {
-      ground = try Ground.all.first_where(it => letter_for(it) == mark)
-      for cell in done..done + run { carved.carve(cell, ground) }
+      ground = try grounds.first_where(it => mark_for(it) == mark)
+      for cell in done..done + run { carved.lay(cell, ground) }
       (done, run) = (done + run, 0)
     }
   }

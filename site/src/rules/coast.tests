@@ -6,7 +6,11 @@ test "a coast comes back from its code" (
   tuning: Tuning,
 ) {
   var made = Coast { cliff: Cliff(), sea, tuning }
-  for (from, to, ground) in strokes { made.cliff.carve_line(from, to, 1, ground) }
+  for (from, to, ground) in strokes {
+    if ground is :sluice(_) { made.cliff.carve_line(from, to, 1, :open) }
+    made.cliff.carve_line(from, to, 1, ground)
+  }
+
   expect Coast.from_code(made.code()) == made
 }
 
@@ -16,6 +20,10 @@ test "a code that was written by hand" {
   swells = [Swell { height: 130, period: 70 }, Swell { height: 70, period: 43 }]
   expected = Sea { swells, tide: Tide { low: 300, high: 850, period: 120 } }
   expect Coast.from_code(sample) == Coast { cliff: sketch("||.."), sea: expected, tuning: :fog }
+}
+
+test "a code has each sluice's letter, and can't put one in the sea" {
+  expect Coast.from_code(sample.replace("267r2v2o", "266r2a1b1c1o"))?.cliff == sketch("ABC.")
 }
 
 test "a code that's cut short is refused" {

@@ -50,7 +50,7 @@ pub spec fn misses_no_way(carved: Cliff, sky: Set<Cell>, pocket: [Cell], found: 
 // Each separate crack is one vent, even if it meets the pocket in several places.
 pub fn find_vents(carved: Cliff, sky: Set<Cell>, pocket: [Cell]) -> List<Vent> {
   proved require every cell: Cell {
-    if sky.has(cell) { carved.at(cell) != :rock }
+    if sky.has(cell) { carved.at(cell).holds_air() }
   }
 
   proved require every mouth: Mouth {
@@ -115,7 +115,7 @@ fn find_mouths(sky: Set<Cell>, pocket: [Cell]) -> List<Mouth> {
 // A breadth-first search from all of one crack's mouths at once.
 fn shortest_way(carved: Cliff, sky: Set<Cell>, mouths: [Mouth]) -> Vent {
   proved require every cell: Cell {
-    if sky.has(cell) { carved.at(cell) != :rock }
+    if sky.has(cell) { carved.at(cell).holds_air() }
   }
 
   proved require every mouth in mouths {

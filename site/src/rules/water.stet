@@ -55,9 +55,9 @@ pub fn Shore.wetness_at(self, cell: Cell) -> Wetness { @wetness[cell] }
 
 // A cell that the surface runs through has air in its upper part, and so counts as an air cell.
 pub fn Shore.is_air(self, cell: Cell, band: Band) -> Bool {
-  claim if @cliff.at(cell) == :rock { not result }
+  claim if @cliff.at(cell) is :rock | :sluice(_) { not result }
 
-  if @cliff.at(cell) == :rock { return false }
+  if not @cliff.at(cell).holds_air() { return false }
   match @wetness[cell] {
     :dry => true
     :tidal => row_of(cell) >= band

@@ -21,3 +21,8 @@ test "a basin stays full to its sill when the sea falls" {
 }
 
 expect band_of(499_999) == 0 and band_of(500_000) == 1 and band_of(highest_level) == 23
+
+test "the sea gets through a sluice as through a cave, over the same sills" {
+  shore = Shore(sketch(".A..\n##B.\n##.."))
+  expect [4, 5, 6].map(row => shore.wetness_at(at(14, row))) == [:pool, :pool, :tidal]
+}
