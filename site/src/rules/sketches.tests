@@ -1,6 +1,6 @@
 // Lets a test draw its caves as text, dig them by strokes, or generate them.
 import random
-import ./cliff { Cliff, Ground }
+import ./cliff { Cliff, Ground, Letter }
 import ./grid { Cell, cell_at }
 
 pub fn at(column: Int, row: Int) -> Cell { cell_at(column, row) else panic("that's off the grid") }
@@ -43,4 +43,37 @@ pub fn warren(seed: u32) -> Cliff {
   }
 
   carved
+}
+
+// The same cliff with sluices: some across the whole picture, and some in single cells low down.
+pub fn sluiced(take carved: Cliff, seed: u32) -> Cliff {
+  var generator = random.new(seed)
+  for _ in 0..=generator.below(5) {
+    column = 11 + generator.below(if generator.below(2) == 0 { 8 } else { 40 })
+    drag(edit carved, [(column, 0), (column, 30)], 1, :sluice(Letter.all[generator.below(3)]))
+  }
+
+  for _ in 0..generator.below(24) {
+    cell = at(11 + generator.below(8), 1 + generator.below(10))
+    carved.carve(cell, :sluice(Letter.all[generator.below(3)]))
+  }
+
+  carved
+}
+
+// Two chambers, in columns 20 to 23 and 40 to 43, rise from a tunnel in rows 4 and 5.
+pub fn twins() -> Cliff {
+  var carved = Cliff()
+  drag(edit carved, [(8, 4), (43, 4), (43, 5), (8, 5)], 1, :open)
+  for left in [20, 40] {
+    for column in left..left + 4 { drag(edit carved, [(column, 4), (column, 19)], 1, :open) }
+    drag(edit carved, [(left + 1, 19), (left + 1, 33)], 1, :vent)
+  }
+
+  carved
+}
+
+// Drags a sluice from rock to rock across the twins' tunnel.
+pub fn gate(edit carved: Cliff, column: Int, letter: Letter) {
+  drag(edit carved, [(column, 8), (column, 1)], 1, :sluice(letter))
 }

@@ -1,4 +1,5 @@
 // How high the sea can stand, and which cells it fills.
+import ./bays { Source, are_kept_apart, find_sources }
 import ./cliff { Cliff }
 import ./flood { flood }
 import ./grid { Cell, cell_count, row_of }
@@ -22,8 +23,9 @@ pub fn band_of(level: Level) -> Band { level / cell_height }
 pub type Wetness = dry | tidal | pool
 
 // A cliff with the sea let in.
-pub type Shore { pub readonly cliff: Cliff, wetness: List<Wetness> }
-  where wetness.size == cell_count
+pub type Shore { pub readonly cliff: Cliff, wetness: List<Wetness>, sources: List<Source> }
+  where wetness.size == cell_count and sources.size == cell_count
+  claim are_kept_apart(@cliff, @sources)
   claim every cell: Cell {
     if @cliff.at(cell) == :rock or row_of(cell) >= band_count { @wetness[cell] == :dry }
   }
@@ -40,7 +42,8 @@ pub fn Shore.new(take carved: Cliff) -> Shore {
     }
   }
 
-  Shore { cliff: carved, wetness }
+  sources = find_sources(carved)
+  Shore { cliff: carved, wetness, sources }
 }
 
 // The cells that the sea gets to without rising above this band.
@@ -52,6 +55,7 @@ fn sea_at(carved: Cliff, band: Band) -> List<Cell> {
 }
 
 pub fn Shore.wetness_at(self, cell: Cell) -> Wetness { @wetness[cell] }
+pub fn Shore.source_at(self, cell: Cell) -> Source { @sources[cell] }
 
 // A cell that the surface runs through has air in its upper part, and so counts as an air cell.
 pub fn Shore.is_air(self, cell: Cell, band: Band) -> Bool {
