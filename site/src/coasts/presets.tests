@@ -11,7 +11,7 @@ test "every voice of every coast hoots within one tide" {
   instrument = Organ(made.cliff)
   var waves = Waves(made.sea), heard = Set<Mouth>()
   for _ in 0..made.sea.tide.period * 10 {
-    surge = waves.advance(made.sea, none, 100)
+    surge = waves.advance(made.sea, none, 100).sea
     for tone in tones_of(instrument.pockets(band_of(surge.to)), surge, made.tuning) {
       if tone.manner == :hooting { heard.add(tone.mouth) }
     }

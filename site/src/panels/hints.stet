@@ -48,6 +48,6 @@ pub fn advise(instrument: Organ, sea: Sea, held: TideHeight?) -> Text? {
 }
 
 fn reaches_any(sea: Sea, sealed: [Pocket]) -> Bool {
-  (trough, crest) = sea.reach()
+  (trough, crest) = sea.reach(:sea)
   sealed.any(pocket => band_of(trough) <= pocket.band <= band_of(crest))
 }

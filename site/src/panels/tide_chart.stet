@@ -94,8 +94,8 @@ view Plot() {
 view Scale() {
   live low = workshop.sea.tide.low * centimeter
   live high = workshop.sea.tide.high * centimeter
-  live trough = workshop.sea.reach().0
-  live crest = workshop.sea.reach().1
+  live trough = workshop.sea.reach(:sea).0
+  live crest = workshop.sea.reach(:sea).1
 
   <div
     id="swell-reach"

@@ -94,7 +94,7 @@ const wave_speed = 55.0
 fn surface_line() -> Text {
   points = List.filled_by(23, step => {
     x = cliff_face * F64(step) / 22.0
-    Point { x, y: y_of(playback.waves.level_in(workshop.sea, (cliff_face - x) / wave_speed)) }
+    Point { x, y: y_of(playback.waves.level_in(workshop.sea, :sea, (cliff_face - x) / wave_speed)) }
   })
 
   "{shapes.polyline(points)}H{width}"

@@ -11,6 +11,24 @@ pub fn Source.letter(self) -> Letter? {
   if self is :bay(letter) { letter } else { none }
 }
 
+pub const all_sources: List<Source> = [:sea, :bay(:a), :bay(:b), :bay(:c)]
+
+// Something about each of the four waters, such as its level.
+pub data Waters<T: Copy> { sea: T, a: T, b: T, c: T }
+
+pub fn for_each_water<T: Copy>(make: pure fn(Source) -> T) -> Waters<T> {
+  Waters { sea: make(:sea), a: make(:bay(:a)), b: make(:bay(:b)), c: make(:bay(:c)) }
+}
+
+pub fn Waters.of(self, source: Source) -> T {
+  match source {
+    :sea => @sea
+    :bay(:a) => @a
+    :bay(:b) => @b
+    :bay(:c) => @c
+  }
+}
+
 fn is_open_sea(cell: Cell) -> Bool { not is_land(cell) and row_of(cell) < band_count }
 
 // The open sea counts as part of each stretch that opens on it. The sky above 12 m joins nothing.

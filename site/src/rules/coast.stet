@@ -2,25 +2,62 @@
 import ./cliff { Cliff, Ground }
 import ./grid { Cell, cell_count }
 import ./pitch { Tuning }
-import ./sea { Sea, Swell, SwellHeight, SwellPeriod, Tide, TideHeight, TidePeriod, most_swells }
+import ./sea {
+  Lateness, Sea, Swell, SwellHeight, SwellPeriod, Tide, TideHeight, TidePeriod, first_lateness,
+  most_swells,
+}
 
 pub data Coast { cliff: Cliff, sea: Sea, tuning: Tuning }
 
 // Gives the tuning, the tide, the swells and the cliff, as in
-// "fog.300-850-120.130-70_70-43.4o60r…".
+// "fog.300-850-120.130-70_70-43.4o60r…". If a letter's settings have been changed, they all go
+// before the cliff, where a link that's cut short can't lose them unnoticed.
 pub fn Coast.code(self) -> Text {
   tide = "{@sea.tide.low}-{@sea.tide.high}-{@sea.tide.period}"
   swells = @sea.swells.map(swell => "{swell.height}-{swell.period}").join("_")
-  "{@tuning.name}.{tide}.{swells}.{write_cliff(@cliff)}"
+  letters = if has_first_settings(@sea) { "" } else { "{write_letters(@sea)}." }
+  "{@tuning.name}.{tide}.{swells}.{letters}{write_cliff(@cliff)}"
 }
 
 pub fn Coast.from_code(code: Str) -> Coast? {
-  [tuning, tide, swells, cells] = code.split('.').list() else return none
+  var parts = code.split('.').list()
+  letters: Str? = if parts.size == 5 { parts.remove(3) } else { none }
+  [tuning, tide, swells, cells] = parts else return none
+  sea = try read_sea(tide, swells)
   Coast {
     cliff: try read_cliff(cells),
-    sea: try read_sea(tide, swells),
+    sea: if letters is some(settings) { try with_letters(sea, settings) } else { sea },
     tuning: try Tuning.from_name(tuning),
   }
+}
+
+fn has_first_settings(sea: Sea) -> Bool {
+  sea.lateness == [first_lateness; 3] and sea.swells.all(swell => swell.ticks == [true; 3])
+}
+
+// Gives each letter's lateness, and then a 1 or a 0 for each swell, as in "40-0-1_20-1-1_20-1-1".
+fn write_letters(sea: Sea) -> Text {
+  List
+    .filled_by(3, letter => {
+      ticks = sea.swells.map(swell => if swell.ticks[letter] { "1" } else { "0" })
+      "{sea.lateness[letter]}-{ticks.join("-")}"
+    })
+    .join("_")
+}
+
+fn with_letters(take sea: Sea, code: Str) -> Sea? {
+  settings = code.split('_').list().map(numbers_in)
+  if settings.size != 3 { return none }
+  for letter, numbers in settings {
+    if numbers.size != 1 + sea.swells.size { return none }
+    sea.lateness[letter] = try Lateness.of(try numbers[0])
+    for i, tick in numbers[1..] {
+      if tick != 0 and tick != 1 { return none }
+      sea.swells[i].ticks[letter] = tick == 1
+    }
+  }
+
+  sea
 }
 
 fn read_sea(tide: Str, swell_codes: Str) -> Sea? {

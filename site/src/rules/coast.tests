@@ -1,4 +1,4 @@
-import ./sketches { sketch }
+import ./sketches { sketch, twins, twins_code }
 
 test "a coast comes back from its code" (
   strokes: List<(Cell, Cell, Ground)>,
@@ -15,6 +15,7 @@ test "a coast comes back from its code" (
 }
 
 const sample = "fog.300-850-120.130-70_70-43.267r2v2o2033r"
+const lettered = "fog.300-850-120.130-70_70-43.40-0-1_20-1-1_0-1-0.267r2a2o2033r"
 
 test "a code that was written by hand" {
   swells = [Swell { height: 130, period: 70 }, Swell { height: 70, period: 43 }]
@@ -27,7 +28,8 @@ test "a code has each sluice's letter, and can't put one in the sea" {
 }
 
 test "a code that's cut short is refused" {
-  for size in 0..sample.size { expect Coast.from_code(sample.first_bytes(size)) is none }
+  code = each(sample, lettered)
+  for size in 0..code.size { expect Coast.from_code(code.first_bytes(size)) is none }
 }
 
 test "a code with a bad part is refused" {
@@ -43,4 +45,31 @@ test "a code with a bad part is refused" {
     ("2033r", "99999999999999999999999r"),
   )
   expect Coast.from_code(sample.replace(good, bad)) is none
+}
+
+test "a code with settings that was written by hand" {
+  made = Coast.from_code(lettered) else panic("it wasn't read")
+  expect made.sea.lateness == [40, 20, 0]
+  expect made.sea.swells.map(swell => swell.ticks) == [[false, true, true], [true, true, false]]
+}
+
+test "a code with bad settings is refused" {
+  bad = each(
+    "81-0-1_",
+    "-1-0-1_",
+    "40-0_",
+    "40-0-1-1_",
+    "40-2-1_",
+    "40-x-1_",
+    "_",
+    "",
+    "40-0-1_40-0-1_",
+    "40-0-1.",
+  )
+  expect Coast.from_code(lettered.replace("40-0-1_", bad)) is none
+}
+
+test "a coast with no sluices or settings has the code that it had before there were any" {
+  made = Coast.from_code(twins_code) else panic("it wasn't read")
+  expect made.code() == twins_code and made.cliff == twins()
 }

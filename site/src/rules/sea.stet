@@ -1,5 +1,6 @@
 // The swells and the tide, and how they move the water.
 import math { tau }
+import ./bays { Source, Waters, for_each_water }
 import ./tones { Surge }
 import ./water { Level, highest_level, meter }
 
@@ -14,29 +15,46 @@ pub type TideHeight = Int where 100 <= it <= 1100
 pub type SwellPeriod = Int where 20 <= it <= 160
 pub type TidePeriod = Int where 30 <= it <= 600
 
-pub data Swell { height: SwellHeight, period: SwellPeriod }
-pub data Tide { low: TideHeight, high: TideHeight, period: TidePeriod } where low <= high
-pub data Sea { swells: List<Swell>, tide: Tide } where 2 <= swells.size <= most_swells
+// How long after the sea a letter's bays get each swell, in tenths of a second.
+pub type Lateness = Int where 0 <= it <= 80
+pub const first_lateness: Lateness = 20
 
-// The lowest and highest that the water goes, when the swells and the tide all agree.
-pub fn Sea.reach(self) -> (Level, Level) {
-  swing = @swells.sum(swell => swell.height * centimeter / 2)
+// `ticks` says which letters let the swell into their bays. Like `lateness`, it goes from A to C.
+pub data Swell { height: SwellHeight, period: SwellPeriod, ticks: [Bool; 3] = [true; 3] }
+pub data Tide { low: TideHeight, high: TideHeight, period: TidePeriod } where low <= high
+
+pub data Sea { swells: List<Swell>, tide: Tide, lateness: [Lateness; 3] = [first_lateness; 3] }
+  where 2 <= swells.size <= most_swells
+
+fn Swell.moves(self, source: Source) -> Bool {
+  if source is :bay(letter) { @ticks[Int(letter)] } else { true }
+}
+
+fn Sea.seconds_late(self, source: Source) -> F64 {
+  if source is :bay(letter) { F64(@lateness[Int(letter)]) / 10.0 } else { 0.0 }
+}
+
+// The lowest and highest that one water goes, when its swells and the tide all agree.
+pub fn Sea.reach(self, source: Source) -> (Level, Level) {
+  swing = @swells.filter(swell => swell.moves(source)).sum(swell => swell.height * centimeter / 2)
   (max(@tide.low * centimeter - swing, 0), min(@tide.high * centimeter + swing, highest_level))
 }
 
 // The sea in motion. Each rhythm counts its own turns, so that changing a period doesn't make the
-// water jump. The tide is low at the start of its turn.
+// water jump. The tide is low at the start of its turn. Each letter's water moves even while it has
+// no bay, so a stretch that's given to it takes up a move that's already under way.
 pub type Waves {
   swell_turns: [F64; most_swells] = [0.0; most_swells],
   tide_turn: F64 = 0.25,
   pub readonly tide: Level,
-  pub readonly level: Level,
+  pub readonly levels: Waters<Level>,
 }
 
 // Begins at half tide, and rising.
 pub fn Waves.new(sea: Sea) -> Waves {
   middle: Level = (sea.tide.low + sea.tide.high) * centimeter / 2
-  Waves { tide: middle, level: middle }
+  calm = Waves { tide: middle, levels: for_each_water(_ => middle) }
+  Waves { ..calm, levels: for_each_water(source => calm.level_in(sea, source, 0.0)) }
 }
 
 pub fn Waves.is_tide_rising(self) -> Bool { @tide_turn < 0.5 }
@@ -45,9 +63,12 @@ pub fn Waves.is_tide_rising(self) -> Bool { @tide_turn < 0.5 }
 const fastest_rise = centimeter
 
 // While the tide is `held` it waits at that height.
-pub fn Waves.advance(edit self, sea: Sea, held: TideHeight?, milliseconds: Int) -> Surge {
+pub fn Waves.advance(edit self, sea: Sea, held: TideHeight?, milliseconds: Int) -> Waters<Surge> {
   require milliseconds > 0
-  claim result.from == old @level and result.to == @level
+  claim every source: Source {
+    result.of(source).from == (old @levels).of(source)
+      and result.of(source).to == @levels.of(source)
+  }
 
   // A hold that's taken back has cost the tide nothing of its place.
   claim if held is not none { identical(@tide_turn, old @tide_turn) }
@@ -61,10 +82,18 @@ pub fn Waves.advance(edit self, sea: Sea, held: TideHeight?, milliseconds: Int) 
     @tide = ease(@tide, sea.tide.level_at(@tide_turn), seconds)
   }
 
-  from = @level
+  surges = for_each_water(source => @surge_in(sea, source, milliseconds))
+  @levels = for_each_water(source => surges.of(source).to)
+  surges
+}
+
+fn Waves.surge_in(self, sea: Sea, source: Source, milliseconds: Int) -> Surge {
+  require milliseconds > 0
+
+  from = @levels.of(source)
   farthest = fastest_rise * milliseconds
-  @level = Int(@level_in(sea, 0.0)).clamp(from - farthest, from + farthest)
-  Surge { from, to: @level, milliseconds }
+  to = Int(@level_in(sea, source, 0.0)).clamp(from - farthest, from + farthest)
+  Surge { from, to, milliseconds }
 }
 
 // Makes the tide go on from this height, in the direction that it had.
@@ -72,10 +101,15 @@ pub fn Waves.go_on_from(edit self, height: TideHeight, tide: Tide) {
   @tide_turn = tide.turn_at(height, @is_tide_rising())
 }
 
-// Where the swells will put the water in so many seconds, if the tide stays as it is.
-pub fn Waves.level_in(self, sea: Sea, seconds: F64) -> Level {
+// Where its swells will put one water in so many seconds, if the tide stays as it is.
+pub fn Waves.level_in(self, sea: Sea, source: Source, seconds: F64) -> Level {
   var lift = 0.0
-  for i, swell in sea.swells { lift += @lift_in(i, swell, seconds) }
+  for i, swell in sea.swells {
+    if swell.moves(source) {
+      lift += @lift_in(i, swell, seconds - sea.seconds_late(source))
+    }
+  }
+
   (F64(@tide) + lift).to_int_clamped(0, highest_level)
 }
 

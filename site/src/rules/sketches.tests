@@ -77,3 +77,12 @@ pub fn twins() -> Cliff {
 pub fn gate(edit carved: Cliff, column: Int, letter: Letter) {
   drag(edit carved, [(column, 8), (column, 1)], 1, :sluice(letter))
 }
+
+// The twins under a tide that stands at 6 m, and one swell of 1 m every 8 s. This is their code
+// from before there were sluices.
+pub const twins_code =
+  "fair.600-600-120.100-80_0-30.4o60r8o56r10o54r11o53r44o20r44o20r11o9r4o16r4o20r11o9r4o16r4o20"
+    + "r11o9r4o16r4o20r11o9r4o16r4o20r11o9r4o16r4o20r11o9r4o16r4o20r12o8r4o16r4o20r12o8r4o16r4o20r1"
+    + "2o8r4o16r4o20r12o8r4o16r4o20r12o8r4o16r4o20r12o8r4o16r4o20r12o8r4o16r4o20r13o7r4o16r4o20r13o"
+    + "8r1v19r1v22r13o8r1v19r1v22r13o8r1v19r1v22r13o8r1v19r1v22r14o7r1v19r1v22r14o7r1v19r1v22r15o6r"
+    + "1v19r1v22r17o4r1v19r1v22r28o13r1v19r40o4r1v10r396o"

@@ -9,14 +9,14 @@ pub var waves = Waves(workshop.sea)
 pub var surge = Surge { from: 0, to: 0, milliseconds: 1 }
 pub var held: TideHeight? = none
 
-pub live level = @waves.level
+pub live level = @waves.levels.sea
 pub live band = band_of(@level)
 pub live sealed = workshop.instrument.pockets(@band).list()
 pub live sounding = tones_of(@sealed, @surge, workshop.tuning)
 
 // What's sounding is right for the water that's on the screen, even as it crosses into a new band.
-tested claim @sealed.all(pocket => pocket.band == band_of(@waves.level))
-tested claim @sounding.is_empty() or @surge.to == @waves.level
+tested claim @sealed.all(pocket => pocket.band == band_of(@waves.levels.sea))
+tested claim @sounding.is_empty() or @surge.to == @waves.levels.sea
 
 pub fn tone_at(mouth: Mouth) -> Tone? { @sounding.first_where(tone => tone.mouth == mouth) }
 
@@ -29,7 +29,7 @@ pub fn let_run() {
 }
 
 fn advance(milliseconds: Int) {
-  if milliseconds > 0 { @surge = @waves.advance(workshop.sea, @held, milliseconds) }
+  if milliseconds > 0 { @surge = @waves.advance(workshop.sea, @held, milliseconds).sea }
 }
 
 // When the last frame came, and by how many milliseconds the water has been moved since.
