@@ -2,7 +2,7 @@ import ../rules/organ { Organ }
 import ../rules/sea { Waves }
 import ../rules/tones { tones_of }
 import ../rules/vents { Mouth }
-import ../rules/water { band_of }
+import ../rules/water { bands_of }
 
 expect Preset.all.map(preset => Organ(preset.coast().cliff).voices.size) == [5, 7, 5, 0]
 
@@ -11,8 +11,8 @@ test "every voice of every coast hoots within one tide" {
   instrument = Organ(made.cliff)
   var waves = Waves(made.sea), heard = Set<Mouth>()
   for _ in 0..made.sea.tide.period * 10 {
-    surge = waves.advance(made.sea, none, 100).sea
-    for tone in tones_of(instrument.pockets(band_of(surge.to)), surge, made.tuning) {
+    surges = waves.advance(made.sea, none, 100)
+    for tone in tones_of(instrument.pockets_at(bands_of(waves.levels)), surges, made.tuning) {
       if tone.manner == :hooting { heard.add(tone.mouth) }
     }
   }

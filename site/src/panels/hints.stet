@@ -1,15 +1,17 @@
 // The sentence beside the tools, which says what's under the pointer or what to try next.
+import ../rules/bays { Waters }
 import ../rules/cliff { Cliff }
 import ../rules/grid { Cell }
 import ../rules/organ { Organ }
 import ../rules/pockets { Pocket }
 import ../rules/sea { Sea, Tide, TideHeight }
-import ../rules/water { Level, band_count, band_of }
+import ../rules/water { Level, band_count, band_of, bands_of }
 import ./units { cubic_meters }
 
 // Returns none unless the cell is in a pocket.
-pub fn describe(instrument: Organ, cell: Cell, level: Level) -> Text? {
-  pocket = try instrument.pockets(band_of(level)).first_where(it => it.cells.has(cell))
+pub fn describe(instrument: Organ, cell: Cell, levels: Waters<Level>) -> Text? {
+  pocket = try instrument.pockets_at(bands_of(levels)).first_where(it => it.cells.has(cell))
+  level = levels.of(pocket.source)
   "A pocket of {cubic_meters(pocket.volume(level))}. {verdict(pocket.surface > 0, pocket.vents.size > 0)}"
 }
 
@@ -48,6 +50,8 @@ pub fn advise(instrument: Organ, sea: Sea, held: TideHeight?) -> Text? {
 }
 
 fn reaches_any(sea: Sea, sealed: [Pocket]) -> Bool {
-  (trough, crest) = sea.reach(:sea)
-  sealed.any(pocket => band_of(trough) <= pocket.band <= band_of(crest))
+  sealed.any(pocket => {
+    (trough, crest) = sea.reach(pocket.source)
+    band_of(trough) <= pocket.band <= band_of(crest)
+  })
 }

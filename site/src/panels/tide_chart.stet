@@ -80,7 +80,7 @@ view Plot() {
     on.keydown.down.prevent={nudge(-20)}
   >
     <Scale/>
-    <div id="waterline" style.bottom="{percent(playback.level)}%"></div>
+    <div id="waterline" style.bottom="{percent(playback.levels.sea)}%"></div>
     <div class="ranks">
       for voice, mouth in workshop.instrument.voices key voice {
         <Rank voice={voice} mouth={mouth}/>
@@ -114,7 +114,7 @@ view Scale() {
   for band in 0..band_count {
     <span
       class="tally"
-      class.now={band == playback.band}
+      class.now={band == playback.bands.sea}
       style.bottom="{percent(band * cell_height)}%"
     >
       "{workshop.instrument.pockets(band).size}"
@@ -125,11 +125,13 @@ view Scale() {
 view Rank(voice: Size, mouth: Mouth) {
   live bars = bars_of(workshop.instrument, mouth, workshop.tuning)
   live heard = playback.tone_at(mouth)?.note
+  live source = workshop.instrument.source_of(mouth)
+  live band = playback.bands.of(@source)
 
   <div class="rank" style.--hue={voices.hue(voice)}>
     <b>{voices.number(voice)}</b>
     for bar in @bars key bar.lowest {
-      is_now = bar.lowest <= playback.band <= bar.highest
+      is_now = bar.lowest <= @band <= bar.highest
 
       // The note can change within a band, so the lit bar shows the one that's being heard.
       note = if is_now { @heard else bar.note } else { bar.note }

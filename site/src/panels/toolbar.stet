@@ -34,7 +34,7 @@ pub fn perform(wanted: Action) {
 pub view Toolbar() {
   live advice = hints.advise(workshop.instrument, workshop.sea, playback.held)
   live pointed_at = if chisel.cursor is some(cell) {
-    hints.describe(workshop.instrument, cell, playback.level)
+    hints.describe(workshop.instrument, cell, playback.levels)
   } else {
     none
   }

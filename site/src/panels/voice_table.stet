@@ -65,7 +65,7 @@ pub view VoiceTable() {
 
 view Now(voice: Size, field: Str) {
   mouth = workshop.instrument.voices.get(voice) else return
-  state = state_of(workshop.instrument, mouth, playback.level)
+  state = state_of(workshop.instrument, mouth, playback.level_at(mouth))
 
   match (field, state) {
     ("state", _) => {

@@ -35,7 +35,7 @@ view Draft(vent: Vent, tone: Tone, has_spray: Bool) {
     <path
       d={shapes.thread([vent.mouth.inside] + vent.route + [vent.outlet])}
       stroke-opacity={tone.strength()}
-      stroke-dashoffset={-50.0 * air_moved()}
+      stroke-dashoffset={-50.0 * air_moved(tone)}
     />
     if has_spray {
       <Spray from={center_of(@last)} toward={center_of(vent.outlet)} tone={tone}/>
@@ -43,8 +43,8 @@ view Draft(vent: Vent, tone: Tone, has_spray: Bool) {
   </g>
 }
 
-// The air moves as far as the water does, so it runs backward when the sea falls.
-fn air_moved() -> F64 { F64(playback.level) / 1e6 }
+// The air moves as far as its water does, so it runs backward when that falls.
+fn air_moved(tone: Tone) -> F64 { F64(playback.level_at(tone.mouth)) / 1e6 }
 
 const puff_count = 9
 
@@ -54,7 +54,7 @@ view Spray(from: Point, toward: Point, tone: Tone) {
 
   <g transform="translate({from.text()}) rotate({@degrees})">
     for puff in 0..puff_count {
-      age = (air_moved() + F64(puff) / F64(puff_count)) % 1.0
+      age = (air_moved(tone) + F64(puff) / F64(puff_count)) % 1.0
       <circle
         cx={6.0 + 52.0 * age * tone.strength()}
         cy={7.0 * age * (F64(puff) * 2.4).sin()}

@@ -1,4 +1,5 @@
 // Which voices are awake at each height, and why the others aren't.
+import ./bays { Waters, for_each_water }
 import ./organ { Organ }
 import ./pitch { Note, Tuning, note_for }
 import ./pockets { Pocket }
@@ -18,6 +19,7 @@ pub table State                         | label: Str {
 
 fn has_mouth(pocket: Pocket, mouth: Mouth) -> Bool { pocket.vents.any(vent => vent.mouth == mouth) }
 
+// `level` is that of the voice's own water.
 pub fn state_of(instrument: Organ, mouth: Mouth, level: Level) -> State {
   claim (result is :awake(_, _)) == instrument.pockets(band_of(level))
     .any(pocket => pocket.surface > 0 and has_mouth(pocket, mouth))
@@ -110,11 +112,26 @@ pub fn bars_of(instrument: Organ, mouth: Mouth, tuning: Tuning) -> List<Bar> {
   bars
 }
 
-// Whatever is heard has a bar at that height, and halfway up the band it has that bar's note.
-pub proof fn heard_is_charted(instrument: Organ, tone: Tone, surge: Surge, tuning: Tuning) {
+spec fn heard(instrument: Organ, surges: Waters<Surge>, tuning: Tuning) -> [Tone] {
+  tones_of(
+    instrument.pockets_at(for_each_water(source => band_of(surges.of(source).to))),
+    surges,
+    tuning,
+  )
+}
+
+// Whatever is heard has a bar at its own water's height, and halfway up the band it has that bar's
+// note.
+pub proof fn heard_is_charted(
+  instrument: Organ,
+  tone: Tone,
+  surges: Waters<Surge>,
+  tuning: Tuning,
+) {
+  spec surge = surges.of(instrument.source_of(tone.mouth))
   spec band = band_of(surge.to)
 
-  require tones_of(instrument.pockets(band), surge, tuning).has(tone)
+  require heard(instrument, surges, tuning).has(tone)
 
   claim note_at(instrument, tone.mouth, surge.to, tuning) == tone.note
   claim any bar in bars_of(instrument, tone.mouth, tuning) {
@@ -128,20 +145,21 @@ pub proof fn heard_is_charted(instrument: Organ, tone: Tone, surge: Surge, tunin
   prove state_of(instrument, tone.mouth, halfway_up(band)) is :awake(_, _)
 }
 
-// A voice that has a bar is heard whenever the water moves within one of that bar's bands.
+// A voice that has a bar is heard whenever its own water moves within one of that bar's bands.
 pub proof fn charted_is_heard(
   instrument: Organ,
   mouth: Mouth,
   bar: Bar,
-  surge: Surge,
+  surges: Waters<Surge>,
   tuning: Tuning,
 ) {
+  spec surge = surges.of(instrument.source_of(mouth))
   spec band = band_of(surge.to)
 
   require bars_of(instrument, mouth, tuning).has(bar) and bar.lowest <= band <= bar.highest
   require surge.from != surge.to and band_of(surge.from) == band
 
-  claim any tone in tones_of(instrument.pockets(band), surge, tuning) { tone.mouth == mouth }
+  claim any tone in heard(instrument, surges, tuning) { tone.mouth == mouth }
 
   prove every pocket in instrument.pockets(band) {
     pocket.surface == 0 or pocket.volume(surge.from) != pocket.volume(surge.to)

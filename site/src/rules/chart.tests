@@ -1,5 +1,5 @@
 import ../coasts/presets { Preset }
-import ./sketches { honeycomb, sketch, warren }
+import ./sketches { honeycomb, sketch, sluiced, warren }
 
 fn states(picture: Str, voice: Size, levels: [Level]) -> List<State> {
   instrument = Organ(sketch(picture))
@@ -33,9 +33,15 @@ fn compare_with_tones(instrument: Organ, tuning: Tuning) {
     bars = bars_of(instrument, mouth, tuning)
     for band in 0..band_count {
       surge = Surge { from: band * 500_000, to: band * 500_000 + 250_000, milliseconds: 500 }
-      heard = tones_of(instrument.pockets(band), surge, tuning).filter(tone => tone.mouth == mouth)
+
+      // The other waters are far away, and still.
+      away: Level = (band + 12) % band_count * 500_000
+      still = Surge { from: away, to: away, milliseconds: 500 }
+      surges = for_each_water(it => if it == instrument.source_of(mouth) { surge } else { still })
+      sealed = instrument.pockets_at(for_each_water(it => band_of(surges.of(it).to)))
+      sung = tones_of(sealed, surges, tuning).filter(tone => tone.mouth == mouth)
       expect bars.filter(bar => bar.lowest <= band <= bar.highest).map(bar => bar.note)
-        == heard.map(tone => tone.note)
+        == sung.map(tone => tone.note)
     }
   }
 }
@@ -48,4 +54,8 @@ test "the chart has just the voices and notes that are heard at each height" {
 test "the chart of a generated cliff has just what's heard too" (seed: u32, tuning: Tuning) {
   compare_with_tones(Organ(honeycomb(seed)), tuning)
   compare_with_tones(Organ(warren(seed)), tuning)
+}
+
+test "so has the chart of a cliff with bays" (seed: u32, tuning: Tuning) {
+  compare_with_tones(Organ(sluiced(warren(seed), seed)), tuning)
 }

@@ -1,5 +1,6 @@
 // A cliff as an instrument: its pockets at every height of the sea. This is worked out once for
 // each change to the cliff, so that a frame only has to look its pockets up.
+import ./bays { Source, Waters, all_sources }
 import ./cliff { Cliff }
 import ./grid { column_of }
 import ./pockets { Pocket, find_pockets, share_no_mouth }
@@ -15,6 +16,11 @@ pub type Organ {
   claim every band: Band { share_no_mouth(@layers[band]) }
   claim every band: Band {
     every pocket in @layers[band] { pocket.band == band }
+  }
+  claim every band: Band {
+    every pocket in @layers[band] {
+      every vent in pocket.vents { @shore.source_at(vent.mouth.inside) == pocket.source }
+    }
   }
   claim are_voices_of(@layers, @voices)
 
@@ -41,7 +47,18 @@ pub fn Organ.new(take carved: Cliff) -> Organ {
   Organ { shore, layers, voices }
 }
 
+// The pockets with all of the water in one band.
 pub fn Organ.pockets(self, band: Band) -> [Pocket] { @layers[band] }
+
+// The pockets with each water in its own band. No air passes from one water's caves to another's,
+// except by the high sky, so each has the pockets that it would if the others were level with it.
+pub fn Organ.pockets_at(self, bands: Waters<Band>) -> List<Pocket> {
+  all_sources.flat_map(
+    source => @layers[bands.of(source)].filter(pocket => pocket.source == source)
+  )
+}
+
+pub fn Organ.source_of(self, mouth: Mouth) -> Source { @shore.source_at(mouth.inside) }
 
 // Voices are numbered from the sea inland.
 pub fn Organ.voice_at(self, mouth: Mouth) -> Size {

@@ -1,6 +1,7 @@
 // Compares the organ with a slow, plain model, which shares none of its searches.
 import ./cliff { Ground }
-import ./sketches { at, honeycomb, warren }
+import ./grid { cell_count }
+import ./sketches { at, honeycomb, sluiced, warren }
 
 // A column and a row.
 type Place = (Int, Int)
@@ -77,15 +78,22 @@ fn Corner.pieces(self, places: [Place]) -> List<List<Place>> {
 
 // The pockets in each band that's below the corner's top row.
 fn Corner.model(self, carved: Cliff) -> List<List<PlainPocket>> {
+  @model_at(carved, List.filled_by(min(@rows - 1, 24), band => List.filled(cell_count, Int(band))))
+}
+
+// The pockets for each of several settings of the water, which give every cell its own band.
+fn Corner.model_at(self, carved: Cliff, settings: [List<Int>]) -> List<List<PlainPocket>> {
   seas = List.filled_by(min(@rows - 1, 24), row => {
     @spread((0, 0), place => place.1 <= row and ground(carved, place) != :rock)
   })
 
-  hollows = @spread((0, 0), _ => true).keys().filter(place => ground(carved, place) != :rock)
+  hollows =
+    @spread((0, 0), _ => true).keys().filter(place => ground(carved, place) is :open | :vent)
   top = (0, @rows - 1)
 
-  List.filled_by(seas.size, band => {
+  settings.map(bands => {
     air = Set.of(hollows.filter(place => {
+      band = bands[cell_of(place)]
       not seas[seas.size - 1].has(place) or (place.1 >= band and seas[place.1].has(place))
     }))
 
@@ -99,7 +107,9 @@ fn Corner.model(self, carved: Cliff) -> List<List<PlainPocket>> {
     @pieces(air.keys().filter(place => not sky.has(place)))
       .map(pocket => PlainPocket {
         cells: pocket.map(cell_of).sorted(),
-        surface: pocket.count(place => place.1 == band and seas[band].has(place)),
+        surface: pocket.count(
+          place => place.1 == bands[cell_of(place)] and seas[place.1].has(place)
+        ),
         vents: cracks.filter_map(depths => vent_through(depths, pocket)).sorted(),
       })
       .sorted()
@@ -136,6 +146,19 @@ test "a warren's pockets, water and vents match the model at every height" (seed
   for band in 0..24 {
     expect instrument.pockets(band).map(plain).sorted() == expected[band]
   }
+}
+
+// The model takes the bays from the code, since bays.tests checks those, but floods all of the air
+// at once.
+test "with bays at any levels, the pockets, water and vents match the model" (
+  seed: u32,
+  bands: Waters<Band>,
+) {
+  carved = sluiced(each(honeycomb(seed), warren(seed)), seed)
+  instrument = Organ(carved)
+  by_cell = List.filled_by(cell_count, cell => Int(bands.of(instrument.shore.source_at(cell))))
+  expect [instrument.pockets_at(bands).map(plain).sorted()]
+    == Corner { columns: 64, rows: 36 }.model_at(carved, [by_cell])
 }
 
 test "the generated cliffs do have pockets that the sea plays through several vents" {

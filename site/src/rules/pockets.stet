@@ -1,5 +1,6 @@
-// The pockets of sealed air at one height of the sea.
+// The pockets of sealed air with all of the water at one height.
 import ./air
+import ./bays { Source }
 import ./grid { Cell, cell_count, touches }
 import ./vents { Vent, find_vents, has_no_shorter_way, is_way_out, misses_no_way }
 import ./water { Band, Level, Shore, cell_height }
@@ -8,8 +9,8 @@ import ./water { Band, Level, Shore, cell_height }
 // water rises in it takes up a milliliter. Volumes are in milliliters.
 pub const cubic_meter = 1_000_000
 
-// `surface` counts the cells in which the sea's surface is moving.
-pub data Pocket { cells: List<Cell>, band: Band, surface: Size, vents: List<Vent> }
+// `source` is the water that it stands over, and `surface` counts the cells in which that's moving.
+pub data Pocket { cells: List<Cell>, source: Source, band: Band, surface: Size, vents: List<Vent> }
   where surface <= cells.size <= cell_count
 
 // A pocket only lasts through its own band, so a level outside that counts as the nearest edge.
@@ -37,6 +38,11 @@ pub fn find_pockets(shore: Shore, band: Band) -> List<Pocket> {
   claim every i, pocket in result { pocket.cells == divided.pockets[i] and pocket.band == band }
   claim every pocket in result {
     pocket.surface == pocket.cells.count(cell => shore.is_surface(cell, band))
+  }
+
+  // No pocket is shared between two waters.
+  claim every pocket in result {
+    every cell in pocket.cells { shore.source_at(cell) == pocket.source }
   }
 
   // A pocket is only given a vent if it touches a crack that the sky gets into.
@@ -69,6 +75,7 @@ pub fn find_pockets(shore: Shore, band: Band) -> List<Pocket> {
   sky = Set.of(found.sky)
   found.pockets.map(cells => Pocket {
     cells,
+    source: shore.source_at(cells[0]),
     band,
     surface: cells.count(cell => shore.is_surface(cell, band)),
     vents: find_vents(shore.cliff, sky, cells),

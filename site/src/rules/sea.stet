@@ -57,6 +57,14 @@ pub fn Waves.new(sea: Sea) -> Waves {
   Waves { ..calm, levels: for_each_water(source => calm.level_in(sea, source, 0.0)) }
 }
 
+pub fn Waves.standing_still(self) -> Waters<Surge> {
+  for_each_water(source => Surge {
+    from: @levels.of(source),
+    to: @levels.of(source),
+    milliseconds: 1,
+  })
+}
+
 pub fn Waves.is_tide_rising(self) -> Bool { @tide_turn < 0.5 }
 
 // This is 10 m a second, which no swells reach. It only softens a sudden change of settings.

@@ -1,10 +1,11 @@
 // What sounds when the water moves.
+import ./bays { Waters }
 import ./pitch { Note, Tuning, note_for }
 import ./pockets { Pocket, cubic_meter, has_vent, is_open_in }
 import ./vents { Mouth, Vent }
 import ./water { Level, Shore }
 
-// One move of the sea's surface.
+// One move of one water's surface.
 pub data Surge { from: Level, to: Level, milliseconds: Int } where milliseconds > 0
 
 pub type Manner = hooting | breathing
@@ -24,15 +25,20 @@ spec fn is_sung_by(tone: Tone, pocket: Pocket, surge: Surge, tuning: Tuning) -> 
     }
 }
 
-pub fn tones_of(sealed: [Pocket], surge: Surge, tuning: Tuning) -> List<Tone> {
-  // A pocket sounds only when water is changing its volume and it has a vent.
+spec fn is_moved(pocket: Pocket, surges: Waters<Surge>) -> Bool {
+  spec own = surges.of(pocket.source)
+  pocket.volume(own.from) != pocket.volume(own.to)
+}
+
+pub fn tones_of(sealed: [Pocket], surges: Waters<Surge>, tuning: Tuning) -> List<Tone> {
+  // A pocket sounds only when its own water is changing its volume and it has a vent.
   claim every tone in result {
-    any pocket in sealed { is_sung_by(tone, pocket, surge, tuning) }
+    any pocket in sealed { is_sung_by(tone, pocket, surges.of(pocket.source), tuning) }
   }
 
   // And then it does sound, through each of its vents.
   claim every pocket in sealed {
-    if pocket.volume(surge.from) != pocket.volume(surge.to) {
+    if is_moved(pocket, surges) {
       every vent in pocket.vents {
         any tone in result { tone.mouth == vent.mouth }
       }
@@ -40,17 +46,19 @@ pub fn tones_of(sealed: [Pocket], surge: Surge, tuning: Tuning) -> List<Tone> {
   }
 
   claim result.size
-    == sealed.sum(pocket => if pocket.volume(surge.from) == pocket.volume(surge.to) {
-      0
-    } else {
-      pocket.vents.size
-    })
+    == sealed.sum(pocket => if is_moved(pocket, surges) { pocket.vents.size } else { 0 })
 
-  // A calm sea makes no note, and nor do caves that it can't get into.
-  claim if surge.from == surge.to or sealed.all(pocket => pocket.surface == 0) { result.is_empty() }
+  // Calm water makes no note, whatever the other waters do, and nor do caves that it can't get
+  // into.
+  claim if every pocket in sealed {
+    pocket.surface == 0 or surges.of(pocket.source).from == surges.of(pocket.source).to
+  } {
+    result.is_empty()
+  }
 
   var tones = List<Tone>()
   for pocket in sealed {
+    surge = surges.of(pocket.source)
     if pocket.volume(surge.from) == pocket.volume(surge.to) { continue }
     for vent in pocket.vents { tones.push(tone_through(vent, pocket, surge, tuning)) }
   }

@@ -1,6 +1,7 @@
+import ./bays { for_each_water }
 import ./cliff { Cliff }
 import ./organ { Organ }
-import ./sketches { at, drag, sketch }
+import ./sketches { at, drag, gate, sketch, twins }
 
 // A chamber with 3 m² of floor, which is sealed at 2.5 m and has a vent that's 2 cells long.
 const chamber = """
@@ -12,8 +13,11 @@ const chamber = """
 
 fn heard(picture: Str, from: Level, to: Level) -> List<Text> {
   instrument = Organ(sketch(picture))
-  tones_of(instrument.pockets(water.band_of(to)), Surge { from, to, milliseconds: 1000 }, :wild)
-    .map(tone => "{tone.manner.name} {pitch.name_of(tone.note)} {tone.flow}")
+  tones_of(
+    instrument.pockets(water.band_of(to)),
+    for_each_water(_ => Surge { from, to, milliseconds: 1000 }),
+    :wild,
+  ).map(tone => "{tone.manner.name} {pitch.name_of(tone.note)} {tone.flow}")
 }
 
 test "a swell hoots as it rises, and breathes as it falls" {
@@ -73,7 +77,27 @@ test "a voice drops as its pocket shrinks, when the sea closes its finger hole" 
   [pocket] = instrument.pockets(water.band_of(level)) else panic("not one pocket")
   expect pocket.volume(level) == volume
   expect pocket.vents.map(vent => (Int(vent.route.size), vent.outlet)) == [(length, outlet)]
-  sounding = tones_of([pocket], Surge { from: level - 1000, to: level, milliseconds: 16 }, :fair)
+  surges = for_each_water(_ => Surge { from: level - 1000, to: level, milliseconds: 16 })
+  sounding = tones_of([pocket], surges, :fair)
   expect sounding.map(tone => tone.mouth) == instrument.voices
   expect pitch.name_of(sounding[0].note) == name
+}
+
+test "each pocket sounds by its own water" {
+  var carved = twins()
+  gate(edit carved, 30, :b)
+  rising = Surge { from: 6_500_000, to: 6_600_000, milliseconds: 1000 }
+  (bay, expected) = each((5_600_000, "hooting A3, breathing G3"), (5_500_000, "hooting A3"))
+  surges = Waters {
+    ..for_each_water(_ => rising),
+    b: Surge { from: bay, to: 5_500_000, milliseconds: 1000 },
+  }
+
+  sealed = Organ(carved).pockets_at(Waters { sea: 13, a: 13, b: 11, c: 13 })
+  expect sealed.map(pocket => pocket.volume(surges.of(pocket.source).to))
+    == [13_600_000, 18_000_000]
+  expect tones_of(sealed, surges, :fair)
+      .map(tone => "{tone.manner.name} {pitch.name_of(tone.note)}")
+      .join(", ")
+    == expected
 }

@@ -1,5 +1,5 @@
 // How high the sea can stand, and which cells it fills.
-import ./bays { Source, are_kept_apart, find_sources }
+import ./bays { Source, Waters, are_kept_apart, find_sources, for_each_water }
 import ./cliff { Cliff }
 import ./flood { flood }
 import ./grid { Cell, cell_count, row_of }
@@ -17,6 +17,10 @@ pub type Band = Int where 0 <= it < band_count
 pub type Level = Int where 0 <= it <= highest_level
 
 pub fn band_of(level: Level) -> Band { level / cell_height }
+
+pub fn bands_of(levels: Waters<Level>) -> Waters<Band> {
+  for_each_water(source => band_of(levels.of(source)))
+}
 
 // A tidal cell fills and drains with the sea. A pool lies behind a sill that the sea can top, so
 // it's always full. The sea never gets to a dry cell.

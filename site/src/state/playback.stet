@@ -1,22 +1,26 @@
 // The moving water, and what it's sounding now.
+import ../rules/bays { all_sources }
 import ../rules/sea { TideHeight, Waves }
-import ../rules/tones { Surge, Tone, tones_of }
+import ../rules/tones { Tone, tones_of }
 import ../rules/vents { Mouth }
-import ../rules/water { band_of }
+import ../rules/water { Level, band_of, bands_of }
 import ./workshop
 
 pub var waves = Waves(workshop.sea)
-pub var surge = Surge { from: 0, to: 0, milliseconds: 1 }
+pub var surges = @waves.standing_still()
 pub var held: TideHeight? = none
 
-pub live level = @waves.levels.sea
-pub live band = band_of(@level)
-pub live sealed = workshop.instrument.pockets(@band).list()
-pub live sounding = tones_of(@sealed, @surge, workshop.tuning)
+pub live levels = @waves.levels
+pub live bands = bands_of(@levels)
+pub live sealed = workshop.instrument.pockets_at(@bands)
+pub live sounding = tones_of(@sealed, @surges, workshop.tuning)
 
 // What's sounding is right for the water that's on the screen, even as it crosses into a new band.
-tested claim @sealed.all(pocket => pocket.band == band_of(@waves.levels.sea))
-tested claim @sounding.is_empty() or @surge.to == @waves.levels.sea
+tested claim @sealed.all(pocket => pocket.band == band_of(@waves.levels.of(pocket.source)))
+tested claim all_sources.all(source => @surges.of(source).to == @waves.levels.of(source))
+
+// Where a voice's own water stands.
+pub fn level_at(mouth: Mouth) -> Level { @levels.of(workshop.instrument.source_of(mouth)) }
 
 pub fn tone_at(mouth: Mouth) -> Tone? { @sounding.first_where(tone => tone.mouth == mouth) }
 
@@ -29,7 +33,7 @@ pub fn let_run() {
 }
 
 fn advance(milliseconds: Int) {
-  if milliseconds > 0 { @surge = @waves.advance(workshop.sea, @held, milliseconds).sea }
+  if milliseconds > 0 { @surges = @waves.advance(workshop.sea, @held, milliseconds) }
 }
 
 // When the last frame came, and by how many milliseconds the water has been moved since.
@@ -49,7 +53,7 @@ task start_afresh {
   restart on workshop.listing
 
   @waves = Waves(workshop.sea)
-  @surge = Surge { from: @level, to: @level, milliseconds: 1 }
+  @surges = @waves.standing_still()
   @held = none
 }
 

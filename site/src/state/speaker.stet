@@ -8,7 +8,7 @@ import ./playback
 pub var is_listening = false
 pub var volume = 90
 
-live cue = Cue(playback.sounding, playback.surge, F64(@volume) / 100.0)
+live cue = Cue(playback.sounding, playback.surges.sea, F64(@volume) / 100.0)
 
 pub fn set_volume(percent: Int) { @volume = percent }
 
