@@ -1,5 +1,5 @@
 import test_tabs { BrowserTab, becomes_true, css, wait }
-import ./gestures { becalm, carving, open_page, point, stroke }
+import ./gestures { becalm, carving, open_page, point, stroke, table_column }
 
 with test_tabs
 
@@ -105,10 +105,6 @@ fn carve_twin_shafts(tab: BrowserTab) {
   stroke(tab, [(9, 5), (22, 5), (22, 8), (20, 8), (24, 8), (24, 15), (24, 9), (20, 9), (20, 11)])
   tab.click("Vent")
   stroke(tab, [(20, 11), (20, 33), (24, 33), (24, 15)])
-}
-
-fn table_column(tab: BrowserTab, number: Int) -> List<Text> {
-  tab.texts(css("tbody tr > :nth-child({number})"))
 }
 
 test "the table, the labels and the chart agree with sums done by hand as a pocket splits" {
@@ -218,5 +214,5 @@ test "a pit in a tunnel's floor is drawn as a pool, and a closed one isn't" {
   expect tab.attribute(css(".trapped"), "d") == "M296 279h18v12H296z"
 
   // The sea is drawn as far as the tunnel's end.
-  expect (tab.attribute(css("#tidal path"), "d") else "").contains("M-4 269h218v12")
+  expect (tab.attribute(css("#tidal-0 path"), "d") else "").contains("M-4 269h218v12")
 }

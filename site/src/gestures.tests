@@ -1,5 +1,6 @@
 // What the page tests share.
 import test_tabs { BrowserTab, css, open_blank_tab, wait }
+import ./rules/sketches { twins_code }
 
 // Frames are slow to paint without a GPU, so the tests make do with ten a second.
 pub fn open_page(address: Str = "/", browser: Str = "tab") -> BrowserTab {
@@ -36,4 +37,23 @@ pub fn becalm(tab: BrowserTab, centimeters: Int) {
   tab.type("Low water", "{centimeters}")
   tab.type("High water", "{centimeters}")
   wait(3s)
+}
+
+pub fn open_twins() -> BrowserTab { open_page(address: "/#{twins_code}") }
+
+// Drags a sluice from rock to rock across the twins' tunnel.
+pub fn draw_sluice(tab: BrowserTab, letter: Str, column: Int) {
+  tab.click("Sluice")
+  tab.click(letter)
+  stroke(tab, [(column, 8), (column, 1)])
+}
+
+pub fn open_gated() -> BrowserTab {
+  tab = open_twins()
+  draw_sluice(tab, "A", 30)
+  tab
+}
+
+pub fn table_column(tab: BrowserTab, number: Int) -> List<Text> {
+  tab.texts(css("tbody tr > :nth-child({number})"))
 }

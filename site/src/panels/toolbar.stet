@@ -1,6 +1,7 @@
 // The tools, and the keys that go with them.
 import icons { Icon }
 import widgets/shortcuts { Command }
+import ../rules/cliff { Letter }
 import ../state/chisel { Brush, Tool }
 import ../state/playback
 import ../state/speaker
@@ -8,7 +9,7 @@ import ../state/workshop
 import ./hints
 import ./remove_button { RemoveButton }
 
-pub type Action = choose(Tool) | undo | redo | cancel | listen
+pub type Action = choose(Tool) | choose_sluice(Letter) | undo | redo | cancel | listen
 
 // As a constant, this would stop the proof in app.stet, which can't tell that its keys are valid.
 pub live commands: List<Command<Action>> = [
@@ -16,6 +17,10 @@ pub live commands: List<Command<Action>> = [
   Command { id: Action.choose(:cave), label: "Dig caves", keys: "c" },
   Command { id: Action.choose(:vent), label: "Cut vents", keys: "v" },
   Command { id: Action.choose(:fill), label: "Fill with rock", keys: "f" },
+  Command { id: Action.choose(:sluice), label: "Draw sluices", keys: "s" },
+  Command { id: Action.choose_sluice(:a), label: "Draw sluice A", keys: "1" },
+  Command { id: Action.choose_sluice(:b), label: "Draw sluice B", keys: "2" },
+  Command { id: Action.choose_sluice(:c), label: "Draw sluice C", keys: "3" },
   Command { id: Action.cancel, label: "Drop the stroke you're making", keys: "escape" },
   Command { id: Action.undo, label: "Undo", keys: "mod+z" },
   Command { id: Action.redo, label: "Redo", keys: "mod+shift+z" },
@@ -24,6 +29,7 @@ pub live commands: List<Command<Action>> = [
 pub fn perform(wanted: Action) {
   match wanted {
     :choose(tool) => chisel.choose_tool(tool)
+    :choose_sluice(letter) => chisel.choose_sluice(letter)
     :undo => if not chisel.cancel() { workshop.step_back() }
     :redo => if not chisel.cancel() { workshop.step_forward() }
     :cancel => chisel.cancel()
@@ -47,24 +53,13 @@ pub view Toolbar() {
             :cave => <Icon name={icons.pickaxe}/>
             :vent => <Icon name={icons.wind}/>
             :fill => <Icon name={icons.brick_wall}/>
+            :sluice => <Icon name={icons.fence}/>
           }
           {tool.label}
         </button>
       }
     </div>
-    <div class="segmented" role="group" aria-label="Brush">
-      for brush in Brush.all {
-        <button
-          aria-label={brush.label}
-          data-tip={brush.label}
-          aria-pressed={chisel.width == brush.width}
-          disabled={chisel.tool == :vent}
-          on.click={chisel.choose_brush(brush)}
-        >
-          <span class="dab" style.width="{3 + brush.width * 3}px"></span>
-        </button>
-      }
-    </div>
+    if chisel.tool == :sluice { <Letters/> } else { <Brushes/> }
     <div>
       <button
         class="ghost icon"
@@ -98,5 +93,31 @@ pub view Toolbar() {
       <RemoveButton key={workshop.listing} listing={workshop.listing}/>
     }
     <p id="hint">{@pointed_at else @advice else chisel.tool.hint}</p>
+  </div>
+}
+
+view Brushes() {
+  <div class="segmented" role="group" aria-label="Brush">
+    for brush in Brush.all {
+      <button
+        aria-label={brush.label}
+        data-tip={brush.label}
+        aria-pressed={chisel.width == brush.width}
+        disabled={chisel.tool == :vent}
+        on.click={chisel.choose_brush(brush)}
+      >
+        <span class="dab" style.width="{3 + brush.width * 3}px"></span>
+      </button>
+    }
+  </div>
+}
+
+view Letters() {
+  <div class="segmented" role="group" aria-label="Letter">
+    for letter in Letter.all {
+      <button aria-pressed={chisel.letter == letter} on.click={chisel.choose_sluice(letter)}>
+        {letter.label}
+      </button>
+    }
   </div>
 }

@@ -1,4 +1,5 @@
 // What fills the caves: the pockets of air, and the water.
+import ../rules/bays { Source }
 import ../rules/grid { Cell, cell_count }
 import ../rules/pockets { Pocket }
 import ../rules/water { Wetness }
@@ -56,17 +57,27 @@ view SealedAir(pocket: Pocket) {
 }
 
 view Water() {
-  live tidal = shapes.boxes(cells_that_are(:tidal))
   live pools = shapes.boxes(cells_that_are(:pool))
-  live surface = surface_line()
 
   <linearGradient id="deep" gradientUnits="userSpaceOnUse" x2="0" y1="120" y2={height}>
     <stop offset="0" stop-color="#46b5bd"/>
     <stop offset="0.55" stop-color="#1f819c"/>
     <stop offset="1" stop-color="#0d3f66"/>
   </linearGradient>
-  <clipPath id="tidal"><path d={@tidal}/></clipPath>
-  <g clip-path="url(#tidal)">
+  <MovingWater source={:sea}/>
+  for letter in workshop.bay_letters { <MovingWater source={:bay(letter)}/> }
+  <path class="pools" d={@pools} fill="url(#deep)"/>
+}
+
+view MovingWater(source: Source) {
+  live tidal = shapes.boxes(
+    cells_that_are(:tidal).filter(cell => workshop.instrument.shore.source_at(cell) == source)
+  )
+  live surface = surface_line(source)
+  live number = if source is :bay(letter) { 1 + Int(letter) } else { 0 }
+
+  <clipPath id="tidal-{@number}"><path d={@tidal}/></clipPath>
+  <g clip-path="url(#tidal-{@number})" data-letter={source.letter()?.label}>
     <path d="{@surface}V{height}H0z" fill="url(#deep)"/>
     <path
       d={@surface}
@@ -78,20 +89,27 @@ view Water() {
     />
     <path class="surface" d={@surface} fill="none" stroke="#dcfbf7" stroke-width="1.2"/>
   </g>
-  <path class="pools" d={@pools} fill="url(#deep)"/>
 }
 
+// A gate hides the water that's in it, which would otherwise spill into the picture of its bay.
 fn cells_that_are(wetness: Wetness) -> List<Cell> {
   List<Cell>
     .filled_by(cell_count, cell => cell)
-    .filter(cell => workshop.instrument.shore.wetness_at(cell) == wetness)
+    .filter(
+      cell => workshop.instrument.shore.wetness_at(cell) == wetness
+        and workshop.carved.at(cell).holds_air()
+    )
 }
 
 const cliff_face = 110.0
 const wave_speed = 55.0
 
 // Out at sea it shows the swells that are on their way. From the cliff's face in, it's level.
-fn surface_line() -> Text {
+fn surface_line(source: Source) -> Text {
+  if source != :sea {
+    return "M0 {y_of(playback.levels.of(source)).to_fixed(1)}H{width}"
+  }
+
   points = List.filled_by(23, step => {
     x = cliff_face * F64(step) / 22.0
     Point { x, y: y_of(playback.waves.level_in(workshop.sea, :sea, (cliff_face - x) / wave_speed)) }

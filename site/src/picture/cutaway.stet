@@ -4,6 +4,7 @@ import ../state/chisel
 import ../state/workshop
 import ./blowholes { Blowholes }
 import ./caves { Caves }
+import ./gates { Gates }
 import ./scenery { Backdrop, Rock }
 import ./shapes
 
@@ -12,6 +13,7 @@ pub view Cutaway() {
     <Backdrop/>
     <Caves/>
     <Rock carved={workshop.carved}/>
+    <Gates carved={workshop.carved}/>
     <Blowholes/>
     <svg
       id="cliff"

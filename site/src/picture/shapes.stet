@@ -27,9 +27,9 @@ fn center(place: Place) -> Point {
 
 pub fn polyline(points: [Point]) -> Text { "M" + points.map(point => point.text()).join("L") }
 
-// A box for each run of cells along a row. It overlaps the walls, to fill their rounded corners.
-pub fn boxes(cells: [Cell]) -> Text {
-  (side, edge) = (4, 1)
+// A box for each run of cells along a row. Unless it's told otherwise it overlaps the walls, to
+// fill their rounded corners.
+pub fn boxes(cells: [Cell], side: Int = 4, edge: Int = 1) -> Text {
   in_order = cells.sorted()
   var path = "", run = 0
   for i, cell in in_order {

@@ -1,6 +1,6 @@
 // How high the sea can stand, and which cells it fills.
 import ./bays { Source, Waters, are_kept_apart, find_sources, for_each_water }
-import ./cliff { Cliff }
+import ./cliff { Cliff, Letter }
 import ./flood { flood }
 import ./grid { Cell, cell_count, row_of }
 
@@ -60,6 +60,7 @@ fn sea_at(carved: Cliff, band: Band) -> List<Cell> {
 
 pub fn Shore.wetness_at(self, cell: Cell) -> Wetness { @wetness[cell] }
 pub fn Shore.source_at(self, cell: Cell) -> Source { @sources[cell] }
+pub fn Shore.has_bay(self, letter: Letter) -> Bool { @sources.has(:bay(letter)) }
 
 // A cell that the surface runs through has air in its upper part, and so counts as an air cell.
 pub fn Shore.is_air(self, cell: Cell, band: Band) -> Bool {

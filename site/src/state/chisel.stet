@@ -1,12 +1,13 @@
 // The tool in the listener's hand, and the stroke that it's making.
-import ../rules/cliff { Ground }
+import ../rules/cliff { Ground, Letter }
 import ../rules/grid { Cell }
 import ./workshop
 
-pub table Tool | label: Str | ground: Ground | hint: Str {
-  cave         | "Cave"     | :open          | "Drag through the rock to dig. Bigger chambers sing deeper."
-  vent         | "Vent"     | :vent          | "Drag from a chamber to the sky to give it a voice. Longer vents sing deeper."
-  fill         | "Fill"     | :rock          | "Drag to put the rock back. A wall that hangs from the roof splits a pocket."
+pub table Tool | label: Str | hint: Str {
+  cave         | "Cave"     | "Drag through the rock to dig. Bigger chambers sing deeper."
+  vent         | "Vent"     | "Drag from a chamber to the sky to give it a voice. Longer vents sing deeper."
+  fill         | "Fill"     | "Drag to put the rock back. A wall that hangs from the roof splits a pocket."
+  sluice | "Sluice" | "Drag from rock to rock across a passage. The caves behind it get their own beat."
 }
 
 // Widths are in cells.
@@ -18,15 +19,28 @@ pub table Brush | label: Str     | width: Int {
 
 pub var tool = Tool.cave
 pub var brush = Brush.medium
+pub var letter = Letter.a
 pub var cursor: Cell? = none
 
 // Only one pointer carves at a time, or a second finger would draw lines across to the first.
 var carving_pointer: Int? = none
 
-pub live width = if @tool == :vent { 1 } else { @brush.width }
+pub live width = if @tool is :vent | :sluice { 1 } else { @brush.width }
+
+live ground: Ground = match @tool {
+  :cave => :open
+  :vent => :vent
+  :fill => :rock
+  :sluice => :sluice(@letter)
+}
 
 pub fn choose_tool(chosen: Tool) { @tool = chosen }
 pub fn choose_brush(chosen: Brush) { @brush = chosen }
+
+pub fn choose_sluice(chosen: Letter) {
+  @tool = :sluice
+  @letter = chosen
+}
 
 pub fn press(pointer: Int, cell: Cell) {
   if is_another_carving(pointer) { return }
@@ -76,13 +90,13 @@ pub fn step(from: Cell, to: Cell, is_cutting: Bool) {
   was_showing = @cursor is not none
   @cursor = to
   if not (is_cutting and was_showing) { return }
-  workshop.carve(from, to, @width, @tool.ground)
+  workshop.carve(from, to, @width, @ground)
   workshop.settle()
 }
 
 fn is_another_carving(pointer: Int) -> Bool { @carving_pointer is some(other) and other != pointer }
 
 fn cut_to(cell: Cell) {
-  workshop.carve(@cursor else cell, cell, @width, @tool.ground)
+  workshop.carve(@cursor else cell, cell, @width, @ground)
   @cursor = cell
 }

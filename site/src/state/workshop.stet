@@ -2,7 +2,7 @@
 import extra/undo
 import ../coasts/places { Place, home }
 import ../coasts/shelving { Listing }
-import ../rules/cliff { Ground }
+import ../rules/cliff { Ground, Letter }
 import ../rules/coast { Coast }
 import ../rules/grid { Cell }
 import ../rules/organ { Organ }
@@ -22,6 +22,7 @@ pub live carved = @current.cliff
 pub live sea = @current.sea
 pub live tuning = @current.tuning
 pub live instrument = Organ(@carved)
+pub live bay_letters = Letter.all.filter(letter => @instrument.shore.has_bay(letter))
 
 live original = shelf.original(@place)
 pub live is_changed = @settled != @original
