@@ -13,11 +13,12 @@ pub const cubic_meter = 1_000_000
 pub data Pocket { cells: List<Cell>, source: Source, band: Band, surface: Size, vents: List<Vent> }
   where surface <= cells.size <= cell_count
 
-// A pocket only lasts through its own band, so a level outside that counts as the nearest edge.
+// A pocket only lasts through its own band, so a level above that counts as its top edge. One below
+// doesn't count as its bottom edge, or a rise that ended just there would seem to squeeze no air.
 pub fn Pocket.volume(self, level: Level) -> Int {
   claim result >= 0
 
-  depth = (level - @band * cell_height).clamp(0, cell_height)
+  depth = min(level - @band * cell_height, cell_height)
   @cells.size * cell_height - @surface * depth
 }
 

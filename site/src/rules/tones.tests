@@ -26,6 +26,10 @@ test "a swell hoots as it rises, and breathes as it falls" {
   expect heard(chamber, 3_100_000, 3_000_000) == ["breathing A♭5 300000"]
 }
 
+test "a hoot doesn't drop out when a move ends exactly on a half meter" {
+  expect heard(chamber, 2_900_000, 3_000_000) == ["hooting A♭5 300000"]
+}
+
 test "a slow rise only breathes" {
   expect heard(chamber, 3_000_000, 3_001_000) == ["breathing A♭5 3000"]
 }
