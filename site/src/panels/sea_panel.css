@@ -3,7 +3,7 @@
 @media (width < 66rem) { .sea { grid-template-columns: repeat(2, minmax(0, 1fr)) } }
 @media (width < 34rem) { .sea { grid-template-columns: minmax(0, 1fr) } }
 
-.rhythm {
+.rhythm, .sluice {
   padding: 0.6rem 0.9rem 0.75rem;
   border: 1px solid var(--rule);
   border-radius: 0.75rem;
@@ -21,3 +21,11 @@ circle { fill: var(--foam) }
 label { grid-template-columns: 2.8rem minmax(0, 1fr) 3.6rem; align-items: center; color: var(--mist); font-weight: 400 }
 label > * { grid-column: auto }
 .reading { color: var(--foam); font-variant-numeric: tabular-nums; text-align: right; white-space: nowrap }
+
+.sluice header { align-items: baseline; height: auto; min-height: 2rem }
+.sluice h2 :global(.letter) { font-size: 1rem }
+.sluice p { max-height: 4.5em; margin: 0; overflow-y: auto; color: var(--foam); text-align: right }
+.sluice > label { grid-template-columns: auto minmax(0, 1fr) 2.6rem }
+
+.ticks { display: flex; flex-wrap: wrap; gap: 0 0.9rem }
+.ticks label { display: flex; gap: 0.35rem; min-height: 2rem }

@@ -1,11 +1,14 @@
-// The controls for the swells and the tide.
+// The controls for the swells, the tide and each letter's sluices.
 import icons { Icon }
 import widgets/range_slider { Range }
 import ../picture/shapes { Point }
+import ../picture/voices
+import ../rules/cliff { Letter }
 import ../rules/sea { Swell, Tide, centimeter, most_swells }
 import ../state/playback
 import ../state/workshop
-import ./units { meters }
+import ./letter_badge { LetterBadge }
+import ./units { meters, seconds }
 
 pub view SeaPanel() {
   // A slider sends no change event if the touch on it is canceled.
@@ -22,6 +25,7 @@ pub view SeaPanel() {
       </button>
     }
     <TideCard/>
+    for letter in workshop.letters { <SluiceCard letter={letter}/> }
   </section>
 }
 
@@ -68,13 +72,13 @@ view SwellCard(index: Size, swell: Swell) {
         value={swell.period}
         on.input={workshop.set_swell(index, Swell { ..swell, period: value })}
       />
-      <span class="reading">"{swell.period / 10}.{swell.period % 10} s"</span>
+      <span class="reading">{seconds(swell.period)}</span>
     </label>
   </div>
 }
 
-fn lift(index: Size, swell: Swell, seconds: F64) -> F64 {
-  -0.11 * playback.waves.lift_in(index, swell, seconds) / F64(centimeter)
+fn lift(index: Size, swell: Swell, ahead: F64) -> F64 {
+  -0.11 * playback.waves.lift_in(index, swell, ahead) / F64(centimeter)
 }
 
 // The next 16 seconds of one swell.
@@ -127,4 +131,54 @@ view TideCard() {
       <span class="reading">"{(F64(@tide.period) / 60.0).to_fixed(1)} min"</span>
     </label>
   </div>
+}
+
+view SluiceCard(letter: Letter) {
+  live name = "Sluice {letter.label}"
+  live lateness = workshop.sea.lateness[Int(letter)]
+  live shut_off = describe_bays(letter)
+
+  <div class="sluice" role="group" aria-label={@name}>
+    <header>
+      <h2>"Sluice " <LetterBadge letter={letter}/></h2>
+      <p>{@shut_off}</p>
+    </header>
+    <div class="ticks">
+      for index, swell in workshop.sea.swells key index {
+        <label>
+          <input
+            type="checkbox"
+            aria-label="{@name} swell {index + 1}"
+            checked={swell.ticks[Int(letter)]}
+            on.change={workshop.set_tick(letter, index, checked)}
+          />
+          "Swell {index + 1}"
+        </label>
+      }
+    </div>
+    <label>
+      "Late by"
+      <input
+        type="range"
+        aria-label="{@name} late by"
+        aria-valuetext={seconds(@lateness)}
+        min="0"
+        max="80"
+        value={@lateness}
+        on.input={workshop.set_lateness(letter, value)}
+      />
+      <span class="reading">{seconds(@lateness)}</span>
+    </label>
+  </div>
+}
+
+fn describe_bays(letter: Letter) -> Text {
+  if not workshop.bay_letters.has(letter) { return "Shuts nothing off" }
+  var numbers = List<Text>()
+  for voice, mouth in workshop.instrument.voices {
+    if workshop.instrument.source_of(mouth) == :bay(letter) { numbers.push(voices.number(voice)) }
+  }
+
+  last = numbers.pop() else return "No voices yet"
+  if numbers.is_empty() { "Voice {last}" } else { "Voices {numbers.join(", ")} and {last}" }
 }

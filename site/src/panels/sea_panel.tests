@@ -1,5 +1,5 @@
-import test_tabs { css, wait }
-import ../gestures { becalm, open_page }
+import test_tabs { BrowserTab, css, wait }
+import ../gestures { becalm, draw_sluice, open_gated, open_page, open_twins, stroke }
 
 with test_tabs
 
@@ -69,4 +69,63 @@ test "however a touch on any slider ends, what the page shows is what's saved" {
     tab.reload()
     expect tab.texts(css(".reading")) == shown and shown != before
   }
+}
+
+// A's ticks and lateness, and where the gate is.
+fn sluice_a(tab: BrowserTab) -> (List<Bool>, Text, Text?) {
+  ticks =
+    List.filled_by(tab.count(css(".ticks input")), i => tab.is_checked("Sluice A swell {i + 1}"))
+  (ticks, tab.texts(css(".sluice .reading"))[0], tab.attribute(css(".gate"), "d"))
+}
+
+test "a letter's ticks stay with their swells, and are saved, shared and undone with the coast" {
+  set_time_limit(120s)
+  tab = open_gated()
+  (ticks, lateness, gate) = sluice_a(tab)
+  expect ticks == [true, true] and lateness == "2.0 s"
+  tab.type("Sluice A late by", "40")
+  tab.click("Sluice A swell 2")
+  tab.click("Add a third swell")
+  tab.click("Remove swell 1")
+  expected: (List<Bool>, Text, Text?) = ([false, true], "4.0 s", gate)
+  expect sluice_a(tab) == expected
+  tab.reload()
+  expect sluice_a(tab) == expected
+
+  tab.click("Share")
+  link = tab.copied() else ""
+  expect sluice_a(open_page(address: "/#{link.cut('#').1 else ""}", browser: "friend")) == expected
+
+  tab.click("Start this coast over")
+  expect tab.count(css(".gate")) == 0 and tab.count(css(".sluice")) == 0
+  tab.click("Undo")
+  expect sluice_a(tab) == expected
+}
+
+test "a letter keeps its settings while it's off the cliff, and each is one step to undo" {
+  tab = open_gated()
+  tab.type("Sluice A late by", "73")
+  tab.click("Sluice A swell 1")
+  changed = sluice_a(tab)
+  draw_sluice(tab, "B", 30)
+  expect tab.texts(css(".sluice h2")) == ["Sluice B"] and tab.value("Sluice B late by") == "20"
+  tab.reload()
+  draw_sluice(tab, "A", 30)
+  expect sluice_a(tab) == changed and changed.1 == "7.3 s"
+
+  tab.click("Sluice A swell 2")
+  tab.type("Sluice A late by", "0")
+  tab.click("Undo")
+  expect sluice_a(tab).0 == [false, false] and sluice_a(tab).1 == "7.3 s"
+  tab.click("Undo")
+  expect sluice_a(tab) == changed
+}
+
+test "a card names the voices in all of its bays, or says that they have none" {
+  tab = open_twins()
+  draw_sluice(tab, "B", 14)
+  draw_sluice(tab, "B", 30)
+  draw_sluice(tab, "A", 36)
+  draw_sluice(tab, "B", 38)
+  expect tab.texts(css(".sluice p")) == ["No voices yet", "Voices 1 and 2"]
 }

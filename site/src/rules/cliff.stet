@@ -53,6 +53,7 @@ pub fn Cliff.drawn(picture: Str, corner: Cell = 0) -> Cliff {
 }
 
 pub fn Cliff.at(self, cell: Cell) -> Ground { @cells[cell] }
+pub fn Cliff.has_sluice(self, letter: Letter) -> Bool { @cells.has(:sluice(letter)) }
 
 // A vent can only be cut in rock, so one that's drawn from inside a cave begins at its wall. A
 // sluice can only stand in a cave, so one that's drawn from rock to rock just fills the passage.

@@ -1,7 +1,8 @@
 import random
-import test_tabs { wait }
+import test_tabs { css, wait }
 import ../coasts/presets { Preset }
 import ../gestures { carving, menu, open_page, stroke }
+import ../rules/sketches { twins_code }
 
 with test_tabs
 
@@ -71,6 +72,18 @@ test "a shared coast that an earlier version saved still opens" {
   tab.store(:local, "coasts", saved)
   tab.reload()
   expect tab.value("Coast") == "shared" and tab.value("Swell 1 height") == "50"
+}
+
+test "a link that was opened before there were sluices finds its coast, and adds nothing" {
+  tab = open_page()
+  kept = `{"shared": "CODE"}`.replace("CODE", twins_code)
+  tab.store(:local, "coasts", `{"codes": KEPT, "originals": KEPT}`.replace("KEPT", kept))
+  tab.reload()
+  before = menu(tab)
+  tab.visit("/#{twins_code}")
+  expect tab.value("Coast") == "shared" and menu(tab) == before and tab.count(css(".rank")) == 2
+  expect tab.count(css(".gate")) == 0 and tab.count(css(".sluice")) == 0
+  expect tab.is_disabled("Start this coast over")
 }
 
 test "opening a link again in a new tab leaves the changes that were made to its coast" {

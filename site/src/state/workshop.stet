@@ -7,7 +7,7 @@ import ../rules/coast { Coast }
 import ../rules/grid { Cell }
 import ../rules/organ { Organ }
 import ../rules/pitch { Tuning }
-import ../rules/sea { Swell, Tide, most_swells }
+import ../rules/sea { Lateness, Swell, Tide, most_swells }
 import ./shelf
 
 pub var listing = shelf.last_open()
@@ -22,6 +22,7 @@ pub live carved = @current.cliff
 pub live sea = @current.sea
 pub live tuning = @current.tuning
 pub live instrument = Organ(@carved)
+pub live letters = Letter.all.filter(letter => @carved.has_sluice(letter))
 pub live bay_letters = Letter.all.filter(letter => @instrument.shore.has_bay(letter))
 
 live original = shelf.original(@place)
@@ -35,6 +36,12 @@ pub fn carve(from: Cell, to: Cell, width: Int, ground: Ground) {
 
 pub fn set_swell(index: Size, swell: Swell) { @current.sea.swells[index] = swell }
 pub fn set_tide(tide: Tide) { @current.sea.tide = tide }
+
+pub fn set_tick(letter: Letter, index: Size, is_ticked: Bool) {
+  @current.sea.swells[index].ticks[Int(letter)] = is_ticked
+}
+
+pub fn set_lateness(letter: Letter, lateness: Lateness) { @current.sea.lateness[Int(letter)] = lateness }
 
 pub fn add_swell() {
   if @sea.swells.size < most_swells { @current.sea.swells.push(Swell { height: 40, period: 29 }) }
