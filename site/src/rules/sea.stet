@@ -104,6 +104,13 @@ fn Waves.surge_in(self, sea: Sea, source: Source, milliseconds: Int) -> Surge {
   Surge { from, to, milliseconds }
 }
 
+// Puts these waters where their settings would have them, without moving through what's between.
+pub fn Waves.skip_ahead(edit self, sea: Sea, sources: [Source]) {
+  claim every source: Source { sources.has(source) or @levels.of(source) == (old @levels).of(source) }
+
+  @levels = for_each_water(source => if sources.has(source) { @level_in(sea, source, 0.0) } else { @levels.of(source) })
+}
+
 // Makes the tide go on from this height, in the direction that it had.
 pub fn Waves.go_on_from(edit self, height: TideHeight, tide: Tide) {
   @tide_turn = tide.turn_at(height, @is_tide_rising())

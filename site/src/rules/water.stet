@@ -62,6 +62,16 @@ pub fn Shore.wetness_at(self, cell: Cell) -> Wetness { @wetness[cell] }
 pub fn Shore.source_at(self, cell: Cell) -> Source { @sources[cell] }
 pub fn Shore.has_bay(self, letter: Letter) -> Bool { @sources.has(:bay(letter)) }
 
+// The bays' waters that have a cell which they didn't have before.
+pub fn Shore.bays_grown_since(self, before: Shore) -> List<Source> {
+  var grown = Set<Source>()
+  for cell, source in @sources {
+    if source != :sea and source != before.sources[cell] { grown.add(source) }
+  }
+
+  grown.keys()
+}
+
 // A cell that the surface runs through has air in its upper part, and so counts as an air cell.
 pub fn Shore.is_air(self, cell: Cell, band: Band) -> Bool {
   claim if @cliff.at(cell) is :rock | :sluice(_) { not result }

@@ -1,5 +1,5 @@
 // The moving water, and what it's sounding now.
-import ../rules/bays { all_sources }
+import ../rules/bays { all_sources, for_each_water }
 import ../rules/sea { TideHeight, Waves }
 import ../rules/tones { Tone, tones_of }
 import ../rules/vents { Mouth }
@@ -55,6 +55,23 @@ task start_afresh {
   @waves = Waves(workshop.sea)
   @surges = @waves.standing_still()
   @held = none
+}
+
+var last_shore = workshop.instrument.shore
+
+// Undo and starting over can bring back a bay together with its letter's settings. The bay takes
+// the level that those give at once, since a slide to it would be heard.
+task fill_new_bays {
+  restart on workshop.carved
+
+  @waves.skip_ahead(workshop.sea, workshop.instrument.shore.bays_grown_since(@last_shore))
+  @last_shore = workshop.instrument.shore
+  (moving, still) = (@surges, @waves.standing_still())
+  @surges = for_each_water(source => if moving.of(source).to == still.of(source).to {
+    moving.of(source)
+  } else {
+    still.of(source)
+  })
 }
 
 task move_water {

@@ -116,3 +116,40 @@ test "voice 2 goes to the sluice that the sea meets first, and in a tie to the e
     expect cards(tab) == ["Voice 2", "Shuts nothing off"]
   }
 }
+
+test "a changed setting moves a bay no faster than 10 m a second" {
+  tab = open_gated()
+  tab.type("Swell 1 height", "200")
+  tab.type("Sluice A late by", "0")
+  wait(2s)
+  expect readings(tab)[1].starts_with("12.0 m³")
+
+  // It has to go from 7 m to 5 m, and the chamber has 4 m² of floor.
+  tab.type("Sluice A late by", "40")
+  for volume in ["12.0 m³", "16.0 m³", "20.0 m³"] {
+    expect table_column(tab, 4)[1] == volume
+    wait(100ms)
+  }
+}
+
+test "when Undo brings back a sluice and its settings together, its bay is at its level at once" {
+  tab = open_gated()
+  tab.click("Sluice A swell 1")
+  tab.click("Start this coast over")
+
+  // With its first settings, A's water is now at its crest.
+  wait(4s)
+  tab.click("Undo")
+  for _ in 0..3 {
+    expect table_column(tab, 2)[1] == "Waiting for a wave" and readings(tab)[1] == "16.0 m³ G3"
+    wait(100ms)
+  }
+}
+
+test "a bay goes on sounding while it's being dug larger" {
+  tab = open_gated()
+  wait(2s)
+  tab.click("Cave")
+  stroke(tab, [(43, 15), (46, 15)])
+  expect table_column(tab, 2)[1] == "Hooting"
+}
