@@ -29,6 +29,7 @@ p { margin: 0; font-size: 0.82rem; line-height: 1.35 }
 #swell-reach, #tide-reach { left: 0; right: 0; background: #46b5bd17 }
 #tide-reach { border-block: 1px dashed #6fd0d680 }
 #waterline { left: 0; right: 1.5rem; border-top: 1.5px solid var(--foam) }
+#waterline.faint { opacity: 0.25 }
 
 .mark { left: 0.5rem; color: var(--mist); translate: 0 50% }
 .tally { right: 0.6rem; display: grid; place-items: center; height: calc(100% / 36); color: var(--mist) }
@@ -38,11 +39,19 @@ p { margin: 0; font-size: 0.82rem; line-height: 1.35 }
 .ranks { inset: 0 1.8rem 0 2.5rem; display: flex; justify-content: center }
 .rank { position: relative; flex: 1; max-width: 4rem; container-type: inline-size }
 .rank > * { left: 6%; right: 6%; text-align: center }
-.rank b { bottom: calc(var(--sea-top) + 0.35rem); color: hsl(var(--hue) 80% 74%); font-size: 0.85rem }
+.rank b { display: grid; justify-items: center; gap: 0.2rem; bottom: calc(var(--sea-top) + 0.35rem); color: hsl(var(--hue) 80% 74%); font-size: 0.85rem }
+
+/* The line goes behind the bars, and a pointer at each end of it goes in front. */
+.level { left: 0; right: 0; border-top: 1.5px solid var(--foam) }
+.level::before, .level::after { content: ""; position: absolute; z-index: 1; top: -4.75px; border: 4px solid transparent }
+.level::before { left: 0; border-left-color: var(--foam) }
+.level::after { right: 0; border-right-color: var(--foam) }
 
 .bar {
-  display: grid;
-  place-content: center;
+  display: flex;
+  align-items: center;
+  justify-content: center;
+  gap: 0.15em;
   border-top: 1px solid var(--panel);
   border-radius: 3px;
   background: hsl(var(--hue) 32% 29%);
@@ -50,6 +59,7 @@ p { margin: 0; font-size: 0.82rem; line-height: 1.35 }
 }
 
 .bar.now { background: hsl(var(--hue) 80% 72%); color: #10141f; font-weight: 700 }
+.bar :global(.letter) { flex: none; width: 1.05em; height: 1.05em; font-size: 0.9em; outline: 1px solid #10141f }
 
 /* With many voices there's no room for words. */
 @container (width < 1.3rem) { .bar span { display: none } }

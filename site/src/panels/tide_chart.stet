@@ -1,5 +1,6 @@
 // The tide chart, which has a column for each voice and the same heights as the cliff beside it.
 import ../picture/voices
+import ../rules/bays { Source }
 import ../rules/chart { bars_of }
 import ../rules/grid { rows }
 import ../rules/pitch { name_of }
@@ -8,6 +9,7 @@ import ../rules/vents { Mouth }
 import ../rules/water { band_count, cell_height, highest_level, meter }
 import ../state/playback
 import ../state/workshop
+import ./letter_badge { LetterBadge }
 import ./units { meters }
 
 const full_height = rows * cell_height
@@ -48,6 +50,7 @@ data Drag { pointer: Int, held_before: TideHeight? }
 view Plot() {
   var drag: Drag? = none
   live tide = playback.held else playback.waves.tide / centimeter
+  live has_bays = not workshop.bay_letters.is_empty()
 
   fn nudge(centimeters: Int) {
     playback.hold(((@tide + 5) / 10 * 10 + centimeters).clamp(100, 1100))
@@ -80,10 +83,14 @@ view Plot() {
     on.keydown.down.prevent={nudge(-20)}
   >
     <Scale/>
-    <div id="waterline" style.bottom="{percent(playback.levels.sea)}%"></div>
+    <div
+      id="waterline"
+      class.faint={@has_bays}
+      style.bottom="{percent(playback.levels.sea)}%"
+    ></div>
     <div class="ranks">
       for voice, mouth in workshop.instrument.voices key voice {
-        <Rank voice={voice} mouth={mouth}/>
+        <Rank voice={voice} mouth={mouth} marks_level={@has_bays}/>
       }
       if workshop.instrument.voices.is_empty() { <p class="nobody">"No voices yet"</p> }
     </div>
@@ -122,14 +129,19 @@ view Scale() {
   }
 }
 
-view Rank(voice: Size, mouth: Mouth) {
+// Where there are bays, the sea's line won't do for every column, so each marks its own water.
+view Rank(voice: Size, mouth: Mouth, marks_level: Bool) {
   live bars = bars_of(workshop.instrument, mouth, workshop.tuning)
   live heard = playback.tone_at(mouth)?.note
   live source = workshop.instrument.source_of(mouth)
   live band = playback.bands.of(@source)
 
   <div class="rank" style.--hue={voices.hue(voice)}>
-    <b>{voices.number(voice)}</b>
+    <b>
+      if @source is :bay(letter) { <LetterBadge letter={letter}/> }
+      {voices.number(voice)}
+    </b>
+    if marks_level { <WaterMark source={@source}/> }
     for bar in @bars key bar.lowest {
       is_now = bar.lowest <= @band <= bar.highest
 
@@ -141,8 +153,13 @@ view Rank(voice: Size, mouth: Mouth) {
         style.bottom="{percent(bar.lowest * cell_height)}%"
         style.height="{percent((bar.highest + 1 - bar.lowest) * cell_height)}%"
       >
+        if is_now and @source is :bay(letter) { <LetterBadge letter={letter}/> }
         <span>{name_of(note)}</span>
       </div>
     }
   </div>
+}
+
+view WaterMark(source: Source) {
+  <div class="level" style.bottom="{percent(playback.levels.of(source))}%"></div>
 }

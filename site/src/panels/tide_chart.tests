@@ -1,5 +1,5 @@
 import test_tabs { css, wait }
-import ../gestures { open_page }
+import ../gestures { draw_sluice, open_gated, open_page, table_column }
 
 with test_tabs
 
@@ -49,4 +49,38 @@ test "scrolling past the chart on a phone leaves the tide where it was" {
   tab.finger_up()
   wait(1s)
   expect tab.texts(css("#tide-now")) == ["5.9 m and rising"]
+}
+
+test "a bay's voice has its letter, and its column's mark and lit bar follow its own water" {
+  tab = open_gated()
+  tab.type("Sluice A late by", "40")
+  wait(1900ms)
+
+  // The sea is just under 6.5 m and the bay just over 5.5 m, on a chart that's 18 m high.
+  plot = tab.bounding_box(css("#plot"))
+  marks = tab.bounding_boxes(css(".level"))
+  expect marks.map(
+    box => ((plot.y + plot.height - box.y - box.height) / plot.height * 180.0).round()
+  ) == [65.0, 55.0]
+  lit = tab.bounding_boxes(css(".bar.now"))
+  for i, mark in marks {
+    expect lit[i].y <= mark.y + mark.height <= lit[i].y + lit[i].height
+  }
+
+  expect tab.texts(css(".bar.now > :last-child")) == ["A3", "G3"]
+  expect tab.texts(css(".bar .letter"))
+    == ["A"]
+    == tab.texts(css(".rank:last-child .bar.now .letter"))
+  expect tab.texts(css("tbody .letter")) == ["A"] == tab.texts(css("tbody tr:last-child .letter"))
+
+  draw_sluice(tab, "C", 14)
+  expect tab.texts(css(".bar.now .letter")) == ["C", "A"] == tab.texts(css("tbody .letter"))
+}
+
+test "the pocket counts are for all water at one height, whatever the bays are doing" {
+  tab = open_gated()
+  tab.type("Sluice A late by", "40")
+  wait(2s)
+  expect tab.texts(css(".tally")).join("") == "111111222222222222220000"
+  expect table_column(tab, 6) == ["3.0 m to 10.0 m", "2.0 m to 10.0 m"]
 }

@@ -19,6 +19,7 @@ b {
   color: #161a26;
 }
 
+.name { display: inline-flex; align-items: center; gap: 0.35rem }
 .asleep { color: var(--mist) }
 
 /* The line under the word shows how much air is moving. */

@@ -7,6 +7,7 @@ import ../rules/pitch { name_of, note_for }
 import ../rules/water { cell_height }
 import ../state/playback
 import ../state/workshop
+import ./letter_badge { LetterBadge }
 import ./units { cubic_meters, meters }
 
 // A row has what lasts. The cells that change with the water are drawn by `Now`.
@@ -35,7 +36,7 @@ fn heights_of(bars: [Bar]) -> Text {
 pub view VoiceTable() {
   live rows = List.filled_by(workshop.instrument.voices.size, voice => row_for(voice))
   live columns = [
-    column("voice", "Voice", width: 72, cell_class: "card-top", has_data: false),
+    column("voice", "Voice", width: 84, cell_class: "card-top", has_data: false),
     column("state", "Now", width: 190, cell_class: "card-top", has_data: false),
     column("note", "Note", width: 80, has_data: false),
     column("air", "Pocket", width: 100, cell_class: "wide-only", has_data: false),
@@ -53,7 +54,7 @@ pub view VoiceTable() {
     >
       view cell(row, field) {
         match field {
-          "voice" => <b style.--hue={voices.hue(row.voice)}>{voices.number(row.voice)}</b>
+          "voice" => <Name voice={row.voice}/>
           "heights" | "notes" => "{@table.cell_text(row, field)}"
           else => <Now voice={row.voice} field={field}/>
         }
@@ -61,6 +62,15 @@ pub view VoiceTable() {
     </data_table.Table>
     if @table.page_count > 1 { <data_table.Footer table={@table}/> }
   </section>
+}
+
+view Name(voice: Size) {
+  mouth = workshop.instrument.voices.get(voice) else return
+
+  <span class="name">
+    <b style.--hue={voices.hue(voice)}>{voices.number(voice)}</b>
+    if workshop.instrument.source_of(mouth) is :bay(letter) { <LetterBadge letter={letter}/> }
+  </span>
 }
 
 view Now(voice: Size, field: Str) {
