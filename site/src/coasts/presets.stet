@@ -7,12 +7,14 @@ pub table Preset | label: Str {
   gannet_head    | "Gannet Head"
   giants_stairs  | "Giant's Stairs"
   cathedral      | "The Cathedral"
+  three_sisters  | "Three Sisters"
   bare           | "Bare cliff"
 }
 
 const gannet_head: Str = embed "gannet-head.txt"
 const giants_stairs: Str = embed "giants-stairs.txt"
 const cathedral: Str = embed "cathedral.txt"
+const three_sisters: Str = embed "three-sisters.txt"
 
 pub fn Preset.coast(self) -> Coast {
   match self {
@@ -43,6 +45,20 @@ pub fn Preset.coast(self) -> Coast {
         tide: Tide { low: 400, high: 900, period: 180 },
       },
       tuning: :fog,
+    }
+    // The long swell goes round the sisters, a third of its turn apart. Two have a ripple too.
+    :three_sisters => Coast {
+      cliff: Cliff.drawn(three_sisters),
+      sea: Sea {
+        swells: [
+          Swell { height: 160, period: 72 },
+          Swell { height: 30, period: 24, ticks: [true, false, false] },
+          Swell { height: 40, period: 36, ticks: [false, true, false] },
+        ],
+        tide: Tide { low: 500, high: 800, period: 120 },
+        lateness: [0, 24, 48],
+      },
+      tuning: :fair,
     }
     :bare => Coast {
       cliff: Cliff(),

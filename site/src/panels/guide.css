@@ -6,4 +6,6 @@ footer {
   padding: 0.75rem 0.9rem 0;
 }
 
+details { grid-column: 1 / -1; max-width: 30rem }
+
 p { margin: 0.35rem 0 0; color: var(--mist) }

@@ -19,7 +19,13 @@ pub view Guide() {
     <section>
       <h2>"Tune it"</h2>
       <p>
-        "Four times the air sounds an octave lower, so a note climbs as its chamber fills. On the chart, the dashed lines are high and low water, and the shading shows how far the swells reach."
+        "Four times the air sounds an octave lower, so a note climbs as its chamber fills. On the chart, the dashed lines are high and low water, and the shading shows how far the swells reach. Its pocket counts are for all water at one height."
+      </p>
+    </section>
+    <section>
+      <h2>"Sluice it"</h2>
+      <p>
+        "A sluice lets the sea through, but no air. Draw one across a passage, and the caves behind it become a bay, if they have no other opening under 12 m. The letter's card chooses which swells reach its bays, and how late. Half a swell late, one voice answers another."
       </p>
     </section>
     <details>

@@ -47,7 +47,7 @@ fn compare_with_tones(instrument: Organ, tuning: Tuning) {
 }
 
 test "the chart has just the voices and notes that are heard at each height" {
-  made = each(Preset.gannet_head, :giants_stairs, :cathedral).coast()
+  made = each(Preset.gannet_head, :giants_stairs, :cathedral, :three_sisters).coast()
   compare_with_tones(Organ(made.cliff), made.tuning)
 }
 

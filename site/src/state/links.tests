@@ -44,7 +44,7 @@ test "a second link gets a place of its own, but the same one twice doesn't" {
   tab = open_page(address: "/#fog.300-850-120.50-70_70-43.2304r")
   for _ in 0..2 { tab.visit("/#fog.300-850-120.90-70_70-43.2304r") }
   expect tab.value("Swell 1 height") == "90" and tab.is_disabled("Undo")
-  expect menu(tab)[4..] == ["Shared with you", "Shared with you (2)"]
+  expect menu(tab)[5..] == ["Shared with you", "Shared with you (2)"]
   tab.type("Coast", "Shared with you")
   expect tab.value("Swell 1 height") == "50"
 }

@@ -19,7 +19,7 @@ fn remove_open_coast(tab: BrowserTab) {
   tab.click("Remove")
 }
 
-fn shared_menu(tab: BrowserTab) -> List<Text> { menu(tab)[4..] }
+fn shared_menu(tab: BrowserTab) -> List<Text> { menu(tab)[5..] }
 
 // The open coast's key, and the height of its first swell.
 fn showing(tab: BrowserTab) -> (Text, Text) { (tab.value("Coast"), tab.value("Swell 1 height")) }

@@ -41,7 +41,9 @@ pub fn set_tick(letter: Letter, index: Size, is_ticked: Bool) {
   @current.sea.swells[index].ticks[Int(letter)] = is_ticked
 }
 
-pub fn set_lateness(letter: Letter, lateness: Lateness) { @current.sea.lateness[Int(letter)] = lateness }
+pub fn set_lateness(letter: Letter, lateness: Lateness) {
+  @current.sea.lateness[Int(letter)] = lateness
+}
 
 pub fn add_swell() {
   if @sea.swells.size < most_swells { @current.sea.swells.push(Swell { height: 40, period: 29 }) }

@@ -15,6 +15,14 @@ test "each coast keeps its own changes, through a switch and a reload" {
   expect tab.value("Swell 1 height") == "10"
 }
 
+test "Three Sisters follows The Cathedral, and has a card for each letter" {
+  tab = open_page()
+  expect menu(tab)[2..] == ["The Cathedral", "Three Sisters", "Bare cliff"]
+  tab.type("Coast", "Three Sisters")
+  expect tab.texts(css(".sluice h2")) == ["Sluice A", "Sluice B", "Sluice C"]
+  expect tab.texts(css(".sluice p")) == ["Voice 1", "Voice 2", "Voice 3"]
+}
+
 test "starting over can be undone" {
   tab = open_page()
   expect tab.is_disabled("Start this coast over")

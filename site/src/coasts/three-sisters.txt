@@ -1,0 +1,30 @@
+                                     ###############
+                            #######|#################|#######
+                 ####|#############|#################|##########
+               ######|#############|################||##########
+              #######|#############||###############|###########
+              #######||#############|###############|###########
+             #########|#############|###############|###########
+             #########|#############|##############...##########
+             #########|############...############.....#########
+             ########...##########.....###########.....#########
+             #######.....#########.....############...##########
+            ########.....##########...############.....#########
+            #########...###########...###########.......########
+            #########...##########.....##########.......########
+            ########.....#########.....#########.........#######
+            ########.....########.......########.........#######
+            ########.....########.......########.........#######
+            ########.....########.......########.........#######
+           #########.....########.......#######...........######
+           #########.....########.......#######...........######
+           #########.....########.......#######...........######
+           #########.....########.......#######...........######
+           ..#######.....########.......#######...........######
+           .....A............B.............C..............######
+           .....A............B.............C..............######
+           .....A............B.............C..............######
+           .....A............B.............C..............######
+          ##########.....#########.....###########.....#########
+        ########################################################
+    ############################################################
