@@ -43,7 +43,7 @@ test "while someone is listening the sea keeps time, however seldom the page is 
 
   // In a twelfth of its turn, the tide goes halfway from 5.75 m to 8.5 m.
   wait(10s)
-  expect tab.texts(css("#tide-now")) == ["7.1 m and rising"]
+  expect tab.texts(css("#tide-now")) == ["Tide 7.1 m and rising"]
 }
 
 test "each voice has a label, and those that are sounding show a note and a draft" {

@@ -1,5 +1,6 @@
 /* The sea can reach the lowest 24 of the picture's 36 rows, and the heading goes above those. */
 .chart {
+  --labels: 2.5rem;
   --sea-top: calc(100% * 24 / 36);
   grid-area: chart;
   position: relative;
@@ -26,9 +27,9 @@ p { margin: 0; font-size: 0.82rem; line-height: 1.35 }
 #plot { position: absolute; inset: 0; cursor: ns-resize; user-select: none; outline-offset: -3px }
 #plot > *, .rank > * { position: absolute }
 
-#swell-reach, #tide-reach { left: 0; right: 0; background: #46b5bd17 }
+#swell-reach, #tide-reach { left: var(--labels); right: 0; background: #46b5bd17 }
 #tide-reach { border-block: 1px dashed #6fd0d680 }
-#waterline { left: 0; right: 1.5rem; border-top: 1.5px solid var(--foam) }
+#waterline { left: var(--labels); right: 1.5rem; border-top: 1.5px solid var(--foam) }
 #waterline.faint { opacity: 0.25 }
 
 .mark { left: 0.5rem; color: var(--mist); translate: 0 50% }
@@ -36,7 +37,7 @@ p { margin: 0; font-size: 0.82rem; line-height: 1.35 }
 .tally.now { color: #fff; font-weight: 700 }
 .tally-title { right: 0.45rem; bottom: calc(var(--sea-top) + 0.3rem); color: var(--mist); writing-mode: vertical-rl }
 
-.ranks { inset: 0 1.8rem 0 2.5rem; display: flex; justify-content: center }
+.ranks { inset: 0 1.8rem 0 var(--labels); display: flex; justify-content: center }
 .rank { position: relative; flex: 1; max-width: 4rem; container-type: inline-size }
 .rank > * { left: 6%; right: 6%; text-align: center }
 .rank b { display: grid; justify-items: center; gap: 0.2rem; bottom: calc(var(--sea-top) + 0.35rem); color: hsl(var(--hue) 80% 74%); font-size: 0.85rem }

@@ -28,11 +28,11 @@ pub view TideChart() {
       <h2>"Tide chart"</h2>
       <p id="tide-now">
         if playback.held is some(height) {
-          "Held at {meters(height * centimeter)}"
+          "Tide held at {meters(height * centimeter)}"
         } else if workshop.sea.tide.low == workshop.sea.tide.high {
-          "Standing at {meters(playback.waves.tide)}"
+          "Tide standing at {meters(playback.waves.tide)}"
         } else {
-          "{meters(playback.waves.tide)} and {if playback.waves.is_tide_rising() { "rising" } else { "falling" }}"
+          "Tide {meters(playback.waves.tide)} and {if playback.waves.is_tide_rising() { "rising" } else { "falling" }}"
         }
       </p>
       if playback.held is none {

@@ -1,5 +1,5 @@
 import test_tabs { css, wait }
-import ../gestures { draw_sluice, open_gated, open_page, table_column }
+import ../gestures { becalm, draw_sluice, open_gated, open_page, table_column }
 
 with test_tabs
 
@@ -11,25 +11,25 @@ test "dragging on the chart holds the tide there until it's let go" {
 
   tab.point_at(css("#plot"), 100.0, box.height / 2.0)
   tab.pointer_down()
-  expect tab.texts(css("#tide-now")) == ["Held at 9.0 m"]
+  expect tab.texts(css("#tide-now")) == ["Tide held at 9.0 m"]
   tab.point_at(css("#plot"), 100.0, box.height * 0.75)
   tab.pointer_up()
   tab.point_at(css("#plot"), 100.0, box.height / 2.0)
   wait(1s)
-  expect tab.texts(css("#tide-now")) == ["Held at 4.5 m"]
+  expect tab.texts(css("#tide-now")) == ["Tide held at 4.5 m"]
 
   tab.click("Let the tide run")
-  expect tab.texts(css("#tide-now")) == ["4.5 m and rising"]
+  expect tab.texts(css("#tide-now")) == ["Tide 4.5 m and rising"]
   wait(1s)
-  expect tab.texts(css("#tide-now")) == ["4.6 m and rising"]
+  expect tab.texts(css("#tide-now")) == ["Tide 4.6 m and rising"]
 }
 
 test "the arrow keys move the tide, as far as its limit" {
   tab = open_page()
   tab.press_in(css("#plot"), "down")
-  expect tab.texts(css("#tide-now")) == ["Held at 5.6 m"]
+  expect tab.texts(css("#tide-now")) == ["Tide held at 5.6 m"]
   for _ in 0..30 { tab.press("up") }
-  expect tab.texts(css("#tide-now")) == ["Held at 11.0 m"]
+  expect tab.texts(css("#tide-now")) == ["Tide held at 11.0 m"]
 }
 
 test "an interrupted touch doesn't leave the tide held" {
@@ -48,7 +48,7 @@ test "scrolling past the chart on a phone leaves the tide where it was" {
   tab.finger_move(css("#plot"), 100.0, 250.0)
   tab.finger_up()
   wait(1s)
-  expect tab.texts(css("#tide-now")) == ["5.9 m and rising"]
+  expect tab.texts(css("#tide-now")) == ["Tide 5.9 m and rising"]
 }
 
 test "a bay's voice has its letter, and its column's mark and lit bar follow its own water" {
@@ -83,4 +83,13 @@ test "the pocket counts are for all water at one height, whatever the bays are d
   wait(2s)
   expect tab.texts(css(".tally")).join("") == "111111222222222222220000"
   expect table_column(tab, 6) == ["3.0 m to 10.0 m", "2.0 m to 10.0 m"]
+}
+
+test "the figure is called the tide, and no line runs over the heights" {
+  tab = open_page()
+  becalm(tab, 600)
+  expect tab.texts(css("#tide-now")) == ["Tide standing at 6.0 m"]
+  for line in tab.bounding_boxes(css("#waterline, #tide-reach")) {
+    expect tab.bounding_boxes(css(".mark")).all(label => label.x + label.width <= line.x)
+  }
 }
