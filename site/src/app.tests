@@ -1,5 +1,6 @@
-import test_tabs { BrowserTab, becomes_true, css, wait }
+import test_tabs { BrowserTab, becomes_true, css, open_blank_tab, wait }
 import ./gestures { becalm, carving, open_page, point, stroke, table_column }
+import ./rules/sketches { twins_code }
 
 with test_tabs
 
@@ -197,10 +198,45 @@ test "the page fits a phone" {
   expect not tab.overflows_horizontally(css("html"))
 }
 
+fn open_phone(width: Int, address: Str) -> BrowserTab {
+  tab = open_blank_tab()
+  tab.add_touch_screen()
+  tab.set_frame_rate(10)
+  tab.visit(address)
+  tab.resize(width, 800)
+  tab
+}
+
+test "on a phone the cliff's words can be read, and the tuning has room for its name" {
+  tab = open_phone(each(320, 360, 430, 600), "/")
+  tab.type("Coast", "Three Sisters")
+  wait(500ms)
+
+  // A line of 11 px type is 12 px high, and the longest tuning needs 220 px with its arrow.
+  words = tab.bounding_boxes(css(".number, .note, .plate text"))
+  expect words.size == 9 and words.all(box => box.height >= 12.0)
+  expect tab.bounding_box("Tuning").width >= 220.0 and not tab.overflows_horizontally(css("html"))
+}
+
+test "on a phone an unsteady finger places a sluice" {
+  tab = open_phone(360, "/#{twins_code}")
+  tab.tap("Sluice")
+  tab.tap("B")
+  tab.finger_down(css("#cliff"), 305.0, 250.0)
+  expect tab.attribute(css(".sights"), "d") == "M305 0V360M0 255H640"
+  for (x, y) in [(318.0, 290.0), (296.0, 312.0), (310.0, 350.0)] {
+    tab.finger_move(css("#cliff"), x, y)
+  }
+
+  tab.finger_up()
+  expect tab.texts(css(".sluice h2")) == ["Sluice B"] and tab.texts(css(".sluice p")) == ["Voice 2"]
+}
+
 test "random use doesn't break the page" {
   set_time_limit(240s)
   tab = open_page()
   tab.set_frame_rate(2)
+  if each(false, true) { tab.type("Coast", "Three Sisters") }
   tab.run_random_steps(40)
 }
 

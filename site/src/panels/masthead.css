@@ -12,11 +12,12 @@ select { width: auto; min-width: 0; background-color: var(--panel); text-overflo
 .listen button { min-width: 6.5rem }
 
 @media (width < 66rem) {
-  .choices { order: 1; width: 100% }
-  select { flex: 1 }
+  .choices { order: 1; flex-wrap: wrap; width: 100% }
+  select { flex: 1 0 auto }
 }
 
-/* A phone has its own volume buttons. */
+/* A phone has its own volume buttons, and needs a whole row for the tuning's name. */
 @media (width < 34rem) {
+  #tuning { order: 1; width: 100% }
   .listen input { display: none }
 }

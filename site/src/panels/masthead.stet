@@ -15,7 +15,12 @@ pub view Masthead() {
     </hgroup>
     <div class="choices">
       <CoastMenu/>
-      <select aria-label="Tuning" value={workshop.tuning} on.change={workshop.set_tuning(value)}>
+      <select
+        id="tuning"
+        aria-label="Tuning"
+        value={workshop.tuning}
+        on.change={workshop.set_tuning(value)}
+      >
         for tuning in Tuning.all { <option value={tuning.name}>{tuning.label}</option> }
       </select>
       <button class="ghost" on.click={links.share()}><Icon name={icons.link}/>"Share"</button>

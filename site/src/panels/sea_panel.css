@@ -29,3 +29,4 @@ label > * { grid-column: auto }
 
 .ticks { display: flex; flex-wrap: wrap; gap: 0 0.9rem }
 .ticks label { display: flex; gap: 0.35rem; min-height: 2rem }
+.ticks input { margin: 0 }

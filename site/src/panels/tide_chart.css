@@ -62,9 +62,10 @@ p { margin: 0; font-size: 0.82rem; line-height: 1.35 }
 .bar.now { background: hsl(var(--hue) 80% 72%); color: #10141f; font-weight: 700 }
 .bar :global(.letter) { flex: none; width: 1.05em; height: 1.05em; font-size: 0.9em; outline: 1px solid #10141f }
 
-/* With many voices there's no room for words. */
-@container (width < 1.3rem) { .bar span { display: none } }
-@container (width < 0.6rem) { .rank b { display: none } }
+/* With many voices a letter has to sit on top of its bar, and then there's no room for words. */
+@container (width < 2.5rem) { .bar :global(.letter) { position: absolute; z-index: 1; bottom: 100% } }
+@container (width < 1.3rem) { .bar > span:last-child, .rank b :global(.letter) { display: none } }
+@container (width < 0.6rem) { .rank b, .bar :global(.letter) { display: none } }
 
 /* Where the chart fills the window's width, a finger has to be able to scroll past it. */
 @media (width >= 60rem) { #plot { touch-action: none } }

@@ -15,5 +15,5 @@
 @media (width < 34rem) {
   .toolbar { justify-content: space-between }
   .segmented:first-child { width: 100% }
-  .segmented:first-child button { flex: 1 }
+  .segmented:first-child button { flex: 1; gap: 0.25rem; padding-inline: 0; font-size: 0.875rem }
 }

@@ -5,8 +5,14 @@
 .draft circle { fill: hsl(var(--hue) 90% 86%) }
 
 .label { font-size: 7px; font-weight: 700 }
+.label > * { scale: var(--text-scale, 1) }
 .label circle { fill: #161a26; stroke: var(--tint); stroke-width: 0.8 }
 .number { fill: var(--tint); text-anchor: middle }
 .sounding circle { fill: var(--tint); stroke: #161a26 }
 .sounding .number { fill: #161a26 }
 .note { font-size: 9px; fill: #fff; stroke: #161a26aa; stroke-width: 2; stroke-linejoin: round; paint-order: stroke }
+
+/* Beside its number, an enlarged note would run into the next voice's, so it goes above. */
+@container (width < 40rem) {
+  .note { font-size: 7.5px; text-anchor: middle; transform: translate(-8px, -9px) }
+}

@@ -32,6 +32,11 @@ pub view Cutaway() {
       if chisel.cursor is some(cell) {
         middle = shapes.center_of(cell)
         <circle class="cursor" cx={middle.x} cy={middle.y} r={chisel.width * shapes.cell_size / 2}/>
+
+        // A finger hides the cell that it's on, and these show its column and row.
+        if chisel.tool == :sluice {
+          <path class="sights" d="M{middle.x} 0V{shapes.height}M0 {middle.y}H{shapes.width}"/>
+        }
       }
     </svg>
   </div>

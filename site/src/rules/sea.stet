@@ -106,9 +106,15 @@ fn Waves.surge_in(self, sea: Sea, source: Source, milliseconds: Int) -> Surge {
 
 // Puts these waters where their settings would have them, without moving through what's between.
 pub fn Waves.skip_ahead(edit self, sea: Sea, sources: [Source]) {
-  claim every source: Source { sources.has(source) or @levels.of(source) == (old @levels).of(source) }
+  claim every source: Source {
+    sources.has(source) or @levels.of(source) == (old @levels).of(source)
+  }
 
-  @levels = for_each_water(source => if sources.has(source) { @level_in(sea, source, 0.0) } else { @levels.of(source) })
+  @levels = for_each_water(source => if sources.has(source) {
+    @level_in(sea, source, 0.0)
+  } else {
+    @levels.of(source)
+  })
 }
 
 // Makes the tide go on from this height, in the direction that it had.

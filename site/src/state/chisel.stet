@@ -7,7 +7,7 @@ pub table Tool | label: Str | hint: Str {
   cave         | "Cave"     | "Drag through the rock to dig. Bigger chambers sing deeper."
   vent         | "Vent"     | "Drag from a chamber to the sky to give it a voice. Longer vents sing deeper."
   fill         | "Fill"     | "Drag to put the rock back. A wall that hangs from the roof splits a pocket."
-  sluice | "Sluice" | "Drag from rock to rock across a passage. The caves behind it get their own beat."
+  sluice       | "Sluice"   | "Drag from rock to rock across a passage. The caves behind it get their own beat."
 }
 
 // Widths are in cells.
