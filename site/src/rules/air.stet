@@ -1,7 +1,8 @@
 // Divides the air into the open sky and the pockets that are sealed off from it.
+import ./cliff { is_land }
 import ./flood { flood, is_connected }
-import ./grid { Cell, cell_count, touches }
-import ./water { Band, Shore }
+import ./grid { Cell, cell_count, columns, row_of, touches }
+import ./water { Band, Shore, band_count }
 
 // No land or water comes this high.
 const zenith: Cell = cell_count - 1
@@ -138,4 +139,48 @@ proof fn first_cells_were_sky(
   if count > 1 {
     first_cells_were_sky(shore, low, high, before, after, count - 1)
   }
+}
+
+// A pocket stands over just one water, since it could only get to another's caves through the sky.
+pub proof fn pockets_have_one_water(shore: Shore, band: Band) {
+  spec divided = divide(shore, band)
+  claim every pocket in divided.pockets {
+    every cell in pocket { shore.source_at(cell) == shore.source_at(pocket[0]) }
+  }
+
+  prove every cell: Cell {
+    is_land(cell) or row_of(cell) < band_count or divided.sky.has(cell)
+  } by {
+    high_air_is_sky(shore, band, divided.sky, cell)
+  }
+
+  prove every pocket in divided.pockets {
+    every cell in pocket { shore.source_at(cell) == shore.source_at(pocket[0]) }
+  } by {
+    first_cells_share_water(shore, band, pocket, pocket.size)
+  }
+}
+
+// The sky comes to such a cell along the top of the picture, and then straight down.
+proof fn high_air_is_sky(shore: Shore, band: Band, sky: [Cell], cell: Cell) {
+  require sky.has(zenith) and spreads_no_further(shore, band, sky)
+  claim is_land(cell) or row_of(cell) < band_count or sky.has(cell)
+  decreases zenith - cell
+
+  if cell + columns <= zenith {
+    high_air_is_sky(shore, band, sky, cell + columns)
+  } else if cell < zenith {
+    high_air_is_sky(shore, band, sky, cell + 1)
+  }
+}
+
+proof fn first_cells_share_water(shore: Shore, band: Band, pocket: [Cell], count: Size) {
+  require count <= pocket.size and is_connected(pocket, (_, to) => shore.is_air(to, band))
+  require every cell in pocket {
+    shore.is_air(cell, band) and (is_land(cell) or row_of(cell) < band_count)
+  }
+
+  claim every i in 0..count { shore.source_at(pocket[i]) == shore.source_at(pocket[0]) }
+
+  if count > 1 { first_cells_share_water(shore, band, pocket, count - 1) }
 }

@@ -55,11 +55,27 @@ pub fn find_sources(carved: Cliff) -> List<Source> {
   swims = find_swims(carved)
   var sources = List.filled(cell_count, Source.sea), is_taken = List.filled(cell_count, false)
   for seed in 0..cell_count {
+    invariant are_kept_apart(carved, sources) and is_taken.size == cell_count
+    invariant every one: Cell {
+      every other: Cell {
+        if is_taken[one] and touches(one, other) and is_in_stretch(carved, other) {
+          is_taken[other]
+        }
+      }
+    }
+
     if is_taken[seed] or not is_in_stretch(carved, seed) { continue }
     stretch = flood(edit is_taken, seed, (_, to) => is_in_stretch(carved, to))
     if not stretch.all(cell => is_land(cell)) { continue }
     letter = letter_of(stretch, swims) else continue
-    for cell in stretch { sources[cell] = :bay(letter) }
+    spec before = sources
+    for at, cell in stretch {
+      invariant sources.size == cell_count and every other: Cell {
+        sources[other] == if stretch[..at].has(other) { :bay(letter) } else { before[other] }
+      }
+
+      sources[cell] = :bay(letter)
+    }
   }
 
   sources

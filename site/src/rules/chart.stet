@@ -112,12 +112,9 @@ pub fn bars_of(instrument: Organ, mouth: Mouth, tuning: Tuning) -> List<Bar> {
   bars
 }
 
-spec fn heard(instrument: Organ, surges: Waters<Surge>, tuning: Tuning) -> [Tone] {
-  tones_of(
-    instrument.pockets_at(for_each_water(source => band_of(surges.of(source).to))),
-    surges,
-    tuning,
-  )
+// The pockets once each water has made its move.
+fn sealed_after(instrument: Organ, surges: Waters<Surge>) -> List<Pocket> {
+  instrument.pockets_at(for_each_water(source => band_of(surges.of(source).to)))
 }
 
 // Whatever is heard has a bar at its own water's height, and halfway up the band it has that bar's
@@ -131,11 +128,20 @@ pub proof fn heard_is_charted(
   spec surge = surges.of(instrument.source_of(tone.mouth))
   spec band = band_of(surge.to)
 
-  require heard(instrument, surges, tuning).has(tone)
+  require tones_of(sealed_after(instrument, surges), surges, tuning).has(tone)
 
   claim note_at(instrument, tone.mouth, surge.to, tuning) == tone.note
   claim any bar in bars_of(instrument, tone.mouth, tuning) {
     bar.lowest <= band <= bar.highest and (surge.to != halfway_up(band) or bar.note == tone.note)
+  }
+
+  spec sealed = sealed_after(instrument, surges)
+  prove every pocket in sealed {
+    every vent in pocket.vents {
+      if vent.mouth == tone.mouth {
+        pocket.source == instrument.source_of(tone.mouth) and instrument.pockets(band).has(pocket)
+      }
+    }
   }
 
   prove any pocket in instrument.pockets(band) {
@@ -159,8 +165,18 @@ pub proof fn charted_is_heard(
   require bars_of(instrument, mouth, tuning).has(bar) and bar.lowest <= band <= bar.highest
   require surge.from != surge.to and band_of(surge.from) == band
 
-  claim any tone in heard(instrument, surges, tuning) { tone.mouth == mouth }
+  claim any tone in tones_of(sealed_after(instrument, surges), surges, tuning) {
+    tone.mouth == mouth
+  }
 
+  spec sealed = sealed_after(instrument, surges)
+  prove every pocket in instrument.pockets(band) {
+    if has_mouth(pocket, mouth) {
+      pocket.source == instrument.source_of(mouth) and sealed.has(pocket)
+    }
+  }
+
+  prove any pocket in instrument.pockets(band) { pocket.surface > 0 and has_mouth(pocket, mouth) }
   prove every pocket in instrument.pockets(band) {
     pocket.surface == 0 or pocket.volume(surge.from) != pocket.volume(surge.to)
   }

@@ -72,6 +72,7 @@ pub fn find_pockets(shore: Shore, band: Band) -> List<Pocket> {
   claim every pocket in result { pocket.vents.all_distinct(vent => vent.mouth) }
   claim share_no_mouth(result)
 
+  proof air.pockets_have_one_water(shore, band)
   found = air.divide(shore, band)
   sky = Set.of(found.sky)
   found.pockets.map(cells => Pocket {

@@ -1,6 +1,7 @@
 // The swells and the tide, and how they move the water.
 import math { tau }
 import ./bays { Source, Waters, for_each_water }
+import ./cliff { Letter }
 import ./tones { Surge }
 import ./water { Level, highest_level, meter }
 
@@ -26,8 +27,12 @@ pub data Tide { low: TideHeight, high: TideHeight, period: TidePeriod } where lo
 pub data Sea { swells: List<Swell>, tide: Tide, lateness: [Lateness; 3] = [first_lateness; 3] }
   where 2 <= swells.size <= most_swells
 
-fn Swell.moves(self, source: Source) -> Bool {
-  if source is :bay(letter) { @ticks[Int(letter)] } else { true }
+// The swells as one water feels them. To a bay, one that its letter hasn't ticked is flat.
+fn Sea.swells_for(self, source: Source) -> List<Swell> {
+  @swells.map(swell => {
+    is_felt = if source is :bay(letter) { swell.ticks[Int(letter)] } else { true }
+    Swell { height: if is_felt { swell.height } else { 0 }, period: swell.period }
+  })
 }
 
 fn Sea.seconds_late(self, source: Source) -> F64 {
@@ -36,7 +41,7 @@ fn Sea.seconds_late(self, source: Source) -> F64 {
 
 // The lowest and highest that one water goes, when its swells and the tide all agree.
 pub fn Sea.reach(self, source: Source) -> (Level, Level) {
-  swing = @swells.filter(swell => swell.moves(source)).sum(swell => swell.height * centimeter / 2)
+  swing = @swells_for(source).sum(swell => swell.height * centimeter / 2)
   (max(@tide.low * centimeter - swing, 0), min(@tide.high * centimeter + swing, highest_level))
 }
 
@@ -82,7 +87,7 @@ pub fn Waves.advance(edit self, sea: Sea, held: TideHeight?, milliseconds: Int) 
   claim if held is not none { identical(@tide_turn, old @tide_turn) }
 
   seconds = F64(milliseconds) / 1000.0
-  for i, swell in sea.swells { @swell_turns[i] += swell.turns_in(seconds) }
+  @swell_turns = turned(@swell_turns, sea.swells_for(:sea), seconds)
   if held is some(height) {
     @tide = ease(@tide, height * centimeter, seconds)
   } else {
@@ -124,20 +129,28 @@ pub fn Waves.go_on_from(edit self, height: TideHeight, tide: Tide) {
 
 // Where its swells will put one water in so many seconds, if the tide stays as it is.
 pub fn Waves.level_in(self, sea: Sea, source: Source, seconds: F64) -> Level {
-  var lift = 0.0
-  for i, swell in sea.swells {
-    if swell.moves(source) {
-      lift += @lift_in(i, swell, seconds - sea.seconds_late(source))
-    }
-  }
-
+  lift = total_lift(@swell_turns, sea.swells_for(source), seconds - sea.seconds_late(source))
   (F64(@tide) + lift).to_int_clamped(0, highest_level)
 }
 
 // How far one swell will lift the water in so many seconds.
 pub fn Waves.lift_in(self, index: Size, swell: Swell, seconds: F64) -> F64 {
-  turns = @swell_turns[index] + swell.turns_in(seconds)
-  F64(swell.height * centimeter) / 2.0 * (tau * turns).sin()
+  swell.lift_in(@swell_turns[index], seconds)
+}
+
+fn turned(take turns: [F64; most_swells], swells: [Swell], seconds: F64) -> [F64; most_swells] {
+  for i, swell in swells { turns[i] += swell.turns_in(seconds) }
+  turns
+}
+
+fn total_lift(turns: [F64; most_swells], swells: [Swell], seconds: F64) -> F64 {
+  var lift = 0.0
+  for i, swell in swells { lift += swell.lift_in(turns[i], seconds) }
+  lift
+}
+
+fn Swell.lift_in(self, turn: F64, seconds: F64) -> F64 {
+  F64(@height * centimeter) / 2.0 * (tau * (turn + @turns_in(seconds))).sin()
 }
 
 fn Swell.turns_in(self, seconds: F64) -> F64 { seconds * 10.0 / F64(@period) }
@@ -162,4 +175,59 @@ fn Tide.turn_at(self, height: TideHeight, is_rising: Bool) -> F64 {
 fn ease(from: Level, to: Level, seconds: F64) -> Level {
   gap = (F64(from - to) * (-8.0 * seconds).exp()).trunc()
   (F64(to) + gap).to_int_clamped(0, highest_level)
+}
+
+// The two seas are the same, but for this letter's ticks and lateness.
+spec fn differ_only_in(letter: Letter, one: Sea, other: Sea) -> Bool {
+  one.tide == other.tide
+    and one.swells.size == other.swells.size
+    and (every i, swell in one.swells {
+      swell.height == other.swells[i].height and swell.period == other.swells[i].period
+    })
+    and every kept: Letter {
+      kept == letter
+        or (one.lateness[Int(kept)] == other.lateness[Int(kept)] and every i, swell in one.swells {
+          swell.ticks[Int(kept)] == other.swells[i].ticks[Int(kept)]
+        })
+    }
+}
+
+// The two are at the same moment, and every water but this letter's is at the same level in both.
+spec fn agree_outside(letter: Letter, one: Waves, other: Waves) -> Bool {
+  identical(Waves { ..one, levels: other.levels }, other) and every source: Source {
+    source == :bay(letter) or one.levels.of(source) == other.levels.of(source)
+  }
+}
+
+fn Waves.after(self, sea: Sea, held: TideHeight?, milliseconds: Int) -> Waves {
+  require milliseconds > 0
+
+  var moved = self
+  _ = moved.advance(sea, held, milliseconds)
+  moved
+}
+
+// A letter's settings change its own water and no other, on this move and so on every later one.
+pub proof fn settings_move_only_their_own(
+  letter: Letter,
+  one: (Sea, Waves),
+  other: (Sea, Waves),
+  held: TideHeight?,
+  milliseconds: Int,
+) {
+  require milliseconds > 0
+  require one.1.after(one.0, held, milliseconds) returns _
+    and other.1.after(other.0, held, milliseconds) returns _
+  require differ_only_in(letter, one.0, other.0) and agree_outside(letter, one.1, other.1)
+  claim agree_outside(
+    letter,
+    one.1.after(one.0, held, milliseconds),
+    other.1.after(other.0, held, milliseconds),
+  )
+
+  prove every source: Source {
+    source == :bay(letter) or identical(one.0.swells_for(source), other.0.swells_for(source))
+  }
+
+  prove identical(one.0.swells_for(:sea), other.0.swells_for(:sea))
 }
