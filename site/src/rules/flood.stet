@@ -8,6 +8,15 @@ pub spec fn is_connected(cells: [Cell], can_step: pure fn(Cell, Cell) -> Bool) -
   }
 }
 
+// Every cell that's one step from these has been taken.
+spec fn has_spread(cells: [Cell], is_taken: [Bool], can_step: pure fn(Cell, Cell) -> Bool) -> Bool {
+  is_taken.size == cell_count and every from in cells {
+    every to: Cell {
+      if touches(from, to) and can_step(from, to) { is_taken[to] }
+    }
+  }
+}
+
 // Takes the seed and every free cell that it leads to, and returns them, nearest first.
 pub fn flood(
   edit is_taken: List<Bool>,
@@ -28,8 +37,15 @@ pub fn flood(
   var found: List<Cell> = [seed], done = 0
   is_taken[seed] = true
   while done < found.size {
+    invariant done <= found.size and has_spread(found[..done], is_taken, can_step)
+
     from = found[done]
-    for to in neighbors(from) {
+    for side, to in neighbors(from) {
+      invariant done < found.size
+        and found[done] == from
+        and has_spread(found[..done], is_taken, can_step)
+      invariant every seen in neighbors(from)[..side] { is_taken[seen] or not can_step(from, seen) }
+
       if not is_taken[to] and can_step(from, to) {
         is_taken[to] = true
         found.push(to)
