@@ -55,6 +55,7 @@ pub fn find_sources(carved: Cliff) -> List<Source> {
   swims = find_swims(carved)
   var sources = List.filled(cell_count, Source.sea), is_taken = List.filled(cell_count, false)
   for seed in 0..cell_count {
+    // Stretches are taken whole, so giving one a letter never parts two cells that touch.
     invariant are_kept_apart(carved, sources) and is_taken.size == cell_count
     invariant every one: Cell {
       every other: Cell {

@@ -169,13 +169,6 @@ pub proof fn charted_is_heard(
     tone.mouth == mouth
   }
 
-  spec sealed = sealed_after(instrument, surges)
-  prove every pocket in instrument.pockets(band) {
-    if has_mouth(pocket, mouth) {
-      pocket.source == instrument.source_of(mouth) and sealed.has(pocket)
-    }
-  }
-
   prove any pocket in instrument.pockets(band) { pocket.surface > 0 and has_mouth(pocket, mouth) }
   prove every pocket in instrument.pockets(band) {
     pocket.surface == 0 or pocket.volume(surge.from) != pocket.volume(surge.to)

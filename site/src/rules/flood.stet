@@ -37,6 +37,7 @@ pub fn flood(
   var found: List<Cell> = [seed], done = 0
   is_taken[seed] = true
   while done < found.size {
+    // The cells before `done` lead nowhere new. Without this, the proof takes a long search.
     invariant done <= found.size and has_spread(found[..done], is_taken, can_step)
 
     from = found[done]
