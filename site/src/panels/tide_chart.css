@@ -43,8 +43,8 @@ p { margin: 0; font-size: 0.82rem; line-height: 1.35 }
 .rank b { display: grid; justify-items: center; gap: 0.2rem; bottom: calc(var(--sea-top) + 0.35rem); color: hsl(var(--hue) 80% 74%); font-size: 0.85rem }
 
 /* The line goes behind the bars, and a pointer at each end of it goes in front. */
-.level { left: 0; right: 0; border-top: 1.5px solid var(--foam) }
-.level::before, .level::after { content: ""; position: absolute; z-index: 1; top: -4.75px; border: 4px solid transparent }
+.level { inset: 0; border-bottom: 1.5px solid var(--foam); pointer-events: none }
+.level::before, .level::after { content: ""; position: absolute; z-index: 1; bottom: -4.75px; border: 4px solid transparent }
 .level::before { left: 0; border-left-color: var(--foam) }
 .level::after { right: 0; border-right-color: var(--foam) }
 
@@ -65,7 +65,7 @@ p { margin: 0; font-size: 0.82rem; line-height: 1.35 }
 /* With many voices a letter has to sit on top of its bar, and then there's no room for words. */
 @container (width < 2.5rem) { .bar :global(.letter) { position: absolute; z-index: 1; bottom: 100% } }
 @container (width < 1.3rem) { .bar > span:last-child, .rank b :global(.letter) { display: none } }
-@container (width < 0.6rem) { .rank b, .bar :global(.letter) { display: none } }
+@container (width < 0.6rem) { .rank b, .bar :global(.letter), .level::before, .level::after { display: none } }
 
 /* Where the chart fills the window's width, a finger has to be able to scroll past it. */
 @media (width >= 60rem) { #plot { touch-action: none } }

@@ -161,5 +161,5 @@ view Rank(voice: Size, mouth: Mouth, marks_level: Bool) {
 }
 
 view WaterMark(source: Source) {
-  <div class="level" style.bottom="{percent(playback.levels.of(source))}%"></div>
+  <div class="level" style.translate="0 {-percent(playback.levels.of(source))}%"></div>
 }
