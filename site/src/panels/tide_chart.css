@@ -52,7 +52,6 @@ p { margin: 0; font-size: 0.82rem; line-height: 1.35 }
   display: flex;
   align-items: center;
   justify-content: center;
-  gap: 0.15em;
   border-top: 1px solid var(--panel);
   border-radius: 3px;
   background: hsl(var(--hue) 32% 29%);
@@ -60,12 +59,14 @@ p { margin: 0; font-size: 0.82rem; line-height: 1.35 }
 }
 
 .bar.now { background: hsl(var(--hue) 80% 72%); color: #10141f; font-weight: 700 }
-.bar :global(.letter) { flex: none; width: 1.05em; height: 1.05em; font-size: 0.9em; outline: 1px solid #10141f }
 
-/* With many voices a letter has to sit on top of its bar, and then there's no room for words. */
-@container (width < 2.5rem) { .bar :global(.letter) { position: absolute; z-index: 1; bottom: 100% } }
-@container (width < 1.3rem) { .bar > span:last-child, .rank b :global(.letter) { display: none } }
-@container (width < 0.6rem) { .rank b, .bar :global(.letter), .level::before, .level::after { display: none } }
+/* With many voices there's no room for the notes, and a letter has to shrink. */
+@container (width < 1.3rem) {
+  .bar > span { display: none }
+  .rank b :global(.letter) { width: 1em; font-size: 0.6rem }
+}
+
+@container (width < 0.6rem) { .rank b, .level::before, .level::after { display: none } }
 
 /* Where the chart fills the window's width, a finger has to be able to scroll past it. */
 @media (width >= 60rem) { #plot { touch-action: none } }

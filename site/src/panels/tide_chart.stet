@@ -153,7 +153,6 @@ view Rank(voice: Size, mouth: Mouth, marks_level: Bool) {
         style.bottom="{percent(bar.lowest * cell_height)}%"
         style.height="{percent((bar.highest + 1 - bar.lowest) * cell_height)}%"
       >
-        if is_now and @source is :bay(letter) { <LetterBadge letter={letter}/> }
         <span>{name_of(note)}</span>
       </div>
     }

@@ -1,5 +1,5 @@
 import test_tabs { css, wait }
-import ../gestures { becalm, draw_sluice, open_gated, open_page, table_column }
+import ../gestures { becalm, draw_sluice, open_gated, open_page, stroke, table_column }
 
 with test_tabs
 
@@ -67,14 +67,23 @@ test "a bay's voice has its letter, and its column's mark and lit bar follow its
     expect lit[i].y <= mark.y + mark.height <= lit[i].y + lit[i].height
   }
 
-  expect tab.texts(css(".bar.now > :last-child")) == ["A3", "G3"]
-  expect tab.texts(css(".bar .letter"))
-    == ["A"]
-    == tab.texts(css(".rank:last-child .bar.now .letter"))
+  expect tab.texts(css(".bar.now")) == ["A3", "G3"]
+  expect tab.texts(css(".rank .letter")) == ["A"] == tab.texts(css(".rank:last-child b .letter"))
   expect tab.texts(css("tbody .letter")) == ["A"] == tab.texts(css("tbody tr:last-child .letter"))
 
   draw_sluice(tab, "C", 14)
-  expect tab.texts(css(".bar.now .letter")) == ["C", "A"] == tab.texts(css("tbody .letter"))
+  expect tab.texts(css(".rank b .letter")) == ["C", "A"] == tab.texts(css("tbody .letter"))
+}
+
+test "on a crowded chart, a column still has its letter at its head" {
+  tab = open_gated()
+  tab.click("Vent")
+  for column in 44..=62 by 2 { stroke(tab, [(column, 33), (column, 18)]) }
+  tab.click("Cave")
+  stroke(tab, [(42, 17), (62, 17)])
+  expect tab.count(css(".rank")) == 12 and tab.bounding_boxes(css(".rank"))[0].width < 20.0
+  letters = tab.bounding_boxes(css(".rank b .letter"))
+  expect letters.size == 11 and letters.all(box => box.width >= 9.0)
 }
 
 test "the pocket counts are for all water at one height, whatever the bays are doing" {
