@@ -131,7 +131,7 @@ view Scale() {
 
 // Where there are bays, the sea's line won't do for every column, so each marks its own water.
 view Rank(voice: Size, mouth: Mouth, marks_level: Bool) {
-  live bars = bars_of(workshop.instrument, mouth, workshop.tuning)
+  live bars = bars_of(workshop.instrument, mouth, playback.voicing)
   live heard = playback.tone_at(mouth)?.note
   live source = workshop.instrument.source_of(mouth)
   live band = playback.bands.of(@source)

@@ -3,7 +3,7 @@ import fields
 import extra/data_table { column }
 import ../picture/voices
 import ../rules/chart { Bar, bars_of, state_of }
-import ../rules/pitch { name_of, note_for }
+import ../rules/pitch { name_of, played_note }
 import ../rules/water { cell_height }
 import ../state/playback
 import ../state/workshop
@@ -15,7 +15,7 @@ pub data Row { voice: Size, heights: Text, notes: Text }
 pub Row is fields.Fields
 
 fn row_for(voice: Size) -> Row {
-  bars = bars_of(workshop.instrument, workshop.instrument.voices[voice], workshop.tuning)
+  bars = bars_of(workshop.instrument, workshop.instrument.voices[voice], playback.voicing)
   Row { voice, heights: heights_of(bars), notes: bars.map(bar => name_of(bar.note)).join(" ") }
 }
 
@@ -87,7 +87,7 @@ view Now(voice: Size, field: Str) {
         <span class="asleep">{state.label}</span>
       }
     }
-    ("note", :awake(volume, length)) => "{name_of(note_for(volume, length, workshop.tuning))}"
+    ("note", :awake(volume, length)) => "{name_of(played_note(volume, length, playback.voicing))}"
     ("air", :awake(volume, _)) => "{cubic_meters(volume)}"
     ("vent", :awake(_, length)) => "{meters(length * cell_height)}"
     else => <span class="asleep">"–"</span>

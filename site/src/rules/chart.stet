@@ -1,7 +1,7 @@
 // Which voices are awake at each height, and why the others aren't.
 import ./bays { Waters, for_each_water }
 import ./organ { Organ }
-import ./pitch { Note, Tuning, note_for }
+import ./pitch { Note, Voicing, played_note }
 import ./pockets { Pocket }
 import ./tones { Surge, Tone, tones_of }
 import ./vents { Mouth }
@@ -60,9 +60,9 @@ fn why_asleep(instrument: Organ, mouth: Mouth, band: Band) -> State {
 pub data Bar { lowest: Band, highest: Band, note: Note }
 
 // The voice's note with the water at this level, or none if it's asleep.
-pub spec fn note_at(instrument: Organ, mouth: Mouth, level: Level, tuning: Tuning) -> Note? {
+pub spec fn note_at(instrument: Organ, mouth: Mouth, level: Level, voicing: Voicing) -> Note? {
   :awake(volume, vent_length) = state_of(instrument, mouth, level) else return none
-  note_for(volume, vent_length, tuning)
+  played_note(volume, vent_length, voicing)
 }
 
 fn halfway_up(band: Band) -> Level {
@@ -76,18 +76,18 @@ spec fn are_in_order(bars: [Bar]) -> Bool {
     and every i in 1..bars.size { bars[i - 1].highest < bars[i].lowest }
 }
 
-pub fn bars_of(instrument: Organ, mouth: Mouth, tuning: Tuning) -> List<Bar> {
+pub fn bars_of(instrument: Organ, mouth: Mouth, voicing: Voicing) -> List<Bar> {
   // A bar has the voice's note in each of its bands, and a band with a note has just one bar.
   claim every bar in result {
     every band: Band {
       if bar.lowest <= band <= bar.highest {
-        note_at(instrument, mouth, halfway_up(band), tuning) == bar.note
+        note_at(instrument, mouth, halfway_up(band), voicing) == bar.note
       }
     }
   }
 
   claim every band: Band {
-    note_at(instrument, mouth, halfway_up(band), tuning) is none
+    note_at(instrument, mouth, halfway_up(band), voicing) is none
       or any bar in result { bar.lowest <= band <= bar.highest }
   }
 
@@ -96,12 +96,12 @@ pub fn bars_of(instrument: Organ, mouth: Mouth, tuning: Tuning) -> List<Bar> {
   var bars = List<Bar>()
   for band in 0..band_count {
     invariant every done in 0..band {
-      note_at(instrument, mouth, halfway_up(done), tuning) is none
+      note_at(instrument, mouth, halfway_up(done), voicing) is none
         or any bar in bars { bar.lowest <= done <= bar.highest }
     }
 
     :awake(volume, vent_length) = state_of(instrument, mouth, halfway_up(band)) else continue
-    note = note_for(volume, vent_length, tuning)
+    note = played_note(volume, vent_length, voicing)
     if bars.last() is some(below) and below.highest == band - 1 and below.note == note {
       bars[bars.size - 1].highest = band
     } else {
@@ -123,15 +123,15 @@ pub proof fn heard_is_charted(
   instrument: Organ,
   tone: Tone,
   surges: Waters<Surge>,
-  tuning: Tuning,
+  voicing: Voicing,
 ) {
   spec surge = surges.of(instrument.source_of(tone.mouth))
   spec band = band_of(surge.to)
 
-  require tones_of(sealed_after(instrument, surges), surges, tuning).has(tone)
+  require tones_of(sealed_after(instrument, surges), surges, voicing).has(tone)
 
-  claim note_at(instrument, tone.mouth, surge.to, tuning) == tone.note
-  claim any bar in bars_of(instrument, tone.mouth, tuning) {
+  claim note_at(instrument, tone.mouth, surge.to, voicing) == tone.note
+  claim any bar in bars_of(instrument, tone.mouth, voicing) {
     bar.lowest <= band <= bar.highest and (surge.to != halfway_up(band) or bar.note == tone.note)
   }
 
@@ -157,15 +157,15 @@ pub proof fn charted_is_heard(
   mouth: Mouth,
   bar: Bar,
   surges: Waters<Surge>,
-  tuning: Tuning,
+  voicing: Voicing,
 ) {
   spec surge = surges.of(instrument.source_of(mouth))
   spec band = band_of(surge.to)
 
-  require bars_of(instrument, mouth, tuning).has(bar) and bar.lowest <= band <= bar.highest
+  require bars_of(instrument, mouth, voicing).has(bar) and bar.lowest <= band <= bar.highest
   require surge.from != surge.to and band_of(surge.from) == band
 
-  claim any tone in tones_of(sealed_after(instrument, surges), surges, tuning) {
+  claim any tone in tones_of(sealed_after(instrument, surges), surges, voicing) {
     tone.mouth == mouth
   }
 

@@ -28,9 +28,9 @@ test "of two mouths of one crack, only the nearer to the air sings until their p
   expect states(cave, 1, levels) == [:joined, :awake(250_000, 5)]
 }
 
-fn compare_with_tones(instrument: Organ, tuning: Tuning) {
+fn compare_with_tones(instrument: Organ, voicing: Voicing) {
   for mouth in instrument.voices {
-    bars = bars_of(instrument, mouth, tuning)
+    bars = bars_of(instrument, mouth, voicing)
     for band in 0..band_count {
       surge = Surge { from: band * 500_000, to: band * 500_000 + 250_000, milliseconds: 500 }
 
@@ -39,7 +39,7 @@ fn compare_with_tones(instrument: Organ, tuning: Tuning) {
       still = Surge { from: away, to: away, milliseconds: 500 }
       surges = for_each_water(it => if it == instrument.source_of(mouth) { surge } else { still })
       sealed = instrument.pockets_at(for_each_water(it => band_of(surges.of(it).to)))
-      sung = tones_of(sealed, surges, tuning).filter(tone => tone.mouth == mouth)
+      sung = tones_of(sealed, surges, voicing).filter(tone => tone.mouth == mouth)
       expect bars.filter(bar => bar.lowest <= band <= bar.highest).map(bar => bar.note)
         == sung.map(tone => tone.note)
     }
@@ -48,14 +48,17 @@ fn compare_with_tones(instrument: Organ, tuning: Tuning) {
 
 test "the chart has just the voices and notes that are heard at each height" {
   made = each(Preset.gannet_head, :giants_stairs, :cathedral, :three_sisters).coast()
-  compare_with_tones(Organ(made.cliff), made.tuning)
+  compare_with_tones(Organ(made.cliff), Voicing {
+    tuning: made.tuning,
+    is_small_speaker: each(false, true),
+  })
 }
 
-test "the chart of a generated cliff has just what's heard too" (seed: u32, tuning: Tuning) {
-  compare_with_tones(Organ(honeycomb(seed)), tuning)
-  compare_with_tones(Organ(warren(seed)), tuning)
+test "the chart of a generated cliff has just what's heard too" (seed: u32, voicing: Voicing) {
+  compare_with_tones(Organ(honeycomb(seed)), voicing)
+  compare_with_tones(Organ(warren(seed)), voicing)
 }
 
-test "so has the chart of a cliff with bays" (seed: u32, tuning: Tuning) {
-  compare_with_tones(Organ(sluiced(warren(seed), seed)), tuning)
+test "so has the chart of a cliff with bays" (seed: u32, voicing: Voicing) {
+  compare_with_tones(Organ(sluiced(warren(seed), seed)), voicing)
 }

@@ -32,7 +32,7 @@ const largest_loads =
 const end_correction = 2
 
 // The highest note of the scale that the pocket reaches. Volumes are in milliliters.
-pub fn note_for(volume: Int, vent_length: Size, tuning: Tuning) -> Note {
+fn note_for(volume: Int, vent_length: Size, tuning: Tuning) -> Note {
   claim tuning.has(result)
 
   note_under(volume * (vent_length + end_correction), tuning)
@@ -51,15 +51,56 @@ fn note_under(load: Int, tuning: Tuning) -> Note {
   lowest_note
 }
 
-// With the same vent, a larger pocket never sounds higher.
-pub proof fn larger_is_never_higher(small: Int, large: Int, vent_length: Size, tuning: Tuning) {
-  require small <= large
-  claim note_for(large, vent_length, tuning) <= note_for(small, vent_length, tuning)
+// All that decides a note, apart from the pocket and its vent.
+pub data Voicing { tuning: Tuning, is_small_speaker: Bool = false }
+
+const octave = 12
+const c3 = 48
+
+pub fn played_note(volume: Int, vent_length: Size, voicing: Voicing) -> Note {
+  claim voicing.tuning.has(result)
+  claim if voicing.is_small_speaker {
+    hertz(result) > 130.8
+  } else {
+    result == note_for(volume, vent_length, voicing.tuning)
+  }
+
+  note = note_for(volume, vent_length, voicing.tuning)
+  if voicing.is_small_speaker { for_small_speaker(note, voicing.tuning) } else { note }
 }
 
-pub proof fn longer_is_never_higher(volume: Size, short: Size, long: Size, tuning: Tuning) {
+// A note under C3 goes up an octave. That takes it past the notes of smaller pockets, which mustn't
+// sound lower, so those go up just far enough to be level with the highest note that was raised.
+fn for_small_speaker(note: Note, tuning: Tuning) -> Note {
+  if note < c3 { return note + octave }
+  for raised in reverse c3..c3 + octave {
+    if tuning.has(raised) { return max(note, raised) }
+  }
+
+  panic("every tuning has a C")
+}
+
+// Small speaker raises a note under C3 by an octave, plays one from C3 to B3 as the tuning's last
+// under C4, and leaves the rest alone.
+pub proof fn small_speaker_moves_few_notes(volume: Int, vent_length: Size, tuning: Tuning) {
+  spec off = played_note(volume, vent_length, Voicing { tuning, is_small_speaker: false })
+  spec on = played_note(volume, vent_length, Voicing { tuning, is_small_speaker: true })
+  claim if off < 48 { on == off + 12 }
+  claim if off >= 60 { on == off }
+  claim if 48 <= off < 60 {
+    off <= on < 60 and every note: Note { not (on < note < 60 and tuning.has(note)) }
+  }
+}
+
+// With the same vent, a larger pocket never sounds higher.
+pub proof fn larger_is_never_higher(small: Int, large: Int, vent_length: Size, voicing: Voicing) {
+  require small <= large
+  claim played_note(large, vent_length, voicing) <= played_note(small, vent_length, voicing)
+}
+
+pub proof fn longer_is_never_higher(volume: Size, short: Size, long: Size, voicing: Voicing) {
   require short <= long
-  claim note_for(volume, long, tuning) <= note_for(volume, short, tuning)
+  claim played_note(volume, long, voicing) <= played_note(volume, short, voicing)
 }
 
 // A lower note is really played at a lower frequency.

@@ -25,3 +25,29 @@ test scale {
   :fog  => "C4 D4 E♭4 G4 A♭4"
   :wild => "C4 D♭4 D4 E♭4 E4 F4 G♭4 G4 A♭4 A4 B♭4 B4"
 }
+
+// The notes as a pocket shrinks from C2 to E4, with one for each that it has on a large speaker.
+fn climb_on_a_small_speaker(tuning: Tuning) -> Text {
+  var names = List<Text>()
+  for note in 36..=64 {
+    if not tuning.has(note) { continue }
+    volume = largest_loads[note] / 10
+    expect played_note(volume, 8, Voicing { tuning }) == note
+    names.push(name_of(played_note(volume, 8, Voicing { tuning, is_small_speaker: true })))
+  }
+
+  names.join(" ")
+}
+
+test climb_on_a_small_speaker {
+  :fair => "C3 D3 E3 G3 A3 A3 A3 A3 A3 A3 C4 D4 E4"
+  :dusk => "C3 E♭3 F3 G3 B♭3 B♭3 B♭3 B♭3 B♭3 B♭3 C4 E♭4"
+  :fog  => "C3 D3 E♭3 G3 A♭3 A♭3 A♭3 A♭3 A♭3 A♭3 C4 D4 E♭4"
+  :wild => "C3 D♭3 D3 E♭3 E3 F3 G♭3 G3 A♭3 A3 B♭3 {"B3 ".repeat(13)}C4 D♭4 D4 E♭4 E4"
+}
+
+test "on a small speaker, the tiniest pocket keeps its note and the hugest has C3" {
+  voicing = Voicing { tuning: :wild, is_small_speaker: true }
+  expect name_of(played_note(1, 1, voicing)) == "E6"
+  expect name_of(played_note(700_000_000, 900, voicing)) == "C3"
+}

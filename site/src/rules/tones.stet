@@ -1,6 +1,6 @@
 // What sounds when the water moves.
 import ./bays { Waters }
-import ./pitch { Note, Tuning, note_for }
+import ./pitch { Note, Voicing, played_note }
 import ./pockets { Pocket, cubic_meter, has_vent, is_open_in }
 import ./vents { Mouth, Vent }
 import ./water { Level, Shore }
@@ -16,12 +16,12 @@ pub data Tone { mouth: Mouth, note: Note, manner: Manner, flow: Int }
 // Air that's pushed out more gently than this only breathes, as all air that's drawn in does.
 const hooting_flow = cubic_meter / 4
 
-spec fn is_sung_by(tone: Tone, pocket: Pocket, surge: Surge, tuning: Tuning) -> Bool {
+spec fn is_sung_by(tone: Tone, pocket: Pocket, surge: Surge, voicing: Voicing) -> Bool {
   pocket.volume(surge.from) != pocket.volume(surge.to)
     and (tone.manner == :breathing or pocket.volume(surge.to) < pocket.volume(surge.from))
     and any vent in pocket.vents {
       tone.mouth == vent.mouth
-        and tone.note == note_for(pocket.volume(surge.to), vent.route.size, tuning)
+        and tone.note == played_note(pocket.volume(surge.to), vent.route.size, voicing)
     }
 }
 
@@ -30,10 +30,10 @@ spec fn is_moved(pocket: Pocket, surges: Waters<Surge>) -> Bool {
   pocket.volume(own.from) != pocket.volume(own.to)
 }
 
-pub fn tones_of(sealed: [Pocket], surges: Waters<Surge>, tuning: Tuning) -> List<Tone> {
+pub fn tones_of(sealed: [Pocket], surges: Waters<Surge>, voicing: Voicing) -> List<Tone> {
   // A pocket sounds only when its own water is changing its volume and it has a vent.
   claim every tone in result {
-    any pocket in sealed { is_sung_by(tone, pocket, surges.of(pocket.source), tuning) }
+    any pocket in sealed { is_sung_by(tone, pocket, surges.of(pocket.source), voicing) }
   }
 
   // And then it does sound, through each of its vents.
@@ -56,21 +56,26 @@ pub fn tones_of(sealed: [Pocket], surges: Waters<Surge>, tuning: Tuning) -> List
     result.is_empty()
   }
 
+  // Every note is in the tuning, and with Small speaker on, none is below C3.
+  claim every tone in result {
+    voicing.tuning.has(tone.note) and (tone.note >= 48 or not voicing.is_small_speaker)
+  }
+
   var tones = List<Tone>()
   for pocket in sealed {
     surge = surges.of(pocket.source)
     if pocket.volume(surge.from) == pocket.volume(surge.to) { continue }
-    for vent in pocket.vents { tones.push(tone_through(vent, pocket, surge, tuning)) }
+    for vent in pocket.vents { tones.push(tone_through(vent, pocket, surge, voicing)) }
   }
 
   tones
 }
 
-fn tone_through(vent: Vent, pocket: Pocket, surge: Surge, tuning: Tuning) -> Tone {
+fn tone_through(vent: Vent, pocket: Pocket, surge: Surge, voicing: Voicing) -> Tone {
   outflow = pocket.surface * (surge.to - surge.from) * 1000 / surge.milliseconds / pocket.vents.size
   Tone {
     mouth: vent.mouth,
-    note: note_for(pocket.volume(surge.to), vent.route.size, tuning),
+    note: played_note(pocket.volume(surge.to), vent.route.size, voicing),
     manner: if outflow >= hooting_flow { :hooting } else { :breathing },
     flow: outflow.abs(),
   }
@@ -88,7 +93,7 @@ pub proof fn higher_only_by_a_finger_hole(
   shore: Shore,
   large: Sounding,
   small: Sounding,
-  tuning: Tuning,
+  voicing: Voicing,
 ) {
   require has_vent(shore, large.pocket, large.vent) and has_vent(shore, small.pocket, small.vent)
   require large.vent.mouth == small.vent.mouth
@@ -96,8 +101,8 @@ pub proof fn higher_only_by_a_finger_hole(
   spec more = large.pocket.volume(large.level)
   spec less = small.pocket.volume(small.level)
   claim if more >= less
-      and note_for(more, large.vent.route.size, tuning)
-        > note_for(less, small.vent.route.size, tuning) {
+      and played_note(more, large.vent.route.size, voicing)
+        > played_note(less, small.vent.route.size, voicing) {
     small.pocket.band > large.pocket.band
       and not is_open_in(shore, small.pocket.band, large.vent)
       and small.vent.route.size > large.vent.route.size

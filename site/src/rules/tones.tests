@@ -16,7 +16,7 @@ fn heard(picture: Str, from: Level, to: Level) -> List<Text> {
   tones_of(
     instrument.pockets(water.band_of(to)),
     for_each_water(_ => Surge { from, to, milliseconds: 1000 }),
-    :wild,
+    Voicing { tuning: :wild },
   ).map(tone => "{tone.manner.name} {pitch.name_of(tone.note)} {tone.flow}")
 }
 
@@ -82,7 +82,7 @@ test "a voice drops as its pocket shrinks, when the sea closes its finger hole" 
   expect pocket.volume(level) == volume
   expect pocket.vents.map(vent => (Int(vent.route.size), vent.outlet)) == [(length, outlet)]
   surges = for_each_water(_ => Surge { from: level - 1000, to: level, milliseconds: 16 })
-  sounding = tones_of([pocket], surges, :fair)
+  sounding = tones_of([pocket], surges, Voicing { tuning: :fair })
   expect sounding.map(tone => tone.mouth) == instrument.voices
   expect pitch.name_of(sounding[0].note) == name
 }
@@ -100,7 +100,7 @@ test "each pocket sounds by its own water" {
   sealed = Organ(carved).pockets_at(Waters { sea: 13, a: 13, b: 11, c: 13 })
   expect sealed.map(pocket => pocket.volume(surges.of(pocket.source).to))
     == [13_600_000, 18_000_000]
-  expect tones_of(sealed, surges, :fair)
+  expect tones_of(sealed, surges, Voicing { tuning: :fair })
       .map(tone => "{tone.manner.name} {pitch.name_of(tone.note)}")
       .join(", ")
     == expected

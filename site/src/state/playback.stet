@@ -1,5 +1,6 @@
 // The moving water, and what it's sounding now.
 import ../rules/bays { all_sources, for_each_water }
+import ../rules/pitch { Voicing }
 import ../rules/sea { TideHeight, Waves }
 import ../rules/tones { Tone, tones_of }
 import ../rules/vents { Mouth }
@@ -13,7 +14,8 @@ pub var held: TideHeight? = none
 pub live levels = @waves.levels
 pub live bands = bands_of(@levels)
 pub live sealed = workshop.instrument.pockets_at(@bands)
-pub live sounding = tones_of(@sealed, @surges, workshop.tuning)
+pub live voicing = Voicing { tuning: workshop.tuning }
+pub live sounding = tones_of(@sealed, @surges, @voicing)
 
 // What's sounding is right for the water that's on the screen, even as it crosses into a new band.
 tested claim @sealed.all(pocket => pocket.band == band_of(@waves.levels.of(pocket.source)))
