@@ -252,3 +252,15 @@ test "a pit in a tunnel's floor is drawn as a pool, and a closed one isn't" {
   // The sea is drawn as far as the tunnel's end.
   expect (tab.attribute(css("#tidal-0 path"), "d") else "").contains("M-4 269h218v12")
 }
+
+test "Small speaker can be tapped in any window, and doesn't crowd the title" {
+  set_time_limit(120s)
+  tab = open_phone(320, "/#{twins_code}")
+  for i, width in [320, 390, 560, 800, 1060, 1400] {
+    tab.resize(width, 500)
+    tab.tap("Small speaker")
+    expect tab.is_checked("Small speaker") == (i % 2 == 0)
+    expect tab.bounding_box(css(".listen label")).height >= 24.0
+    expect not tab.overflows_horizontally(css("html")) and not tab.overflows_horizontally(css("h1"))
+  }
+}

@@ -6,6 +6,7 @@ footer {
   padding: 0.75rem 0.9rem 0;
 }
 
+section:last-of-type { grid-column: 1 / -1; max-width: 40rem }
 details { grid-column: 1 / -1; max-width: 30rem }
 
 p { margin: 0.35rem 0 0; color: var(--mist) }

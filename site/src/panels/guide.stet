@@ -28,6 +28,12 @@ pub view Guide() {
         "A sluice lets the sea through, but no air. Draw one across a passage, and the caves behind it become a bay, if they have no other opening under 12 m. The letter's card chooses which swells reach its bays, and how late. Half a swell late, one voice answers another."
       </p>
     </section>
+    <section>
+      <h2>"Hear it"</h2>
+      <p>
+        "Big chambers are too deep for a phone. Small speaker plays notes under C3 an octave up. So that smaller pockets don't sound lower, notes from C3 to B3 all become the tuning's last note under C4. This browser remembers the switch, and a link doesn't carry it."
+      </p>
+    </section>
     <details>
       <summary>"Keys"</summary>
       <shortcuts.Sheet commands={toolbar.commands}/>

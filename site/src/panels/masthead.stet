@@ -4,6 +4,7 @@ import ../coasts/places { Place }
 import ../rules/pitch { Tuning }
 import ../state/links
 import ../state/shelf
+import ../state/small_speaker
 import ../state/speaker
 import ../state/workshop
 
@@ -57,5 +58,14 @@ view Listen() {
         <Icon name={icons.volume_2}/>"Listen"
       }
     </button>
+    <label>
+      <input
+        type="checkbox"
+        role="switch"
+        checked={small_speaker.is_on}
+        on.change={small_speaker.set(checked)}
+      />
+      "Small speaker"
+    </label>
   </div>
 }

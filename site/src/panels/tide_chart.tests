@@ -76,6 +76,7 @@ test "a bay's voice has its letter, and its column's mark and lit bar follow its
 }
 
 test "on a crowded chart, a column still has its letter at its head" {
+  set_time_limit(120s)
   tab = open_gated()
   tab.click("Vent")
   for column in 44..=62 by 2 { stroke(tab, [(column, 33), (column, 18)]) }

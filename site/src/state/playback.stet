@@ -5,6 +5,7 @@ import ../rules/sea { TideHeight, Waves }
 import ../rules/tones { Tone, tones_of }
 import ../rules/vents { Mouth }
 import ../rules/water { Level, band_of, bands_of }
+import ./small_speaker
 import ./workshop
 
 pub var waves = Waves(workshop.sea)
@@ -14,7 +15,7 @@ pub var held: TideHeight? = none
 pub live levels = @waves.levels
 pub live bands = bands_of(@levels)
 pub live sealed = workshop.instrument.pockets_at(@bands)
-pub live voicing = Voicing { tuning: workshop.tuning }
+pub live voicing = Voicing { tuning: workshop.tuning, is_small_speaker: small_speaker.is_on }
 pub live sounding = tones_of(@sealed, @surges, @voicing)
 
 // What's sounding is right for the water that's on the screen, even as it crosses into a new band.
