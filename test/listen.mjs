@@ -26,8 +26,9 @@ function analyze({ samples, rate }) {
 const isOff = (sound) => sound === null;
 const isSilent = (sound) => sound?.level < 0.0001;
 const isSurf = (sound) => sound?.level > 0.001 && sound.level < 0.02;
-const isChord = (chord) => (sound) =>
-  sound?.level > 0.05 && sound.notes.slice(0, chord.length).every((note) => chord.includes(note));
+const isChord = (chord, leastLevel = 0.05) => (sound) =>
+  sound?.level > leastLevel &&
+  sound.notes.slice(0, chord.length).every((note) => chord.includes(note));
 
 const prelude = await readFile(new URL("support/listener.js", import.meta.url), "utf8");
 await withPage(process.env.SITE, prelude, async (evaluate) => {
@@ -38,6 +39,15 @@ await withPage(process.env.SITE, prelude, async (evaluate) => {
     const chord = [...new Set(await evaluate("listener.notesShown()"))].sort();
     assert.ok(chord.length >= 2, `the cliff should show a chord, and shows [${chord}]`);
     return chord;
+  }
+
+  // Stops a second after every voice has begun to hoot, or to breathe.
+  async function passUntilAll(manner) {
+    for (const isWanted of [false, true]) {
+      const areAll = async () => (await evaluate("listener.mannersShown()")).every((it) => it === manner);
+      while ((await areAll()) !== isWanted) await pass(100);
+    }
+    await pass(1000);
   }
 
   // The sound has to stay right for half a second, so that it can't just be passing through.
@@ -106,4 +116,30 @@ await withPage(process.env.SITE, prelude, async (evaluate) => {
   await expectSound("the tide alone plays a chord", isChord(await chordShown()));
   await evaluate("listener.stopDrawing()");
   await expectSound("the chord doesn't hang on when the browser stops drawing", isSilent);
+
+  // Gannet Head's deep voices, on a small swell at 3.2 m.
+  await evaluate("listener.startDrawing()");
+  await click("Let the tide run");
+  await set("Tuning", "fair");
+  await set("Low water", 320);
+
+  // One move only takes a thumb halfway to the other.
+  for (let high = 840; high >= 320; high -= 10) await set("High water", high);
+  await set("Swell 1 period", 80);
+  await set("Swell 1 height", 20);
+  await pass(3000);
+  assert.equal(await evaluate(`document.querySelector("#tide-now").textContent`), "Tide standing at 3.2 m");
+
+  // So small a swell hoots softly. A breath is noise, so only its strongest note can be told.
+  const manners = {
+    Hooting: (chord) => isChord(chord, 0.03),
+    Breathing: (chord) => (sound) => sound?.level > 0.005 && chord.includes(sound.notes[0]),
+  };
+  for (const [manner, isHeard] of Object.entries(manners)) {
+    await passUntilAll(manner);
+    for (const chord of [["E3", "G3", "A3"], ["E2", "G2", "A2"]]) {
+      await click("Small speaker");
+      await expectSound(`Small speaker switches ${manner.toLowerCase()} to ${chord}`, isHeard(chord));
+    }
+  }
 });

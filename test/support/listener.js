@@ -54,8 +54,12 @@ globalThis.listener = (() => {
       isDrawing = false;
     },
 
+    startDrawing() {
+      isDrawing = true;
+    },
+
     click(label) {
-      all("button").find((button) => button.textContent.trim() === label).click();
+      all("button, label").find((control) => control.textContent.trim() === label).click();
     },
 
     press(label, key) {
@@ -69,6 +73,7 @@ globalThis.listener = (() => {
     },
 
     notesShown: () => all(".note").map((label) => label.textContent),
+    mannersShown: () => all(".manner").map((cell) => cell.textContent),
 
     // The last third of a second or so, or null if the audio isn't running.
     record() {
