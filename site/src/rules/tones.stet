@@ -81,6 +81,22 @@ fn tone_through(vent: Vent, pocket: Pocket, surge: Surge, voicing: Voicing) -> T
   }
 }
 
+// Small speaker changes a vent's note, and not whether it hoots or breathes, or how hard.
+pub proof fn only_the_note_is_voiced(
+  vent: Vent,
+  pocket: Pocket,
+  surge: Surge,
+  one: Voicing,
+  other: Voicing,
+) {
+  require tone_through(vent, pocket, surge, one) returns _
+  require tone_through(vent, pocket, surge, other) returns _
+
+  spec first = tone_through(vent, pocket, surge, one)
+  spec second = tone_through(vent, pocket, surge, other)
+  claim first.mouth == second.mouth and first.manner == second.manner and first.flow == second.flow
+}
+
 // From 0 for no air to nearly 1 for a gale.
 pub fn Tone.strength(self) -> F64 { F64(@flow) / F64(@flow + cubic_meter) }
 
