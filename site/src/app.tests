@@ -1,5 +1,5 @@
-import test_tabs { BrowserTab, becomes_true, css, open_blank_tab, wait }
-import ./gestures { becalm, carving, open_page, point, stroke, table_column }
+import test_tabs { BrowserTab, becomes_true, css, wait }
+import ./gestures { becalm, carving, open_page, open_phone, point, stroke, table_column }
 import ./rules/sketches { twins_code }
 
 with test_tabs
@@ -196,15 +196,6 @@ test "the page fits a phone" {
   tab = open_page()
   tab.resize(360, 740)
   expect not tab.overflows_horizontally(css("html"))
-}
-
-fn open_phone(width: Int, address: Str) -> BrowserTab {
-  tab = open_blank_tab()
-  tab.add_touch_screen()
-  tab.set_frame_rate(10)
-  tab.visit(address)
-  tab.resize(width, 800)
-  tab
 }
 
 test "on a phone the cliff's words can be read, and the tuning has room for its name" {

@@ -10,6 +10,15 @@ pub fn open_page(address: Str = "/", browser: Str = "tab") -> BrowserTab {
   tab
 }
 
+pub fn open_phone(width: Int, address: Str) -> BrowserTab {
+  tab = open_blank_tab()
+  tab.add_touch_screen()
+  tab.set_frame_rate(10)
+  tab.visit(address)
+  tab.resize(width, 800)
+  tab
+}
+
 pub fn point(tab: BrowserTab, column: Int, row: Int) {
   tab.point_at(css("#cliff"), F64(column * 10 + 5), F64(355 - row * 10))
 }

@@ -1,0 +1,58 @@
+// Touches that begin on a slider or the chart, some of which scroll the page.
+import sim { always }
+import test_tabs { BrowserTab, css, wait }
+import ./gestures { becalm, open_phone }
+
+with test_tabs
+
+const chart = "Tide height"
+
+// Rests a finger this far along a control, and moves it to each offset in turn. Returns whether the
+// page scrolled.
+fn swipe(tab: BrowserTab, control: Str, share: F64, offsets: [(F64, F64)]) -> ignorable Bool {
+  box = tab.bounding_box(control)
+  (x, y) = (box.width * share, box.height / 2.0)
+  tab.finger_down(control, x, y)
+  top = tab.bounding_box(control).y
+  wait(200ms)
+  for (across, down) in offsets { tab.finger_move(control, x + across, y + down) }
+  tab.finger_up()
+  wait(200ms)
+  tab.bounding_box(control).y != top
+}
+
+test "a swipe up from a slider only scrolls, and a drag along it sets it" {
+  set_time_limit(120s)
+  tab = open_phone(390, "/")
+  for slider in ["Swell 2 period", "High water"] {
+    expect swipe(tab, slider, 0.9, [(0.0, -200.0)])
+    for _ in 0..2 {
+      expect tab.texts(css(".reading"))[3] == "4.3 s" and tab.value("Swell 2 period") == "43"
+      expect tab.is_visible("3.0 m to 8.5 m") and tab.is_disabled("Undo")
+      tab.reload()
+    }
+  }
+
+  swipe(tab, "Swell 2 period", 0.2, [(200.0, 0.0)])
+  expect tab.texts(css(".reading"))[3] == "16.0 s"
+  tab.click("Undo")
+  expect tab.texts(css(".reading"))[3] == "4.3 s" and tab.is_disabled("Undo")
+}
+
+test "a swipe up from the chart doesn't stir calm water, and a tap holds the tide" {
+  set_time_limit(120s)
+  tab = open_phone(390, "/")
+  becalm(tab, 300)
+  surface = tab.attribute(css(".surface"), "d")
+  always(
+    () => tab.attribute(css(".surface"), "d") == surface
+      and tab.count(css(".sounding")) == 0
+      and tab.texts(css("#tide-now")) == ["Tide standing at 3.0 m"],
+    () => { expect swipe(tab, chart, 0.5, [(0.0, -200.0)]) },
+  )
+
+  // The chart is 18 m high.
+  tab.finger_down(chart, 200.0, tab.bounding_box(chart).height * 2.0 / 3.0)
+  tab.finger_up()
+  expect tab.texts(css("#tide-now")) == ["Tide held at 6.0 m"]
+}
