@@ -56,3 +56,76 @@ test "a swipe up from the chart doesn't stir calm water, and a tap holds the tid
   tab.finger_up()
   expect tab.texts(css("#tide-now")) == ["Tide held at 6.0 m"]
 }
+
+const controls: List<Text> = [
+  "Volume", chart, "Swell 1 height", "Swell 1 period", "Swell 2 height", "Swell 2 period",
+  "Swell 3 height", "Swell 3 period", "Low water", "High water", "Tide period", "Sluice A late by",
+  "Sluice B late by", "Sluice C late by",
+]
+
+// This coast has every kind of slider, and at this width the volume shows too.
+fn open_every_control() -> BrowserTab {
+  tab = open_phone(600, "/")
+  tab.type("Coast", "Three Sisters")
+  expect tab.count(css(`[type="range"], [role="slider"]`)) == controls.size
+  tab
+}
+
+// This leaves room for a swipe down, and gives even the volume some of the page above it.
+fn bring_to_top(tab: BrowserTab, control: Str) {
+  tab.scroll_by(css("html"), 0.0, tab.bounding_box(control).y - 2.0)
+}
+
+// Everything that working a control can change.
+fn effects(tab: BrowserTab) -> (List<Text>, Text?, Text?, Text) {
+  (
+    tab.texts(css(".reading, #tide-now, .sounding")),
+    tab.attribute(css(":not([data-letter]) > .surface"), "d"),
+    tab.stored(:local, "coasts"),
+    tab.value("Volume"),
+  )
+}
+
+test "no touch that scrolls changes anything, even for a moment, whatever control it begins on" {
+  set_time_limit(240s)
+
+  // Chromium both scrolls and slides for a swipe at 45 degrees.
+  offsets: List<(F64, F64)> =
+    each([(0.0, 100.0)], [(-100.0, 100.0)], [(-10.0, 0.0), (-10.0, 100.0)])
+
+  tab = open_every_control()
+  becalm(tab, 600)
+  before = effects(tab)
+  for control in controls {
+    bring_to_top(tab, control)
+    always(() => effects(tab) == before, () => { expect swipe(tab, control, 0.8, offsets) })
+  }
+
+  // The last step is still the one that stood the tide.
+  tab.click("Undo")
+  expect tab.is_visible("6.0 m to 8.0 m")
+}
+
+fn setting(tab: BrowserTab, control: Str) -> Text {
+  if control == chart { tab.texts(css("#tide-now"))[0] } else { tab.value(control) }
+}
+
+test "a touch that doesn't scroll sets any control, and is one step to undo on a coast's slider" {
+  set_time_limit(240s)
+  offsets: List<(F64, F64)> = each([], [(8.0, 0.0)], [(40.0, 0.0), (40.0, 60.0)])
+  tab = open_every_control()
+  for control in controls {
+    bring_to_top(tab, control)
+    before = setting(tab, control)
+    expect not swipe(tab, control, 0.15, offsets)
+    expect setting(tab, control) != before
+    if control == chart {
+      expect setting(tab, chart).starts_with("Tide held at")
+    } else if control != "Volume" {
+      tab.click("Undo")
+      expect setting(tab, control) == before
+    }
+
+    expect tab.is_disabled("Undo")
+  }
+}
