@@ -9,7 +9,8 @@ select { width: auto; min-width: 0; background-color: var(--panel); text-overflo
 
 /* The switch goes under the volume, since a short window has no room for it alongside. */
 .listen { display: grid; grid-template-columns: auto auto; align-items: center; gap: 0 0.75rem }
-.listen > input { width: 0; min-width: 100%; height: 1.5rem }
+.volume { width: 0; min-width: 100% }
+.volume :global(input) { height: 1.5rem }
 .listen button { grid-area: 1 / 2 / span 2; min-width: 6.5rem }
 label { min-height: 1.5rem; white-space: nowrap }
 label input { margin: 0 }
@@ -31,6 +32,6 @@ label input { margin: 0 }
 @media (width < 34rem) {
   #tuning { order: 1; width: 100% }
   .listen { display: contents }
-  .listen > input { display: none }
+  .volume { display: none }
   label { width: 100%; min-height: 2rem }
 }

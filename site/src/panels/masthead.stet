@@ -7,6 +7,7 @@ import ../state/shelf
 import ../state/small_speaker
 import ../state/speaker
 import ../state/workshop
+import ./slider { Slider }
 
 pub view Masthead() {
   <header>
@@ -43,14 +44,16 @@ view CoastMenu() {
 
 view Listen() {
   <div class="listen">
-    <input
-      type="range"
-      aria-label="Volume"
-      min="0"
-      max="100"
-      value={speaker.volume}
-      on.input={speaker.set_volume(value)}
-    />
+    <div class="volume">
+      <Slider
+        aria-label="Volume"
+        min="0"
+        max="100"
+        setting={speaker.volume}
+        edits_coast={false}
+        on.slide={speaker.set_volume(value)}
+      />
+    </div>
     <button class.primary={not speaker.is_listening} on.click={speaker.toggle()}>
       if speaker.is_listening {
         <Icon name={icons.volume_x}/>"Mute"

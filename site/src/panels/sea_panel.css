@@ -19,7 +19,7 @@ path { fill: none; stroke: #46b5bd; stroke-width: 1.3; stroke-linejoin: round }
 circle { fill: var(--foam) }
 
 label { grid-template-columns: 2.8rem minmax(0, 1fr) 3.6rem; align-items: center; color: var(--mist); font-weight: 400 }
-label > * { grid-column: auto }
+label > :global(*) { grid-column: auto }
 .reading { color: var(--foam); font-variant-numeric: tabular-nums; text-align: right; white-space: nowrap }
 
 .sluice header { align-items: baseline; height: auto; min-height: 2rem }

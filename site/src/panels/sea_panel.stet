@@ -8,16 +8,11 @@ import ../rules/sea { Swell, Tide, centimeter, most_swells }
 import ../state/playback
 import ../state/workshop
 import ./letter_badge { LetterBadge }
+import ./slider { Grip, Slider }
 import ./units { meters, seconds }
 
 pub view SeaPanel() {
-  // A slider sends no change event if the touch on it is canceled.
-  <section
-    class="sea"
-    aria-label="The sea"
-    on.change={workshop.settle()}
-    on.pointercancel={workshop.settle()}
-  >
+  <section class="sea" aria-label="The sea" on.change={workshop.settle()}>
     for index, swell in workshop.sea.swells key index { <SwellCard index={index} swell={swell}/> }
     if workshop.sea.swells.size < most_swells {
       <button class="add" on.click={workshop.add_swell()}>
@@ -51,26 +46,24 @@ view SwellCard(index: Size, swell: Swell) {
     </header>
     <label>
       "Height"
-      <input
-        type="range"
+      <Slider
         aria-label="{@name} height"
         min="0"
         max="200"
         step="10"
-        value={swell.height}
-        on.input={workshop.set_swell(index, Swell { ..swell, height: value })}
+        setting={swell.height}
+        on.slide={workshop.set_swell(index, Swell { ..swell, height: value })}
       />
       <span class="reading">{meters(swell.height * centimeter)}</span>
     </label>
     <label>
       "Every"
-      <input
-        type="range"
+      <Slider
         aria-label="{@name} period"
         min="20"
         max="160"
-        value={swell.period}
-        on.input={workshop.set_swell(index, Swell { ..swell, period: value })}
+        setting={swell.period}
+        on.slide={workshop.set_swell(index, Swell { ..swell, period: value })}
       />
       <span class="reading">{seconds(swell.period)}</span>
     </label>
@@ -91,14 +84,8 @@ fn coming_waves(index: Size, swell: Swell) -> Text {
 
 view TideCard() {
   live tide = workshop.sea.tide
-  var range = Range { low: @tide.low, high: @tide.high }
-
-  // The slider needs a var of its own, which has to follow an undo or another coast.
-  task follow_tide {
-    restart on @tide
-
-    @range = Range { low: @tide.low, high: @tide.high }
-  }
+  live range = Range { low: @tide.low, high: @tide.high }
+  var shown = @range
 
   <div class="rhythm">
     <header>
@@ -107,26 +94,30 @@ view TideCard() {
         "{meters(@tide.low * centimeter)} to {meters(@tide.high * centimeter)}"
       </span>
     </header>
-    <range_slider.Slider
-      aria-label="Tide range"
-      low_label="Low water"
-      high_label="High water"
-      min={100}
-      max={1100}
-      step={10}
-      value={edit @range}
-      on.input={workshop.set_tide(Tide { ..@tide, low: @range.low, high: @range.high })}
-    />
+    <Grip
+      setting={@range}
+      shown={edit @shown}
+      on.slide={workshop.set_tide(Tide { ..@tide, low: value.low, high: value.high })}
+    >
+      <range_slider.Slider
+        aria-label="Tide range"
+        low_label="Low water"
+        high_label="High water"
+        min={100}
+        max={1100}
+        step={10}
+        value={edit @shown}
+      />
+    </Grip>
     <label>
       "Every"
-      <input
-        type="range"
+      <Slider
         aria-label="Tide period"
         min="30"
         max="600"
         step="30"
-        value={@tide.period}
-        on.input={workshop.set_tide(Tide { ..@tide, period: value })}
+        setting={@tide.period}
+        on.slide={workshop.set_tide(Tide { ..@tide, period: value })}
       />
       <span class="reading">"{(F64(@tide.period) / 60.0).to_fixed(1)} min"</span>
     </label>
@@ -158,14 +149,13 @@ view SluiceCard(letter: Letter) {
     </div>
     <label>
       "Late by"
-      <input
-        type="range"
+      <Slider
         aria-label="{@name} late by"
         aria-valuetext={seconds(@lateness)}
         min="0"
         max="80"
-        value={@lateness}
-        on.input={workshop.set_lateness(letter, value)}
+        setting={@lateness}
+        on.slide={workshop.set_lateness(letter, value)}
       />
       <span class="reading">{seconds(@lateness)}</span>
     </label>

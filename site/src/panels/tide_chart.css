@@ -70,4 +70,7 @@ p { margin: 0; font-size: 0.82rem; line-height: 1.35 }
 
 /* Where the chart fills the window's width, a finger has to be able to scroll past it. */
 @media (width >= 60rem) { #plot { touch-action: none } }
-@media (width < 60rem) { .chart { border-top: 1px solid var(--rule) } }
+@media (width < 60rem) {
+  .chart { border-top: 1px solid var(--rule) }
+  #plot { touch-action: pan-y pinch-zoom }
+}

@@ -10,6 +10,7 @@ import ../rules/water { band_count, cell_height, highest_level, meter }
 import ../state/playback
 import ../state/workshop
 import ./letter_badge { LetterBadge }
+import ./press { Press }
 import ./units { meters }
 
 const full_height = rows * cell_height
@@ -44,8 +45,11 @@ pub view TideChart() {
   </section>
 }
 
-// `held_before` is put back if the browser takes the drag over, as it does to scroll.
-data Drag { pointer: Int, held_before: TideHeight? }
+// `held_before` is put back if the drag is interrupted.
+data Drag { press: Press, held_before: TideHeight? }
+
+// tide_chart.css only lets a finger scroll from the chart in such a window.
+const narrow_window = "(width < 60rem)"
 
 view Plot() {
   var drag: Drag? = none
@@ -54,6 +58,17 @@ view Plot() {
 
   fn nudge(centimeters: Int) {
     playback.hold(((@tide + 5) / 10 * 10 + centimeters).clamp(100, 1100))
+  }
+
+  fn follow(event: PointerEvent) {
+    if edit @drag is some(drag) and drag.press.pointer == event.id {
+      drag.press.follow(event)
+      if not drag.press.may_scroll { playback.hold(height_at(event)) }
+    }
+  }
+
+  fn end_drag(event: PointerEvent) -> Drag? {
+    if @drag?.press.pointer == event.id { @drag.take() } else { none }
   }
 
   <div
@@ -68,15 +83,15 @@ view Plot() {
     aria-valuetext={meters(@tide * centimeter)}
     on.pointerdown={
       if event.button != 0 or @drag is not none { return }
-      @drag = Drag { pointer: event.id, held_before: playback.held }
-      playback.hold(height_at(event))
+      press = Press(event, can_scroll: Window.matches_media(narrow_window))
+      @drag = Drag { press, held_before: playback.held }
+      follow(event)
     }
-    on.pointermove={if @drag?.pointer == event.id { playback.hold(height_at(event)) }}
-    on.pointerup={if @drag?.pointer == event.id { @drag = none }}
+    on.pointermove={follow(event)}
+    on.pointerup={if end_drag(event)?.press.may_scroll == true { playback.hold(height_at(event)) }}
     on.pointercancel={
-      if @drag is some(drag) and drag.pointer == event.id {
+      if end_drag(event) is some(drag) and not drag.press.may_scroll {
         playback.hold(drag.held_before)
-        @drag = none
       }
     }
     on.keydown.up.prevent={nudge(20)}

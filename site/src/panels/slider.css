@@ -1,0 +1,1 @@
+.grip { display: grid; touch-action: pan-y pinch-zoom }
