@@ -80,16 +80,20 @@ fn for_small_speaker(note: Note, tuning: Tuning) -> Note {
   panic("every tuning has a C")
 }
 
-// Small speaker raises a note under C3 by an octave, plays one from C3 to B3 as the tuning's last
-// under C4, and leaves the rest alone.
-pub proof fn small_speaker_moves_few_notes(volume: Int, vent_length: Size, tuning: Tuning) {
+// With Small speaker on, every note is exactly an octave above its note with the switch off.
+pub proof fn small_speaker_is_an_octave_up(volume: Int, vent_length: Size, tuning: Tuning) {
   spec off = played_note(volume, vent_length, Voicing { tuning, is_small_speaker: false })
   spec on = played_note(volume, vent_length, Voicing { tuning, is_small_speaker: true })
-  claim if off < 48 { on == off + 12 }
-  claim if off >= 60 { on == off }
-  claim if 48 <= off < 60 {
-    off <= on < 60 and every note: Note { not (on < note < 60 and tuning.has(note)) }
-  }
+  claim on == off + 12
+  claim 36 <= off <= 88 and 48 <= on <= 100
+}
+
+// So it keeps every tune and chord: any two notes are as far apart with it as without it.
+pub proof fn small_speaker_keeps_intervals(one: (Int, Size), other: (Int, Size), tuning: Tuning) {
+  spec off = Voicing { tuning, is_small_speaker: false }
+  spec on = Voicing { tuning, is_small_speaker: true }
+  claim played_note(one.0, one.1, on) - played_note(other.0, other.1, on)
+    == played_note(one.0, one.1, off) - played_note(other.0, other.1, off)
 }
 
 // With the same vent, a larger pocket never sounds higher.
