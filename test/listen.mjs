@@ -14,9 +14,9 @@ function amountOf(note, samples, rate) {
   return Math.hypot(real, imaginary);
 }
 
-// A sound's level, and the notes from C2 to E6 with the strongest first.
+// A sound's level, and the notes from C2 to E7 with the strongest first.
 function analyze({ samples, rate }) {
-  const notes = Array.from({ length: 53 }, (_, i) => 36 + i)
+  const notes = Array.from({ length: 65 }, (_, i) => 36 + i)
     .map((note) => ({ note, amount: amountOf(note, samples, rate) }))
     .sort((a, b) => b.amount - a.amount)
     .map(({ note }) => names[note % 12] + (Math.floor(note / 12) - 1));
@@ -68,6 +68,11 @@ await withPage(process.env.SITE, prelude, async (evaluate) => {
   await expectSound("nothing plays before Listen", isOff);
   await click("Listen");
   await expectSound("the notes on the cliff are the ones that are heard", isChord(first));
+
+  await click("Small speaker");
+  const raised = first.map((note) => note.replace(/\d/, (octave) => Number(octave) + 1));
+  await expectSound(`Small speaker raises all of ${first} by an octave`, isChord(raised));
+  await click("Small speaker");
 
   await pass(13_000);
   const later = await chordShown();

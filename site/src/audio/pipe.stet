@@ -90,7 +90,7 @@ pub fn Pipe.loudness(self) -> F64 { @hoot.value + @breath.value }
 pub fn Pipe.counted_loudness(self) -> F64 { @hoot.value + @counted_breath.value }
 
 // A slide closes its gap in hertz, and a deep note is out of tune by very few of those. This is
-// quick enough to get from the highest note to the lowest in a tenth of a second.
+// quick enough to get from a pocket's highest note to its lowest in a tenth of a second.
 const slide_rate = 90.0
 
 // In turns a second. Making up a lag bends the pitch, so this is about the gentlest rate that gets
@@ -129,7 +129,10 @@ pub fn Pipe.next(edit self, hiss: F64, seconds: F64) -> F64 {
 
 // A state-variable filter, scaled so that its noise is as strong at any pitch.
 fn Pipe.resonate(edit self, input: F64, turns_per_sample: F64) -> F64 {
-  step = tau * turns_per_sample
+  // This is nearly 2 sin(angle / 2). With the bare angle, the highest notes would ring sharp, and
+  // at a low sample rate they'd run away.
+  angle = tau * turns_per_sample
+  step = angle * (1.0 - angle * angle / 24.0)
   @low_pass += step * @band_pass
   @band_pass += step * (input - @low_pass - 0.07 * @band_pass)
   0.22 * @band_pass / step.sqrt()

@@ -26,18 +26,25 @@ pub fn pitch_after(edit playing: Pipe, seconds: F64, rate: F64) -> F64 {
 }
 
 test "a new pipe starts on its note" {
-  for note in 36..=88 {
+  for note in 36..=100 {
     var playing = Pipe(hoot(note))
     expect (pitch_after(edit playing, 0.02, 48_000.0) - F64(note)).abs() < 0.01
   }
 }
 
 test "after a tenth of a second, even the longest slide is within a tenth of a semitone" {
-  (from, to) = each((88, 36), (36, 88), (79, 62), (62, 79), (37, 36))
+  (from, to) = each((100, 48), (36, 100), (88, 36), (36, 88), (79, 62), (62, 79), (37, 36))
   rate = each(22_050.0, 48_000.0, 96_000.0)
   var playing = Pipe(hoot(from))
   playing.blow(hoot(to))
   expect (pitch_after(edit playing, 0.1, rate) - F64(to)).abs() < 0.1
+}
+
+// This needs Small speaker to go off just as the tiniest pocket joins the hugest.
+test "a slide from the top of one range to the foot of the other takes a hundredth more" {
+  var playing = Pipe(hoot(100))
+  playing.blow(hoot(36))
+  expect (pitch_after(edit playing, 0.11, each(22_050.0, 48_000.0, 96_000.0)) - 36.0).abs() < 0.1
 }
 
 test "a slide isn't a jump" {
@@ -47,14 +54,15 @@ test "a slide isn't a jump" {
 }
 
 test "a breath's rush of air rings at its note" {
-  note: Note = each(36, 60, 88)
+  note: Note = each(36, 60, 88, 99, 100)
+  rate = each(16_000.0, 24_000.0)
   breath = Tone { ..hoot(note), manner: :breathing }
 
   // Each note is tried in place of the hiss, to see which the pipe lets through best.
-  energies = List.filled_by(53, step => {
+  energies = List.filled_by(65, step => {
     var playing = Pipe(breath), energy = 0.0
     for frame in 0..12_000 {
-      sample = playing.next((tau * hertz(36 + step) * F64(frame) / 24_000.0).sin(), 1.0 / 24_000.0)
+      sample = playing.next((tau * hertz(36 + step) * F64(frame) / rate).sin(), 1.0 / rate)
       energy += sample * sample
     }
 
@@ -62,4 +70,12 @@ test "a breath's rush of air rings at its note" {
   })
 
   expect energies.all(energy => energy <= energies[note - 36])
+}
+
+test "no note runs away, even at a telephone's sample rate" {
+  rate = each(8000.0, 16_000.0, 48_000.0)
+  for note in 36..=100 {
+    var playing = Pipe(hoot(note)), noise = Noise()
+    for _ in 0..4000 { expect playing.next(noise.next(), 1.0 / rate).abs() < 4.0 }
+  }
 }

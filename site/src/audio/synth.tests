@@ -55,13 +55,13 @@ pub fn amount_of(note: Note, block: [F32], channel: Int = 0) -> F64 {
 }
 
 test "a hoot is at its note's pitch, even after sliding from another" {
-  note: Note = each(36, 57, 69, 88)
+  note: Note = each(36, 57, 69, 88, 100)
   var player = Synth(F64(rate))
   _ = play(edit player, cue([tone(60)]))
   block = play(edit player, cue([tone(note)]))
   wanted = amount_of(note, block)
   expect wanted > 0.03
-  for other in 36..=88 { expect other == note or amount_of(other, block) < wanted }
+  for other in 36..=100 { expect other == note or amount_of(other, block) < wanted }
 }
 
 test "a breath can be heard, and is much softer than a hoot" {
@@ -97,7 +97,7 @@ test "of a crowd of vents the strongest play, and they don't clip" {
 
 // The notes that stand out in a block. A hoot's overtones and its rush of air are much weaker.
 fn notes_in(block: [F32]) -> List<Int> {
-  List.filled_by(53, i => Int(36 + i)).filter(note => amount_of(note, block) > 0.04)
+  List.filled_by(65, i => Int(36 + i)).filter(note => amount_of(note, block) > 0.04)
 }
 
 test "two voices are both heard, even if their mouths share a cell" {
@@ -114,7 +114,7 @@ test "each cue's tones get a pipe apiece, however many older ones are dying away
   for _ in 0..8 {
     // The mouths come in pairs, on the two sides of one cell.
     var crowd = List.filled_by(40, i => Tone {
-      ..tone(36 + generator.below(53), flow: 1 + generator.below(9_000_000)),
+      ..tone(36 + generator.below(65), flow: 1 + generator.below(9_000_000)),
       mouth: Mouth { inside: i / 2 + i % 2 * 128, outside: i / 2 + 64 },
     })
 
@@ -155,7 +155,7 @@ test "a note carries on while a busy page sends no cue for half a second" {
 }
 
 test "a voice that joins another keeps its slide and its pitch, and leaves the other's alone" {
-  (from, to) = each((57, 60), (62, 60), (37, 36), (88, 36), (36, 88))
+  (from, to) = each((57, 60), (62, 60), (37, 36), (88, 36), (36, 88), (100, 48), (48, 100))
   var player = Synth(F64(rate)), block = List.filled(4800 + 814 * each(0..16), F32(0.0))
   player.follow(cue([tone(to, column: 26), tone(from, column: 30)]))
   player.fill(edit block)

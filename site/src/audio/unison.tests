@@ -89,7 +89,7 @@ test "voices that slide up and down to a held note are as strong as any of them 
 fn gather_on(note: Note, seed: u32) -> List<Part> {
   var generator = random.new(seed), columns = List.filled_by(64, column => Int(column))
   generator.shuffle(edit columns)
-  choices: List<Note?> = [none, note, 36 + generator.below(53), 36 + generator.below(53)]
+  choices: List<Note?> = [none, note, 36 + generator.below(65), 36 + generator.below(65)]
   columns[..2 + generator.below(4)].map(column => {
     times = List.filled_by(4, _ => 100 + generator.below(300)).sorted()
     line = ([0] + times[..3]).map(time => (time, choices[generator.below(4)]))
@@ -160,7 +160,7 @@ test "whichever voices hoot or breathe on a note, it's no weaker for having one 
 
 test "the gentlest hoot doesn't weaken fifteen gales, which are at the limit of the sound" {
   set_time_limit(120s)
-  (note, first, last) = (each(36, 57, 88), each(1, 28, 48), each(0, 63))
+  (note, first, last) = (each(36, 57, 88, 100), each(1, 28, 48), each(0, 63))
   gales = List.filled_by(15, i => Part { column: first + i, line: [(i, note)], flow: 64_000_000 })
   gentle = Part { column: last, line: [(125, note)], flow: 250_000 }
   expect_as_strong(note, gales + [gentle], gales, 325, is_dry: true)

@@ -31,7 +31,7 @@ pub view Guide() {
     <section>
       <h2>"Hear it"</h2>
       <p>
-        "Big chambers are too deep for a phone. Small speaker plays notes under C3 an octave up. So that smaller pockets don't sound lower, notes from C3 to B3 all become the tuning's last note under C4. This browser remembers the switch, and a link doesn't carry it."
+        "Big chambers are too deep for a phone. Small speaker plays every note an octave up, so the tunes stay the same. This browser remembers the switch, and a link doesn't carry it."
       </p>
     </section>
     <details>

@@ -1,8 +1,10 @@
 // The note that a pocket sounds through a vent.
 
-// Notes have their MIDI numbers, from C2 to E6.
+// Notes have their MIDI numbers. Pockets ring from C2 to E6, and Small speaker takes that up to E7.
+const octave = 12
 const lowest_note = 36
-const highest_note = 88
+const highest_ring = 88
+const highest_note = highest_ring + octave
 pub type Note = Int where lowest_note <= it <= highest_note
 
 // `steps` has a 1 for each note of the octave that's in the scale, starting from C.
@@ -33,18 +35,19 @@ const end_correction = 2
 
 // The highest note of the scale that the pocket reaches. Volumes are in milliliters.
 fn note_for(volume: Int, vent_length: Size, tuning: Tuning) -> Note {
-  claim tuning.has(result)
+  claim tuning.has(result) and result <= highest_ring
 
   note_under(volume * (vent_length + end_correction), tuning)
 }
 
 fn note_under(load: Int, tuning: Tuning) -> Note {
   claim tuning.has(result) and (result == lowest_note or load <= largest_loads[result])
+  claim result <= highest_ring
   claim every note: Note {
-    if note > result and tuning.has(note) { load > largest_loads[note] }
+    if result < note <= highest_ring and tuning.has(note) { load > largest_loads[note] }
   }
 
-  for note in reverse lowest_note..=highest_note {
+  for note in reverse lowest_note..=highest_ring {
     if tuning.has(note) and load <= largest_loads[note] { return note }
   }
 
@@ -53,9 +56,6 @@ fn note_under(load: Int, tuning: Tuning) -> Note {
 
 // All that decides a note, apart from the pocket and its vent.
 pub data Voicing { tuning: Tuning, is_small_speaker: Bool = false }
-
-const octave = 12
-const c3 = 48
 
 pub fn played_note(volume: Int, vent_length: Size, voicing: Voicing) -> Note {
   claim voicing.tuning.has(result)
@@ -66,18 +66,7 @@ pub fn played_note(volume: Int, vent_length: Size, voicing: Voicing) -> Note {
   }
 
   note = note_for(volume, vent_length, voicing.tuning)
-  if voicing.is_small_speaker { for_small_speaker(note, voicing.tuning) } else { note }
-}
-
-// A note under C3 goes up an octave. That takes it past the notes of smaller pockets, which mustn't
-// sound lower, so those go up just far enough to be level with the highest note that was raised.
-fn for_small_speaker(note: Note, tuning: Tuning) -> Note {
-  if note < c3 { return note + octave }
-  for raised in reverse c3..c3 + octave {
-    if tuning.has(raised) { return max(note, raised) }
-  }
-
-  panic("every tuning has a C")
+  if voicing.is_small_speaker { note + octave } else { note }
 }
 
 // With Small speaker on, every note is exactly an octave above its note with the switch off.

@@ -40,14 +40,14 @@ fn climb_on_a_small_speaker(tuning: Tuning) -> Text {
 }
 
 test climb_on_a_small_speaker {
-  :fair => "C3 D3 E3 G3 A3 A3 A3 A3 A3 A3 C4 D4 E4"
-  :dusk => "C3 E♭3 F3 G3 B♭3 B♭3 B♭3 B♭3 B♭3 B♭3 C4 E♭4"
-  :fog  => "C3 D3 E♭3 G3 A♭3 A♭3 A♭3 A♭3 A♭3 A♭3 C4 D4 E♭4"
-  :wild => "C3 D♭3 D3 E♭3 E3 F3 G♭3 G3 A♭3 A3 B♭3 {"B3 ".repeat(13)}C4 D♭4 D4 E♭4 E4"
+  :fair => "C3 D3 E3 G3 A3 C4 D4 E4 G4 A4 C5 D5 E5"
+  :dusk => "C3 E♭3 F3 G3 B♭3 C4 E♭4 F4 G4 B♭4 C5 E♭5"
+  :fog  => "C3 D3 E♭3 G3 A♭3 C4 D4 E♭4 G4 A♭4 C5 D5 E♭5"
+  :wild => "C3 D♭3 D3 E♭3 E3 F3 G♭3 G3 A♭3 A3 B♭3 B3 {scale(:wild)} C5 D♭5 D5 E♭5 E5"
 }
 
-test "on a small speaker, the tiniest pocket keeps its note and the hugest has C3" {
+test "on a small speaker, the tiniest pocket has E7 and the hugest has C3" {
   voicing = Voicing { tuning: :wild, is_small_speaker: true }
-  expect name_of(played_note(1, 1, voicing)) == "E6"
+  expect name_of(played_note(1, 1, voicing)) == "E7"
   expect name_of(played_note(700_000_000, 900, voicing)) == "C3"
 }

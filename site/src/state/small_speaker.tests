@@ -92,8 +92,8 @@ test "a chamber's note never drops as it fills, and its voice wakes at the same 
   heights = table_column(tab, 6)
   expect table_column(tab, 7)[2] == "G2 A2 C3 D3 E3 G3 A3 C4 D4 E4 G4 D5 C6"
   flip(tab)
-  expect table_column(tab, 7)[2] == "G3 A3 C4 D4 E4 G4 D5 C6"
-  expect tab.texts(css(".rank:last-child .bar")).join(" ") == "G3 A3 C4 D4 E4 G4 D5 C6"
+  expect table_column(tab, 7)[2] == "G3 A3 C4 D4 E4 G4 A4 C5 D5 E5 G5 D6 C7"
+  expect tab.texts(css(".rank:last-child .bar")).join(" ") == table_column(tab, 7)[2]
   expect table_column(tab, 6) == heights
 }
 
