@@ -48,6 +48,13 @@ pub fn becalm(tab: BrowserTab, centimeters: Int) {
   wait(3s)
 }
 
+// Those of Three Sisters, which has every kind.
+pub const coast_sliders: List<Text> = [
+  "Swell 1 height", "Swell 1 period", "Swell 2 height", "Swell 2 period", "Swell 3 height",
+  "Swell 3 period", "Low water", "High water", "Tide period", "Sluice A late by",
+  "Sluice B late by", "Sluice C late by",
+]
+
 pub fn open_twins() -> BrowserTab { open_page(address: "/#{twins_code}") }
 
 // Drags a sluice from rock to rock across the twins' tunnel.

@@ -1,7 +1,7 @@
 // Touches that begin on a slider or the chart, some of which scroll the page.
 import sim { always }
 import test_tabs { BrowserTab, css, wait }
-import ./gestures { becalm, open_phone }
+import ./gestures { becalm, coast_sliders, open_phone }
 
 with test_tabs
 
@@ -57,11 +57,7 @@ test "a swipe up from the chart doesn't stir calm water, and a tap holds the tid
   expect tab.texts(css("#tide-now")) == ["Tide held at 6.0 m"]
 }
 
-const controls: List<Text> = [
-  "Volume", chart, "Swell 1 height", "Swell 1 period", "Swell 2 height", "Swell 2 period",
-  "Swell 3 height", "Swell 3 period", "Low water", "High water", "Tide period", "Sluice A late by",
-  "Sluice B late by", "Sluice C late by",
-]
+const controls = coast_sliders + ["Volume", chart]
 
 // This coast has every kind of slider, and at this width the volume shows too.
 fn open_every_control() -> BrowserTab {

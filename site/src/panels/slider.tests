@@ -1,5 +1,5 @@
 import test_tabs { BrowserTab, css }
-import ../gestures { open_page, stroke }
+import ../gestures { coast_sliders, open_page, stroke }
 
 with test_tabs
 
@@ -57,4 +57,72 @@ test "Redo during the drag of high water leaves the vent still to be redone" {
   expect voices(tab) == 5 and tab.is_visible("3.0 m to 8.5 m")
   tab.click("Redo")
   expect voices(tab) == 6 and tab.value("High water") == "850"
+}
+
+// Three Sisters in Dusk, with a step back to Fair and a step on to Fog.
+fn open_between_steps() -> BrowserTab {
+  tab = open_page()
+  tab.resize(1280, 1400)
+  tab.type("Coast", "Three Sisters")
+  for tuning in ["Dusk (minor pentatonic)", "Fog (hirajoshi)"] { tab.type("Tuning", tuning) }
+  tab.click("Undo")
+  tab
+}
+
+fn coast(tab: BrowserTab) -> (Text, List<Text>, Text?) {
+  (tab.value("Tuning"), tab.texts(css(".reading")), tab.stored(:local, "coasts"))
+}
+
+test "Undo or Redo during any slider's drag leaves the coast and its history as they were" {
+  set_time_limit(240s)
+
+  // The last finger has only rested when the key comes.
+  (key, is_touch, across) =
+    each(("ctrl+z", false, 20.0), ("ctrl+shift+z", true, 20.0), ("ctrl+z", true, 0.0))
+  tab = open_between_steps()
+  before = coast(tab)
+  for slider in coast_sliders {
+    setting = tab.value(slider)
+    if is_touch {
+      tab.finger_down(slider, 20.0, 12.0)
+      tab.finger_move(slider, 20.0 + across, 12.0)
+    } else {
+      tab.point_at(slider, 20.0, 12.0)
+      tab.pointer_down()
+      tab.point_at(slider, 20.0 + across, 12.0)
+    }
+
+    tab.press(key)
+    expect coast(tab) == before and tab.value(slider) == setting
+    if is_touch { tab.finger_move(slider, 70.0, 12.0) } else { tab.point_at(slider, 70.0, 12.0) }
+    expect coast(tab) == before and tab.value(slider) == setting
+    if is_touch { tab.finger_up() } else { tab.pointer_up() }
+    expect coast(tab) == before and tab.value(slider) == setting
+  }
+
+  tab.click("Undo")
+  expect tab.value("Tuning") == "fair" and tab.is_disabled("Undo")
+  for _ in 0..2 { tab.click("Redo") }
+  expect tab.value("Tuning") == "fog" and tab.is_disabled("Redo")
+}
+
+test "once a dropped drag has ended, its slider works again" {
+  tab = open_between_steps()
+  point_along(tab, "Swell 1 height", 0.5)
+  tab.pointer_down()
+  tab.press("ctrl+z")
+  tab.pointer_up()
+  tab.press("right")
+  expect tab.texts(css(".reading"))[0] == "1.7 m"
+}
+
+test "Undo is its usual self during the volume's drag, or after a slider has gone in mid-drag" {
+  (slider, coast_after) = each(("Volume", "Three Sisters"), ("Sluice A late by", "Gannet Head"))
+  tab = open_between_steps()
+  point_along(tab, slider, 0.5)
+  tab.pointer_down()
+  tab.type("Coast", coast_after)
+  tab.type("Tuning", "Wild (every semitone)")
+  tab.press("ctrl+z")
+  expect tab.value("Tuning") != "wild"
 }
