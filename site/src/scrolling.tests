@@ -39,6 +39,13 @@ test "a swipe up from a slider only scrolls, and a drag along it sets it" {
   expect tab.texts(css(".reading"))[3] == "4.3 s" and tab.is_disabled("Undo")
 }
 
+test "the keys still work a slider that has been scrolled from" {
+  tab = open_phone(390, "/")
+  expect swipe(tab, "Swell 2 period", 0.9, [(0.0, -200.0)])
+  tab.press_in("Swell 2 period", "right")
+  expect tab.texts(css(".reading"))[3] == "4.4 s"
+}
+
 test "a swipe up from the chart doesn't stir calm water, and a tap holds the tide" {
   set_time_limit(120s)
   tab = open_phone(390, "/")

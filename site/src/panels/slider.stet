@@ -1,4 +1,6 @@
-// Sliders that a finger can scroll from. The browser's own jump to a finger as soon as it lands.
+// Sliders that a finger can scroll from, and whose drags Undo can drop. Left to itself, the
+// browser's slider jumps to a finger as soon as it lands.
+import ../state/drags
 import ../state/workshop
 import ./press { Press }
 
@@ -24,13 +26,20 @@ pub view Grip<T: Copy + Owned + Equal>(
   // Where the slider would have gone for a touch that may yet scroll.
   var waiting: T? = none
 
-  // The browser can go on sliding for a touch that's scrolling, until the finger lifts.
+  // Until the pointer lifts, the browser goes on sliding after an Undo, or on a slanting scroll.
   var is_dropped = false
 
   task follow_setting {
     restart on setting
 
     @shown = setting
+  }
+
+  task drop_on_undo {
+    run while edits_coast and @press is not none and not @is_dropped
+
+    await drags.wait_for_cancel()
+    drop_moves()
   }
 
   fn begin(event: PointerEvent) {
@@ -44,10 +53,9 @@ pub view Grip<T: Copy + Owned + Equal>(
   }
 
   fn slide() {
-    if @press?.may_scroll == true {
+    if not @is_dropped {
+      if @press?.may_scroll != true { return on.slide(@shown) }
       @waiting = @shown
-    } else if not @is_dropped {
-      return on.slide(@shown)
     }
 
     @shown = setting
@@ -60,11 +68,23 @@ pub view Grip<T: Copy + Owned + Equal>(
   // A slider sends no change event for a move that had to wait, or if its touch is interrupted.
   fn finish() {
     stop_waiting()
-    @press = none
+    (@press, @is_dropped) = (none, false)
     if edits_coast { workshop.settle() }
   }
 
-  fn drop_press() { (@press, @waiting, @is_dropped) = (none, none, true) }
+  fn drop_moves() { (@waiting, @is_dropped) = (none, true) }
+
+  fn lose(event: PointerEvent) {
+    if @press?.pointer != event.id { return }
+    if @press?.may_scroll == false { return finish() }
+    @press = none
+    drop_moves()
+  }
+
+  // A touch that the browser has taken gets no pointerup.
+  fn end_touch() {
+    if @press is none { @is_dropped = false }
+  }
 
   <div
     class="grip"
@@ -72,13 +92,9 @@ pub view Grip<T: Copy + Owned + Equal>(
     on.pointermove={follow(event)}
     on.input={slide()}
     on.pointerup={if @press?.pointer == event.id { finish() }}
-    on.pointercancel={
-      if @press is some(press) and press.pointer == event.id {
-        if press.may_scroll { drop_press() } else { finish() }
-      }
-    }
-    on.touchend={@is_dropped = false}
-    on.touchcancel={@is_dropped = false}
+    on.pointercancel={lose(event)}
+    on.touchend={end_touch()}
+    on.touchcancel={end_touch()}
   >
     children()
   </div>

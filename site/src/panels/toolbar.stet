@@ -3,6 +3,7 @@ import icons { Icon }
 import widgets/shortcuts { Command }
 import ../rules/cliff { Letter }
 import ../state/chisel { Brush, Tool }
+import ../state/drags
 import ../state/playback
 import ../state/speaker
 import ../state/workshop
@@ -30,12 +31,15 @@ pub fn perform(wanted: Action) {
   match wanted {
     :choose(tool) => chisel.choose_tool(tool)
     :choose_sluice(letter) => chisel.choose_sluice(letter)
-    :undo => if not chisel.cancel() { workshop.step_back() }
-    :redo => if not chisel.cancel() { workshop.step_forward() }
+    :undo => if not drop_gestures() { workshop.step_back() }
+    :redo => if not drop_gestures() { workshop.step_forward() }
     :cancel => chisel.cancel()
     :listen => speaker.toggle()
   }
 }
+
+// Returns false if there was neither a stroke nor a slider's drag to drop.
+fn drop_gestures() -> Bool { [chisel.cancel(), drags.cancel()].has(true) }
 
 pub view Toolbar() {
   live advice = hints.advise(workshop.instrument, workshop.sea, playback.held)
