@@ -2,6 +2,7 @@
 import math { tau }
 import ./bays { Source, Waters, for_each_water }
 import ./cliff { Letter }
+import ./lineup { Lineup }
 import ./tones { Surge }
 import ./water { Level, highest_level, meter }
 
@@ -49,7 +50,9 @@ pub fn Sea.reach(self, source: Source) -> (Level, Level) {
 // water jump. The tide is low at the start of its turn. Each letter's water moves even while it has
 // no bay, so a stretch that's given to it takes up a move that's already under way.
 pub type Waves {
+  // These go by each swell's slot in the lineup, and not by its place among the sea's swells.
   swell_turns: [F64; most_swells] = [0.0; most_swells],
+  lineup: Lineup = Lineup(),
   tide_turn: F64 = 0.25,
   pub readonly tide: Level,
   pub readonly levels: Waters<Level>,
@@ -70,6 +73,8 @@ pub fn Waves.standing_still(self) -> Waters<Surge> {
   })
 }
 
+pub fn Waves.line_up(edit self, lineup: Lineup) { @lineup = lineup }
+
 pub fn Waves.is_tide_rising(self) -> Bool { @tide_turn < 0.5 }
 
 // This is 10 m a second, which no swells reach. It only softens a sudden change of settings.
@@ -87,7 +92,7 @@ pub fn Waves.advance(edit self, sea: Sea, held: TideHeight?, milliseconds: Int) 
   claim if held is not none { identical(@tide_turn, old @tide_turn) }
 
   seconds = F64(milliseconds) / 1000.0
-  @swell_turns = turned(@swell_turns, sea.swells_for(:sea), seconds)
+  @swell_turns = turned(@swell_turns, @lineup, sea.swells_for(:sea), seconds)
   if held is some(height) {
     @tide = ease(@tide, height * centimeter, seconds)
   } else {
@@ -129,23 +134,29 @@ pub fn Waves.go_on_from(edit self, height: TideHeight, tide: Tide) {
 
 // Where its swells will put one water in so many seconds, if the tide stays as it is.
 pub fn Waves.level_in(self, sea: Sea, source: Source, seconds: F64) -> Level {
-  lift = total_lift(@swell_turns, sea.swells_for(source), seconds - sea.seconds_late(source))
+  lift =
+    total_lift(@swell_turns, @lineup, sea.swells_for(source), seconds - sea.seconds_late(source))
   (F64(@tide) + lift).to_int_clamped(0, highest_level)
 }
 
 // How far one swell will lift the water in so many seconds.
 pub fn Waves.lift_in(self, index: Size, swell: Swell, seconds: F64) -> F64 {
-  swell.lift_in(@swell_turns[index], seconds)
+  swell.lift_in(@swell_turns[@lineup.slot_of(index)], seconds)
 }
 
-fn turned(take turns: [F64; most_swells], swells: [Swell], seconds: F64) -> [F64; most_swells] {
-  for i, swell in swells { turns[i] += swell.turns_in(seconds) }
+fn turned(
+  take turns: [F64; most_swells],
+  lineup: Lineup,
+  swells: [Swell],
+  seconds: F64,
+) -> [F64; most_swells] {
+  for i, swell in swells { turns[lineup.slot_of(i)] += swell.turns_in(seconds) }
   turns
 }
 
-fn total_lift(turns: [F64; most_swells], swells: [Swell], seconds: F64) -> F64 {
+fn total_lift(turns: [F64; most_swells], lineup: Lineup, swells: [Swell], seconds: F64) -> F64 {
   var lift = 0.0
-  for i, swell in swells { lift += swell.lift_in(turns[i], seconds) }
+  for i, swell in swells { lift += swell.lift_in(turns[lineup.slot_of(i)], seconds) }
   lift
 }
 
@@ -175,6 +186,22 @@ fn Tide.turn_at(self, height: TideHeight, is_rising: Bool) -> F64 {
 fn ease(from: Level, to: Level, seconds: F64) -> Level {
   gap = (F64(from - to) * (-8.0 * seconds).exp()).trunc()
   (F64(to) + gap).to_int_clamped(0, highest_level)
+}
+
+// When a swell is removed, each of the others lifts the water just as it did, now and at any time
+// ahead or behind, which covers a bay's lateness.
+pub proof fn removal_disturbs_no_other(
+  waves: Waves,
+  removed: Size,
+  kept: Size,
+  swell: Swell,
+  seconds: F64,
+) {
+  require removed < most_swells and kept < most_swells and kept != removed
+
+  spec after = Waves { ..waves, lineup: waves.lineup.without(removed) }
+  spec place = if kept < removed { kept } else { kept - 1 }
+  claim identical(after.lift_in(place, swell, seconds), waves.lift_in(kept, swell, seconds))
 }
 
 // The two seas are the same, but for this letter's ticks and lateness.

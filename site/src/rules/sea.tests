@@ -1,4 +1,5 @@
 import ./bays { all_sources }
+import ./lineup { Slot }
 
 const flat = Swell { height: 0, period: 40 }
 
@@ -110,6 +111,27 @@ test "a letter's settings move no other water" (sea: Sea, changes: List<(Latenes
     changed_surges = changed_waves.advance(changed, none, 100)
     for i, source in all_sources {
       expect i == letter + 1 or surges.of(source) == changed_surges.of(source)
+    }
+  }
+}
+
+test "any sea goes on without a swell just as it would with that swell flat" (
+  first: Sea,
+  extra: Swell,
+  removals: List<Slot>,
+) {
+  var sea = first, lineup = Lineup(), waves = Waves(first)
+  for removed in removals {
+    if sea.swells.size == 2 { sea.swells.push(extra) }
+    _ = waves.advance(sea, none, 700)
+    var flattened = copy sea, flattened_waves = copy waves
+    flattened.swells[removed].height = 0
+
+    _ = sea.swells.remove(removed)
+    lineup = lineup.without(removed)
+    waves.line_up(lineup)
+    for _ in 0..5 {
+      expect waves.advance(sea, none, 300) == flattened_waves.advance(flattened, none, 300)
     }
   }
 }

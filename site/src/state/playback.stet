@@ -62,11 +62,13 @@ task start_afresh {
 
 var last_shore = workshop.instrument.shore
 
-// Undo and starting over can bring back a bay together with its letter's settings. The bay takes
-// the level that those give at once, since a slide to it would be heard.
-task fill_new_bays {
-  restart on workshop.carved
+task follow_coast {
+  restart on workshop.carved, workshop.lineup
 
+  @waves.line_up(workshop.lineup)
+
+  // Undo and starting over can bring back a bay together with its letter's settings. The bay takes
+  // the level that those give at once, since a slide to it would be heard.
   @waves.skip_ahead(workshop.sea, workshop.instrument.shore.bays_grown_since(@last_shore))
   @last_shore = workshop.instrument.shore
   (moving, still) = (@surges, @waves.standing_still())

@@ -5,6 +5,7 @@ import ../coasts/shelving { Listing }
 import ../rules/cliff { Ground, Letter }
 import ../rules/coast { Coast }
 import ../rules/grid { Cell }
+import ../rules/lineup { Lineup }
 import ../rules/organ { Organ }
 import ../rules/pitch { Tuning }
 import ../rules/sea { Lateness, Swell, Tide, most_swells }
@@ -13,10 +14,14 @@ import ./shelf
 pub var listing = shelf.last_open()
 pub live place = @listing.place
 
+// The lineup isn't saved, but Undo has to bring it back with its coast.
+data Step { coast: Coast, lineup: Lineup = Lineup() }
+
 // `current` runs ahead of `settled` during a gesture, which then becomes one step to undo.
-var settled = shelf.load(@place)
-pub var current = @settled
-var history = undo.History<Coast>.new(max_steps: 200)
+var settled = Step { coast: shelf.load(@place) }
+pub var current = @settled.coast
+pub var lineup = @settled.lineup
+var history = undo.History<Step>.new(max_steps: 200)
 
 pub live carved = @current.cliff
 pub live sea = @current.sea
@@ -26,7 +31,7 @@ pub live letters = Letter.all.filter(letter => @carved.has_sluice(letter))
 pub live bay_letters = Letter.all.filter(letter => @instrument.shore.has_bay(letter))
 
 live original = shelf.original(@place)
-pub live is_changed = @settled != @original
+pub live is_changed = @settled.coast != @original
 pub live can_undo = @history.can_undo()
 pub live can_redo = @history.can_redo()
 
@@ -51,7 +56,11 @@ pub fn add_swell() {
 }
 
 pub fn remove_swell(index: Size) {
-  if @sea.swells.size == most_swells { _ = @current.sea.swells.remove(index) }
+  if @sea.swells.size == most_swells {
+    _ = @current.sea.swells.remove(index)
+    @lineup = @lineup.without(index)
+  }
+
   settle()
 }
 
@@ -61,31 +70,28 @@ pub fn set_tuning(chosen: Tuning) {
 }
 
 pub fn start_over() {
-  @current = @original
+  (@current, @lineup) = (@original, Lineup())
   settle()
 }
 
 pub fn settle() {
-  if @current == @settled { return }
+  if @current == @settled.coast { return }
   @history.record(@settled)
-  keep()
+  @settled = Step { coast: @current, lineup: @lineup }
+  shelf.save(@listing, @current)
 }
 
-pub fn abandon() { @current = @settled }
+// Shows the settled coast, and so drops any gesture's changes.
+pub fn abandon() { (@current, @lineup) = (@settled.coast, @settled.lineup) }
 
 pub fn step_back() {
+  if @history.undo(edit @settled) { shelf.save(@listing, @settled.coast) }
   abandon()
-  if @history.undo(edit @current) { keep() }
 }
 
 pub fn step_forward() {
+  if @history.redo(edit @settled) { shelf.save(@listing, @settled.coast) }
   abandon()
-  if @history.redo(edit @current) { keep() }
-}
-
-fn keep() {
-  @settled = @current
-  shelf.save(@listing, @current)
 }
 
 pub fn open(chosen: Place) { move_to(shelf.note_open(chosen)) }
@@ -93,7 +99,7 @@ pub fn open(chosen: Place) { move_to(shelf.note_open(chosen)) }
 fn move_to(next: Listing) {
   if next == @listing { return }
   @listing = next
-  reload()
+  begin_at(Step { coast: shelf.load(@place) })
 }
 
 pub fn remove(unwanted: Listing) {
@@ -102,9 +108,9 @@ pub fn remove(unwanted: Listing) {
 }
 
 // The history is dropped, or Undo would put one coast or one tab's work in place of another.
-fn reload() {
-  @settled = shelf.load(@place)
-  @current = @settled
+fn begin_at(step: Step) {
+  @settled = step
+  abandon()
   @history.clear()
 }
 
@@ -116,5 +122,7 @@ task follow_other_tabs {
 
   // This saves nothing, since tabs that all saved at once could undo the other's next change.
   if @is_removed { return move_to(shelf.listing(home)) }
-  if shelf.load(@place) != @settled { reload() }
+  coast = shelf.load(@place)
+  if coast == @settled.coast { return }
+  begin_at(Step { coast, lineup: @lineup.following(@settled.coast.sea.swells, coast.sea.swells) })
 }
