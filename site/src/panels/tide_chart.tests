@@ -103,3 +103,14 @@ test "the figure is called the tide, and no line runs over the heights" {
     expect tab.bounding_boxes(css(".mark")).all(label => label.x + label.width <= line.x)
   }
 }
+
+test "over still water, Gannet Head's lit bars have the table's notes" {
+  (height, is_small_speaker, expected) =
+    each((700, false, "A3 E5 A3 C3"), (740, false, "A3 E6 A3 D3"), (740, true, "A4 E7 A4 D4"))
+
+  tab = open_page()
+  if is_small_speaker { tab.click("Small speaker") }
+  becalm(tab, height)
+  expect table_column(tab, 3)[1..].join(" ") == expected
+  expect tab.texts(css(".rank:not(:first-child) .bar.now")).join(" ") == expected
+}

@@ -70,14 +70,14 @@ test "voices in bays are raised too, and their letters stay at the heads of thei
 
 test "Three Sisters keeps its chord and its tunes, an octave up" {
   tab = open_calm("Three Sisters", 600)
-  expect notes(tab) == ["G3", "E3", "E3"]
+  expect notes(tab) == ["G3", "E3", "E3"] == tab.texts(css(".bar.now"))
   flip(tab)
-  expect notes(tab) == ["G4", "E4", "E4"]
+  expect notes(tab) == ["G4", "E4", "E4"] == tab.texts(css(".bar.now"))
   expect table_column(tab, 7)[0] == "A3 C4 D4 E4 G4 A4 C5 D5 E5 G5 C6 C7"
   tab.type("Tuning", "Wild (every semitone)")
-  expect notes(tab) == ["A♭4", "G♭4", "E4"]
+  expect notes(tab) == ["A♭4", "G♭4", "E4"] == tab.texts(css(".bar.now"))
   flip(tab)
-  expect notes(tab) == ["A♭3", "G♭3", "E3"]
+  expect notes(tab) == ["A♭3", "G♭3", "E3"] == tab.texts(css(".bar.now"))
 }
 
 test "Gannet Head's highest note becomes E7" {
