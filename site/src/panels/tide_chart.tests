@@ -114,3 +114,30 @@ test "over still water, Gannet Head's lit bars have the table's notes" {
   expect table_column(tab, 3)[1..].join(" ") == expected
   expect tab.texts(css(".rank:not(:first-child) .bar.now")).join(" ") == expected
 }
+
+test "at any height, every awake voice's lit bar has the table's note, sounding or not" {
+  set_time_limit(240s)
+  tab = open_page()
+  tab.set_frame_rate(4)
+  tab.type("Coast", each("Gannet Head", "Three Sisters"))
+  tab.type("Tuning", "Wild (every semitone)")
+
+  // On Three Sisters, swell 2 moves the sea and A, and leaves B and C still.
+  for swell in [1, 3] { tab.type("Swell {swell} height", "0") }
+  for swell_height in ["0", "30"] {
+    tab.type("Swell 2 height", swell_height)
+    for meters in [2.4, 3.9, 5.0, 6.3, 7.6] {
+      tab.point_at(
+        css("#plot"),
+        100.0,
+        tab.bounding_box(css("#plot")).height * (1.0 - meters / 18.0),
+      )
+      tab.pointer_down()
+      tab.pointer_up()
+      for pause in [250ms, 2s] {
+        wait(pause)
+        expect tab.texts(css(".bar.now")) == table_column(tab, 3).filter(note => note != "–")
+      }
+    }
+  }
+}
