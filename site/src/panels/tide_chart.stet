@@ -147,7 +147,7 @@ view Scale() {
 // Where there are bays, the sea's line won't do for every column, so each marks its own water.
 view Rank(voice: Size, mouth: Mouth, marks_level: Bool) {
   live bars = bars_of(workshop.instrument, mouth, playback.voicing)
-  live heard = playback.tone_at(mouth)?.note
+  live note_now = playback.note_of(mouth)
   live source = workshop.instrument.source_of(mouth)
   live band = playback.bands.of(@source)
 
@@ -160,8 +160,8 @@ view Rank(voice: Size, mouth: Mouth, marks_level: Bool) {
     for bar in @bars key bar.lowest {
       is_now = bar.lowest <= @band <= bar.highest
 
-      // The note can change within a band, so the lit bar shows the one that's being heard.
-      note = if is_now { @heard else bar.note } else { bar.note }
+      // The note can change within a band, so the lit bar has the one for its water's height.
+      note = if is_now { @note_now else bar.note } else { bar.note }
       <div
         class="bar"
         class.now={is_now}

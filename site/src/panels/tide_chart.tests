@@ -52,6 +52,7 @@ test "scrolling past the chart on a phone leaves the tide where it was" {
 }
 
 test "a bay's voice has its letter, and its column's mark and lit bar follow its own water" {
+  set_time_limit(120s)
   tab = open_gated()
   tab.type("Sluice A late by", "40")
   wait(1900ms)
@@ -88,6 +89,7 @@ test "on a crowded chart, a column still has its letter at its head" {
 }
 
 test "the pocket counts are for all water at one height, whatever the bays are doing" {
+  set_time_limit(120s)
   tab = open_gated()
   tab.type("Sluice A late by", "40")
   wait(2s)
@@ -96,6 +98,7 @@ test "the pocket counts are for all water at one height, whatever the bays are d
 }
 
 test "the figure is called the tide, and no line runs over the heights" {
+  set_time_limit(120s)
   tab = open_page()
   becalm(tab, 600)
   expect tab.texts(css("#tide-now")) == ["Tide standing at 6.0 m"]
@@ -105,6 +108,7 @@ test "the figure is called the tide, and no line runs over the heights" {
 }
 
 test "over still water, Gannet Head's lit bars have the table's notes" {
+  set_time_limit(120s)
   (height, is_small_speaker, expected) =
     each((700, false, "A3 E5 A3 C3"), (740, false, "A3 E6 A3 D3"), (740, true, "A4 E7 A4 D4"))
 

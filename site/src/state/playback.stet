@@ -1,6 +1,7 @@
 // The moving water, and what it's sounding now.
 import ../rules/bays { all_sources, for_each_water }
-import ../rules/pitch { Voicing }
+import ../rules/chart { state_of }
+import ../rules/pitch { Note, Voicing, played_note }
 import ../rules/sea { TideHeight, Waves }
 import ../rules/tones { Tone, tones_of }
 import ../rules/vents { Mouth }
@@ -24,6 +25,12 @@ tested claim all_sources.all(source => @surges.of(source).to == @waves.levels.of
 
 // Where a voice's own water stands.
 pub fn level_at(mouth: Mouth) -> Level { @levels.of(workshop.instrument.source_of(mouth)) }
+
+// A voice's note with its water where it is, sounding or not. One that's asleep has none.
+pub fn note_of(mouth: Mouth) -> Note? {
+  :awake(volume, length) = state_of(workshop.instrument, mouth, level_at(mouth)) else return none
+  played_note(volume, length, @voicing)
+}
 
 pub fn tone_at(mouth: Mouth) -> Tone? { @sounding.first_where(tone => tone.mouth == mouth) }
 

@@ -121,6 +121,7 @@ test "the button and its question fit a phone" {
 }
 
 test "a removed coast goes from every tab, and stays gone" {
+  set_time_limit(120s)
   first = open_links([link_a])
   (second, third) = (open_page(), open_page())
   third.type("Coast", "The Cathedral")

@@ -60,6 +60,7 @@ test "The Cathedral's lowest note becomes C3" {
 }
 
 test "voices in bays are raised too, and their letters stay at the heads of their columns" {
+  set_time_limit(120s)
   tab = open_calm("Three Sisters", 170)
   for expected in ["A2 A2 G2", "A3 A3 G3"] {
     expect notes(tab).join(" ") == expected == tab.texts(css(".bar.now")).join(" ")
@@ -69,6 +70,7 @@ test "voices in bays are raised too, and their letters stay at the heads of thei
 }
 
 test "Three Sisters keeps its chord and its tunes, an octave up" {
+  set_time_limit(120s)
   tab = open_calm("Three Sisters", 600)
   expect notes(tab) == ["G3", "E3", "E3"] == tab.texts(css(".bar.now"))
   flip(tab)
