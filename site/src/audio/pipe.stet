@@ -121,18 +121,23 @@ pub fn Pipe.next(edit self, hiss: F64, seconds: F64) -> F64 {
 
   // Deep chambers are slower to speak.
   hoot = @hoot.step((4.0 + frequency / 50.0) * seconds)
-  ring = @resonate(hiss, frequency * seconds)
+  ring = @resonate(hiss, filter_step(frequency, seconds))
   breath = @breath.step(breath_rate * seconds)
   _ = @counted_breath.step(breath_rate * seconds)
   hoot * hollow_wave(@turn, hoot) * (1.0 + 0.25 * ring) + breath * (ring + 0.02 * hiss)
 }
 
+const e6 = hertz(88)
+
+// The bare angle will do up to E6. Small speaker's top octave needs something near 2 sin(angle /
+// 2), or it would ring sharp, and run away at a low sample rate.
+fn filter_step(frequency: F64, seconds: F64) -> F64 {
+  angle = tau * (frequency * seconds)
+  if frequency <= e6 { angle } else { angle * (1.0 - angle * angle / 24.0) }
+}
+
 // A state-variable filter, scaled so that its noise is as strong at any pitch.
-fn Pipe.resonate(edit self, input: F64, turns_per_sample: F64) -> F64 {
-  // This is nearly 2 sin(angle / 2). With the bare angle, the highest notes would ring sharp, and
-  // at a low sample rate they'd run away.
-  angle = tau * turns_per_sample
-  step = angle * (1.0 - angle * angle / 24.0)
+fn Pipe.resonate(edit self, input: F64, step: F64) -> F64 {
   @low_pass += step * @band_pass
   @band_pass += step * (input - @low_pass - 0.07 * @band_pass)
   0.22 * @band_pass / step.sqrt()
