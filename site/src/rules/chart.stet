@@ -136,6 +136,7 @@ pub proof fn heard_is_charted(
   }
 
   spec sealed = sealed_after(instrument, surges)
+  prove any pocket in sealed { pocket.surface > 0 and has_mouth(pocket, tone.mouth) }
   prove every pocket in sealed {
     every vent in pocket.vents {
       if vent.mouth == tone.mouth {

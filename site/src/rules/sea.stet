@@ -188,8 +188,7 @@ fn ease(from: Level, to: Level, seconds: F64) -> Level {
   (F64(to) + gap).to_int_clamped(0, highest_level)
 }
 
-// When a swell is removed, each of the others lifts the water just as it did, now and at any time
-// ahead or behind, which covers a bay's lateness.
+// When a swell is removed, each of the others keeps its own rise and fall, past and to come.
 pub proof fn removal_disturbs_no_other(
   waves: Waves,
   removed: Size,
