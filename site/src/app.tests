@@ -1,5 +1,5 @@
 import test_tabs { BrowserTab, becomes_true, css, wait }
-import ./gestures { becalm, carving, open_page, open_phone, point, stroke, table_column }
+import ./page_helpers { becalm, carving, open_page, open_phone, point, stroke, table_column }
 import ./rules/sketches { twins_code }
 
 with test_tabs

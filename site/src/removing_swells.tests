@@ -1,6 +1,6 @@
 // Takes swells away in one browser, and compares its water with that of one where they stay.
 import test_tabs { BrowserTab, css, wait }
-import ./gestures { becalm, open_page }
+import ./page_helpers { becalm, open_page }
 
 with test_tabs
 

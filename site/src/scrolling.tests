@@ -1,7 +1,7 @@
 // Touches that begin on a slider or the chart, some of which scroll the page.
 import sim { always }
 import test_tabs { BrowserTab, css, wait }
-import ./gestures { becalm, coast_sliders, open_phone }
+import ./page_helpers { becalm, coast_sliders, open_phone }
 
 with test_tabs
 

@@ -1,5 +1,5 @@
 import test_tabs { BrowserTab, css, wait }
-import ../gestures { becalm, draw_sluice, open_gated, open_page, open_twins, stroke }
+import ../page_helpers { becalm, draw_sluice, open_gated, open_page, open_twins, stroke }
 
 with test_tabs
 

@@ -1,5 +1,5 @@
 import test_tabs { BrowserTab, css }
-import ../gestures { coast_sliders, open_page, stroke }
+import ../page_helpers { coast_sliders, open_page, stroke }
 
 with test_tabs
 

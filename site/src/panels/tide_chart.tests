@@ -1,5 +1,5 @@
 import test_tabs { css, wait }
-import ../gestures { becalm, draw_sluice, open_gated, open_page, stroke, table_column }
+import ../page_helpers { becalm, draw_sluice, open_gated, open_page, stroke, table_column }
 
 with test_tabs
 

@@ -1,5 +1,5 @@
 import test_tabs { css, wait }
-import ../gestures { draw_sluice, open_gated, open_twins, table_column }
+import ../page_helpers { draw_sluice, open_gated, open_twins, table_column }
 
 with test_tabs
 

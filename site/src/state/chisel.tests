@@ -1,5 +1,5 @@
 import test_tabs { css }
-import ../gestures { carving, count_trapped, open_page, point, stroke }
+import ../page_helpers { carving, count_trapped, open_page, point, stroke }
 
 with test_tabs
 

@@ -1,7 +1,7 @@
 import random
 import test_tabs { css, wait }
 import ../coasts/presets { Preset }
-import ../gestures { carving, menu, open_page, stroke }
+import ../page_helpers { carving, menu, open_page, stroke }
 import ../rules/sketches { twins_code }
 
 with test_tabs

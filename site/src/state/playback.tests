@@ -1,6 +1,6 @@
 // Plays the twins with sluices in their tunnel. Voice 1 is in front of column 30, and 2 is behind.
 import test_tabs { BrowserTab, css, wait }
-import ../gestures { becalm, draw_sluice, open_gated, open_twins, stroke, table_column }
+import ../page_helpers { becalm, draw_sluice, open_gated, open_twins, stroke, table_column }
 
 with test_tabs
 

@@ -1,5 +1,5 @@
 import test_tabs { BrowserTab, css, role, wait }
-import ../gestures { carving, menu, open_page }
+import ../page_helpers { carving, menu, open_page }
 
 with test_tabs
 

@@ -1,5 +1,5 @@
 import test_tabs { BrowserTab, css, wait }
-import ../gestures { becalm, carving, open_page, stroke, table_column }
+import ../page_helpers { becalm, carving, open_page, stroke, table_column }
 
 with test_tabs
 

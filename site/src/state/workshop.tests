@@ -1,5 +1,5 @@
 import test_tabs { css, wait }
-import ../gestures { menu, open_page }
+import ../page_helpers { menu, open_page }
 
 with test_tabs
 
