@@ -1,5 +1,6 @@
 // What the page tests share.
 import test_tabs { BrowserTab, css, open_blank_tab, wait }
+import ./coasts/presets { Preset }
 import ./rules/sketches { twins_code }
 
 // Frames are slow to paint without a GPU, so the tests make do with ten a second.
@@ -38,6 +39,8 @@ pub fn carving(tab: BrowserTab) -> (Text?, Text?) {
 
 pub fn menu(tab: BrowserTab) -> List<Text> { tab.texts(css(`[aria-label="Coast"] option`)) }
 
+pub fn shared_menu(tab: BrowserTab) -> List<Text> { menu(tab)[Preset.all.size..] }
+
 pub fn count_trapped(tab: BrowserTab) -> Int { tab.count(css(".pocket.trapped")) }
 
 // Flattens the swells, and stands the tide at this height, which has to be within its range.
@@ -70,6 +73,38 @@ pub fn open_gated() -> BrowserTab {
   tab
 }
 
-pub fn table_column(tab: BrowserTab, number: Int) -> List<Text> {
-  tab.texts(css("tbody tr > :nth-child({number})"))
+// The figure beside a slider.
+pub fn reading(tab: BrowserTab, slider: Str) -> Text {
+  tab.texts(css("label:has([aria-label='{slider}']) .reading")).join(", ")
+}
+
+const headings: List<Str> = [
+  "Voice", "Now", "Note", "Pocket", "Vent", "Awake from", "As the water rises",
+]
+
+// What the table of voices has under this heading, from voice 1 down.
+pub fn table_column(tab: BrowserTab, heading: Str) -> List<Text> {
+  index = headings.find(heading) else panic("the table has no such heading")
+  tab.texts(css("tbody tr > :nth-child({index + 1})"))
+}
+
+// Presses Share, and returns the link that it copies.
+pub fn share(tab: BrowserTab) -> Text {
+  tab.set_clipboard("")
+  tab.click("Share")
+  link = tab.copied() else ""
+  expect not link.is_empty()
+  link
+}
+
+// A test's tab takes an address with no site in front.
+pub fn address_in(link: Str) -> Text { "/#{link.cut('#').1 else ""}" }
+
+// A coast in Fog, which can be told from others by its first swell. "2304r" is uncarved rock.
+pub fn fog_code(height: Int, period: Int = 70, cliff: Str = "2304r") -> Text {
+  "fog.300-850-120.{height}-{period}_70-43.{cliff}"
+}
+
+pub fn fog_link(height: Int, period: Int = 70, cliff: Str = "2304r") -> Text {
+  "/#{fog_code(height, period: period, cliff: cliff)}"
 }

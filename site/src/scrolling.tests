@@ -1,7 +1,7 @@
 // Touches that begin on a slider or the chart, some of which scroll the page.
 import sim { always }
 import test_tabs { BrowserTab, css, wait }
-import ./page_helpers { becalm, coast_sliders, open_phone }
+import ./page_helpers { becalm, coast_sliders, open_phone, reading }
 
 with test_tabs
 
@@ -27,23 +27,23 @@ test "a swipe up from a slider only scrolls, and a drag along it sets it" {
   for slider in ["Swell 2 period", "High water"] {
     expect swipe(tab, slider, 0.9, [(0.0, -200.0)])
     for _ in 0..2 {
-      expect tab.texts(css(".reading"))[3] == "4.3 s" and tab.value("Swell 2 period") == "43"
+      expect reading(tab, "Swell 2 period") == "4.3 s" and tab.value("Swell 2 period") == "43"
       expect tab.is_visible("3.0 m to 8.5 m") and tab.is_disabled("Undo")
       tab.reload()
     }
   }
 
   swipe(tab, "Swell 2 period", 0.2, [(200.0, 0.0)])
-  expect tab.texts(css(".reading"))[3] == "16.0 s"
+  expect reading(tab, "Swell 2 period") == "16.0 s"
   tab.click("Undo")
-  expect tab.texts(css(".reading"))[3] == "4.3 s" and tab.is_disabled("Undo")
+  expect reading(tab, "Swell 2 period") == "4.3 s" and tab.is_disabled("Undo")
 }
 
 test "the keys still work a slider that has been scrolled from" {
   tab = open_phone(390, "/")
   expect swipe(tab, "Swell 2 period", 0.9, [(0.0, -200.0)])
   tab.press_in("Swell 2 period", "right")
-  expect tab.texts(css(".reading"))[3] == "4.4 s"
+  expect reading(tab, "Swell 2 period") == "4.4 s"
 }
 
 test "a swipe up from the chart doesn't stir calm water, and a tap holds the tide" {

@@ -1,5 +1,7 @@
 import test_tabs { BrowserTab, css, wait }
-import ../page_helpers { becalm, draw_sluice, open_gated, open_page, open_twins, stroke }
+import ../page_helpers {
+  address_in, becalm, draw_sluice, open_gated, open_page, open_twins, reading, share,
+}
 
 with test_tabs
 
@@ -75,7 +77,7 @@ test "however a touch on any slider ends, what the page shows is what's saved" {
 fn sluice_a(tab: BrowserTab) -> (List<Bool>, Text, Text?) {
   ticks =
     List.filled_by(tab.count(css(".ticks input")), i => tab.is_checked("Sluice A swell {i + 1}"))
-  (ticks, tab.texts(css(".sluice .reading"))[0], tab.attribute(css(".gate"), "d"))
+  (ticks, reading(tab, "Sluice A late by"), tab.attribute(css(".gate"), "d"))
 }
 
 test "a letter's ticks stay with their swells, and are saved, shared and undone with the coast" {
@@ -92,9 +94,7 @@ test "a letter's ticks stay with their swells, and are saved, shared and undone 
   tab.reload()
   expect sluice_a(tab) == expected
 
-  tab.click("Share")
-  link = tab.copied() else ""
-  expect sluice_a(open_page(address: "/#{link.cut('#').1 else ""}", browser: "friend")) == expected
+  expect sluice_a(open_page(address: address_in(share(tab)), browser: "friend")) == expected
 
   tab.click("Start this coast over")
   expect tab.count(css(".gate")) == 0 and tab.count(css(".sluice")) == 0

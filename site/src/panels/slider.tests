@@ -1,5 +1,5 @@
 import test_tabs { BrowserTab, css }
-import ../page_helpers { coast_sliders, open_page, stroke }
+import ../page_helpers { coast_sliders, open_page, reading, stroke }
 
 with test_tabs
 
@@ -26,11 +26,11 @@ test "Undo during the drag of a swell's height leaves the vent that was cut befo
   point_along(tab, "Swell 1 height", 0.65)
   tab.pointer_down()
   point_along(tab, "Swell 1 height", 0.95)
-  expect tab.texts(css(".reading"))[0] == "1.9 m"
+  expect reading(tab, "Swell 1 height") == "1.9 m"
   tab.press("ctrl+z")
   point_along(tab, "Swell 1 height", 1.0)
   tab.pointer_up()
-  expect voices(tab) == 6 and tab.texts(css(".reading"))[0] == "1.3 m"
+  expect voices(tab) == 6 and reading(tab, "Swell 1 height") == "1.3 m"
   if each(false, true) {
     tab.reload()
   } else {
@@ -113,7 +113,7 @@ test "once a dropped drag has ended, its slider works again" {
   tab.press("ctrl+z")
   tab.pointer_up()
   tab.press("right")
-  expect tab.texts(css(".reading"))[0] == "1.7 m"
+  expect reading(tab, "Swell 1 height") == "1.7 m"
 }
 
 test "Undo is its usual self during the volume's drag, or after a slider has gone in mid-drag" {

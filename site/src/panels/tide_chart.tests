@@ -94,7 +94,7 @@ test "the pocket counts are for all water at one height, whatever the bays are d
   tab.type("Sluice A late by", "40")
   wait(2s)
   expect tab.texts(css(".tally")).join("") == "111111222222222222220000"
-  expect table_column(tab, 6) == ["3.0 m to 10.0 m", "2.0 m to 10.0 m"]
+  expect table_column(tab, "Awake from") == ["3.0 m to 10.0 m", "2.0 m to 10.0 m"]
 }
 
 test "the figure is called the tide, and no line runs over the heights" {
@@ -115,7 +115,7 @@ test "over still water, Gannet Head's lit bars have the table's notes" {
   tab = open_page()
   if is_small_speaker { tab.click("Small speaker") }
   becalm(tab, height)
-  expect table_column(tab, 3)[1..].join(" ") == expected
+  expect table_column(tab, "Note")[1..].join(" ") == expected
   expect tab.texts(css(".rank:not(:first-child) .bar.now")).join(" ") == expected
 }
 
@@ -140,7 +140,7 @@ test "at any height, every awake voice's lit bar has the table's note, sounding 
       tab.pointer_up()
       for pause in [250ms, 2s] {
         wait(pause)
-        expect tab.texts(css(".bar.now")) == table_column(tab, 3).filter(note => note != "–")
+        expect tab.texts(css(".bar.now")) == table_column(tab, "Note").filter(note => note != "–")
       }
     }
   }

@@ -30,7 +30,7 @@ test "a bay's water is drawn at its own height, and only in the bay" {
   wait(2s)
 
   // The sea is at its crest, and the bay, 2 s behind, is passing 6 m.
-  expect table_column(tab, 4) == ["14.0 m³", "16.0 m³"]
+  expect table_column(tab, "Pocket") == ["14.0 m³", "16.0 m³"]
   expect (tab.attribute(css("g:not([data-letter]) > .surface"), "d") else "").ends_with(
     "L110.0 230.0H640"
   )

@@ -1,7 +1,9 @@
 import random
 import test_tabs { css, wait }
 import ../coasts/presets { Preset }
-import ../page_helpers { carving, menu, open_page, stroke }
+import ../page_helpers {
+  address_in, carving, fog_code, fog_link, menu, open_page, share, shared_menu, stroke,
+}
 import ../rules/sketches { twins_code }
 
 with test_tabs
@@ -9,20 +11,19 @@ with test_tabs
 test "a link brings a friend the coast, and leaves their own alone" {
   tab = open_page()
   stroke(tab, [(41, 24), (43, 24)])
-  tab.click("Share")
+  link = share(tab)
   expect tab.is_visible("Copied a link to this coast.")
-  link = tab.copied() else ""
 
   friend = open_page(browser: "friend")
   friend.type("Swell 1 height", "10")
-  friend.visit("/#{link.cut('#').1 else ""}")
+  friend.visit(address_in(link))
   expect carving(friend) == carving(tab) and friend.value("Swell 1 height") == "130"
   friend.type("Coast", "Gannet Head")
   expect carving(friend) != carving(tab) and friend.value("Swell 1 height") == "10"
 }
 
 test "a reload keeps the changes to a coast that came by a link" {
-  tab = open_page(address: "/#fog.300-850-120.50-70_70-43.2304r")
+  tab = open_page(address: fog_link(50))
   expect tab.value("Swell 1 height") == "50" and tab.value("Coast") == "shared"
   tab.type("Swell 1 height", "10")
   tab.reload()
@@ -30,7 +31,7 @@ test "a reload keeps the changes to a coast that came by a link" {
 }
 
 test "a broken link says so, and changes nothing" {
-  tab = open_page(address: "/#fog.300-850-120.50-70_70-43.23")
+  tab = open_page(address: fog_link(50, cliff: "23"))
   expect tab.is_visible("That link doesn't hold a whole coast. It may have been cut short.")
   expect tab.value("Swell 1 height") == "130"
 }
@@ -41,18 +42,18 @@ test "a link to an untouched bare cliff still shows as the shared coast" {
 }
 
 test "a second link gets a place of its own, but the same one twice doesn't" {
-  tab = open_page(address: "/#fog.300-850-120.50-70_70-43.2304r")
-  for _ in 0..2 { tab.visit("/#fog.300-850-120.90-70_70-43.2304r") }
+  tab = open_page(address: fog_link(50))
+  for _ in 0..2 { tab.visit(fog_link(90)) }
   expect tab.value("Swell 1 height") == "90" and tab.is_disabled("Undo")
-  expect menu(tab)[5..] == ["Shared with you", "Shared with you (2)"]
+  expect shared_menu(tab) == ["Shared with you", "Shared with you (2)"]
   tab.type("Coast", "Shared with you")
   expect tab.value("Swell 1 height") == "50"
 }
 
 test "a link to the coast that's open keeps its history and its original" {
-  tab = open_page(address: "/#fog.300-850-120.50-70_70-43.2304r")
+  tab = open_page(address: fog_link(50))
   tab.type("Swell 1 height", "90")
-  tab.visit("/#fog.300-850-120.90-70_70-43.2304r")
+  tab.visit(fog_link(90))
   tab.click(each("Undo", "Start this coast over"))
   expect tab.value("Swell 1 height") == "50"
 }
@@ -60,7 +61,7 @@ test "a link to the coast that's open keeps its history and its original" {
 test "links still open when the storage is full" {
   tab = open_page()
   tab.set_storage_full(true)
-  for height in [50, 90] { tab.visit("/#fog.300-850-120.{height}-70_70-43.2304r") }
+  for height in [50, 90] { tab.visit(fog_link(height)) }
   expect tab.value("Swell 1 height") == "90"
   tab.type("Coast", "Shared with you")
   expect tab.value("Swell 1 height") == "50"
@@ -68,7 +69,7 @@ test "links still open when the storage is full" {
 
 test "a shared coast that an earlier version saved still opens" {
   tab = open_page()
-  saved = `{"codes": {"shared": "fog.300-850-120.50-70_70-43.2304r"}, "last_open": "shared"}`
+  saved = `{"codes": {"shared": "CODE"}, "last_open": "shared"}`.replace("CODE", fog_code(50))
   tab.store(:local, "coasts", saved)
   tab.reload()
   expect tab.value("Coast") == "shared" and tab.value("Swell 1 height") == "50"
@@ -87,7 +88,7 @@ test "a link that was opened before there were sluices finds its coast, and adds
 }
 
 test "opening a link again in a new tab leaves the changes that were made to its coast" {
-  link = "/#fog.300-850-120.50-70_70-43.2304r"
+  link = fog_link(50)
   tab = open_page(address: link)
   tab.type("Swell 1 height", "10")
   open_page(address: link).close()
@@ -111,9 +112,9 @@ test "whatever links are opened, every changed coast is still on the menu" {
           tab = open_page()
         }
 
-        height = "{10 * generator.below(2)}"
-        tab.visit("/#fog.300-850-120.{height}-20_70-43.2304r")
-        expect tab.value("Swell 1 height") == height and tab.value("Swell 1 period") == "20"
+        height = 10 * generator.below(2)
+        tab.visit(fog_link(height, period: 20))
+        expect tab.value("Swell 1 height") == "{height}" and tab.value("Swell 1 period") == "20"
       }
       :change => {
         made.retain(period => period != tab.value("Swell 1 period"))

@@ -11,7 +11,7 @@ fn listen(tab: BrowserTab, seconds: Int) -> (List<Bool>, List<Bool>) {
   var first = List<Bool>(), second = List<Bool>()
   for _ in 0..seconds * 10 {
     wait(100ms)
-    states = table_column(tab, 2)
+    states = table_column(tab, "Now")
     first.push(states[0] == "Hooting")
     second.push(states[1] == "Hooting")
   }
@@ -23,7 +23,7 @@ fn tenths(hoots: [Bool]) -> Int { hoots.count(is_hooting => is_hooting) }
 
 // Each voice's pocket and note.
 fn readings(tab: BrowserTab) -> List<Text> {
-  (volumes, notes) = (table_column(tab, 4), table_column(tab, 3))
+  (volumes, notes) = (table_column(tab, "Pocket"), table_column(tab, "Note"))
   List.filled_by(2, voice => "{volumes[voice]} {notes[voice]}")
 }
 
@@ -51,7 +51,7 @@ test "a bay only hears the swells that it has ticked" {
   tab.click("Sluice A swell 1")
   wait(1s)
   expect tenths(listen(tab, 8).0) == 36
-  expect table_column(tab, 2)[1] == "Waiting for a wave" and readings(tab)[1] == "16.0 m³ G3"
+  expect table_column(tab, "Now")[1] == "Waiting for a wave" and readings(tab)[1] == "16.0 m³ G3"
 
   tab.type("Swell 2 height", "60")
   wait(1s)
@@ -73,7 +73,7 @@ test "a bay that's opened has the sea's water, and Undo drops it back at once, i
 
   tab.click("Undo")
   for _ in 0..3 {
-    expect table_column(tab, 2)[1] == "Waiting for a wave" and readings(tab)[1] == "16.0 m³ G3"
+    expect table_column(tab, "Now")[1] == "Waiting for a wave" and readings(tab)[1] == "16.0 m³ G3"
     wait(100ms)
   }
 
@@ -86,9 +86,9 @@ test "a bay that's opened has the sea's water, and Undo drops it back at once, i
 test "a sluice seals a chamber whose door is above the water" {
   tab = open_twins()
   becalm(tab, 220)
-  expect table_column(tab, 2) == ["Open to the sky", "Open to the sky"]
+  expect table_column(tab, "Now") == ["Open to the sky", "Open to the sky"]
   draw_sluice(tab, "A", 30)
-  expect table_column(tab, 2) == ["Open to the sky", "Waiting for a wave"]
+  expect table_column(tab, "Now") == ["Open to the sky", "Waiting for a wave"]
   expect readings(tab)[1] == "38.4 m³ C3"
 }
 
@@ -100,7 +100,7 @@ test "a bay sounds as it did when a sluice in front of it lets no swell through"
   for swell in [1, 2] { tab.click("Sluice C swell {swell}") }
   expect cards(tab) == ["Voice 2", "Voice 1"]
   expect listen(tab, 8).1 == before and tenths(before) == 36
-  expect table_column(tab, 2)[0] == "Waiting for a wave"
+  expect table_column(tab, "Now")[0] == "Waiting for a wave"
 }
 
 test "voice 2 goes to the sluice that the sea meets first, and in a tie to the earlier letter" {
@@ -127,7 +127,7 @@ test "a changed setting moves a bay no faster than 10 m a second" {
   // It has to go from 7 m to 5 m, and the chamber has 4 m² of floor.
   tab.type("Sluice A late by", "40")
   for volume in ["12.0 m³", "16.0 m³", "20.0 m³"] {
-    expect table_column(tab, 4)[1] == volume
+    expect table_column(tab, "Pocket")[1] == volume
     wait(100ms)
   }
 }
@@ -141,7 +141,7 @@ test "when Undo brings back a sluice and its settings together, its bay is at it
   wait(4s)
   tab.click("Undo")
   for _ in 0..3 {
-    expect table_column(tab, 2)[1] == "Waiting for a wave" and readings(tab)[1] == "16.0 m³ G3"
+    expect table_column(tab, "Now")[1] == "Waiting for a wave" and readings(tab)[1] == "16.0 m³ G3"
     wait(100ms)
   }
 }
@@ -151,5 +151,5 @@ test "a bay goes on sounding while it's being dug larger" {
   wait(2s)
   tab.click("Cave")
   stroke(tab, [(43, 15), (46, 15)])
-  expect table_column(tab, 2)[1] == "Hooting"
+  expect table_column(tab, "Now")[1] == "Hooting"
 }

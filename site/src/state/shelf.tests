@@ -1,12 +1,11 @@
 import test_tabs { BrowserTab, css, role, wait }
-import ../page_helpers { carving, menu, open_page }
+import ../page_helpers { carving, fog_code, fog_link, menu, open_page, shared_menu }
 
 with test_tabs
 
-// Their first swells are 0.5, 0.9 and 1.2 m high.
-const link_a = "/#fog.300-850-120.50-70_70-43.2304r"
-const link_b = "/#fog.300-850-120.90-70_70-43.2304r"
-const link_c = "/#fog.300-850-120.120-70_70-43.2304r"
+const link_a = fog_link(50)
+const link_b = fog_link(90)
+const link_c = fog_link(120)
 
 fn open_links(links: [Str]) -> BrowserTab {
   tab = open_page()
@@ -18,8 +17,6 @@ fn remove_open_coast(tab: BrowserTab) {
   tab.click("Remove this coast")
   tab.click("Remove")
 }
-
-fn shared_menu(tab: BrowserTab) -> List<Text> { menu(tab)[5..] }
 
 // The open coast's key, and the height of its first swell.
 fn showing(tab: BrowserTab) -> (Text, Text) { (tab.value("Coast"), tab.value("Swell 1 height")) }
@@ -237,7 +234,7 @@ test "a drag that's under way when its coast is removed doesn't go on in Gannet 
 
 test "coasts that earlier versions saved can be removed, and the rest start over as they did" {
   tab = open_page()
-  (a, b, c) = (link_a[2..], link_b[2..], link_c[2..])
+  (a, b, c) = (fog_code(50), fog_code(90), fog_code(120))
   saved = """
     \{"codes": \{"shared": "{a}", "shared_2": "{b}"}, "originals": \{"shared_2": "{c}"},
       "last_open": "shared"}

@@ -1,11 +1,11 @@
 import test_tabs { BrowserTab, css, wait }
-import ../page_helpers { becalm, carving, open_page, stroke, table_column }
+import ../page_helpers { address_in, becalm, carving, open_page, share, stroke, table_column }
 
 with test_tabs
 
 fn flip(tab: BrowserTab) { tab.click("Small speaker") }
 fn shows_on(tab: BrowserTab) -> Bool { tab.is_checked("Small speaker") }
-fn notes(tab: BrowserTab) -> List<Text> { table_column(tab, 3) }
+fn notes(tab: BrowserTab) -> List<Text> { table_column(tab, "Note") }
 
 fn open_calm(coast: Str, centimeters: Int) -> BrowserTab {
   tab = open_page()
@@ -18,8 +18,8 @@ test "Gannet Head's deep voices go up an octave and back, with the same pockets,
   tab = open_calm("Gannet Head", 320)
   for expected in ["E2 A2 G2", "E3 A3 G3", "E2 A2 G2"] {
     expect notes(tab)[2..].join(" ") == expected
-    expect table_column(tab, 4)[2..] == ["57.0 m³", "57.0 m³", "81.1 m³"]
-    expect table_column(tab, 2)[2..].all(state => state == "Waiting for a wave")
+    expect table_column(tab, "Pocket")[2..] == ["57.0 m³", "57.0 m³", "81.1 m³"]
+    expect table_column(tab, "Now")[2..].all(state => state == "Waiting for a wave")
     expect tab.count(css(".sounding")) == 0
     flip(tab)
   }
@@ -36,7 +36,7 @@ test "the labels and the lit bars give the raised notes, for hoots and for breat
   for _ in 0..16 {
     wait(500ms)
     expect tab.texts(css(".note")) == ["E3", "A3", "G3"] == tab.texts(css(".bar.now"))
-    for i, state in table_column(tab, 2)[2..] { manners.add("{i + 3} {state}") }
+    for i, state in table_column(tab, "Now")[2..] { manners.add("{i + 3} {state}") }
   }
 
   expect manners.keys().sorted().join(", ")
@@ -54,7 +54,7 @@ test "the raised notes are in the tuning" {
 test "The Cathedral's lowest note becomes C3" {
   tab = open_calm("The Cathedral", 320)
   for note in ["C2", "C3"] {
-    expect notes(tab) == [note; 5] and table_column(tab, 4) == ["211.2 m³"; 5]
+    expect notes(tab) == [note; 5] and table_column(tab, "Pocket") == ["211.2 m³"; 5]
     flip(tab)
   }
 }
@@ -75,7 +75,7 @@ test "Three Sisters keeps its chord and its tunes, an octave up" {
   expect notes(tab) == ["G3", "E3", "E3"] == tab.texts(css(".bar.now"))
   flip(tab)
   expect notes(tab) == ["G4", "E4", "E4"] == tab.texts(css(".bar.now"))
-  expect table_column(tab, 7)[0] == "A3 C4 D4 E4 G4 A4 C5 D5 E5 G5 C6 C7"
+  expect table_column(tab, "As the water rises")[0] == "A3 C4 D4 E4 G4 A4 C5 D5 E5 G5 C6 C7"
   tab.type("Tuning", "Wild (every semitone)")
   expect notes(tab) == ["A♭4", "G♭4", "E4"] == tab.texts(css(".bar.now"))
   flip(tab)
@@ -91,27 +91,23 @@ test "Gannet Head's highest note becomes E7" {
 test "a chamber's note never drops as it fills, and its voice wakes at the same heights" {
   tab = open_page()
   tab.type("Coast", "Three Sisters")
-  heights = table_column(tab, 6)
-  expect table_column(tab, 7)[2] == "G2 A2 C3 D3 E3 G3 A3 C4 D4 E4 G4 D5 C6"
+  heights = table_column(tab, "Awake from")
+  expect table_column(tab, "As the water rises")[2] == "G2 A2 C3 D3 E3 G3 A3 C4 D4 E4 G4 D5 C6"
   flip(tab)
-  expect table_column(tab, 7)[2] == "G3 A3 C4 D4 E4 G4 A4 C5 D5 E5 G5 D6 C7"
-  expect tab.texts(css(".rank:last-child .bar")).join(" ") == table_column(tab, 7)[2]
-  expect table_column(tab, 6) == heights
-}
-
-fn link(tab: BrowserTab) -> Text {
-  tab.click("Share")
-  tab.copied() else panic("no link was copied")
+  expect table_column(tab, "As the water rises")[2] == "G3 A3 C4 D4 E4 G4 A4 C5 D5 E5 G5 D6 C7"
+  expect tab.texts(css(".rank:last-child .bar")).join(" ")
+    == table_column(tab, "As the water rises")[2]
+  expect table_column(tab, "Awake from") == heights
 }
 
 test "the switch belongs to the browser, and is no part of a coast or a link" {
   set_time_limit(120s)
   tab = open_page()
-  (first_link, uncarved, saved) = (link(tab), carving(tab), tab.stored(:local, "coasts"))
+  (first_link, uncarved, saved) = (share(tab), carving(tab), tab.stored(:local, "coasts"))
   expect not shows_on(tab)
   flip(tab)
   expect shows_on(tab) and tab.is_disabled("Undo") and tab.is_disabled("Start this coast over")
-  expect link(tab) == first_link and tab.stored(:local, "coasts") == saved
+  expect share(tab) == first_link and tab.stored(:local, "coasts") == saved
 
   for way_back in ["Undo", "Start this coast over"] {
     stroke(tab, [(41, 24), (43, 24)])
@@ -125,7 +121,7 @@ test "the switch belongs to the browser, and is no part of a coast or a link" {
   becalm(tab, 320)
   expect shows_on(tab) and notes(tab) == ["C3"; 5]
 
-  friend = open_page(address: "/#{first_link.cut('#').1 else ""}", browser: "friend")
+  friend = open_page(address: address_in(first_link), browser: "friend")
   expect friend.value("Coast") == "shared" and not shows_on(friend)
 }
 

@@ -1,5 +1,5 @@
 import test_tabs { css, wait }
-import ../page_helpers { menu, open_page }
+import ../page_helpers { fog_link, menu, open_page, share }
 
 with test_tabs
 
@@ -57,8 +57,10 @@ test "the page works when its storage is damaged or full" {
   expect tab.value("Swell 1 height") == "10"
 }
 
+const one_voice = fog_link(50, cliff: "267r2v2o2033r")
+
 test "starting a shared coast over goes back to the coast in its link" {
-  tab = open_page(address: "/#fog.300-850-120.50-70_70-43.267r2v2o2033r")
+  tab = open_page(address: one_voice)
   tab.type("Swell 1 height", "10")
   tab.click("Start this coast over")
   expect tab.value("Swell 1 height") == "50" and tab.count(css(".rank")) == 1
@@ -66,20 +68,17 @@ test "starting a shared coast over goes back to the coast in its link" {
 
 test "every coast starts over as it first was, even after a reload" {
   set_time_limit(120s)
-  tab = open_page(address: "/#fog.300-850-120.50-70_70-43.267r2v2o2033r")
+  tab = open_page(address: one_voice)
   tab.visit("/#dusk.200-400-60.90-30_20-50_10-20.267r1v3o2033r")
   for label in menu(tab) {
     tab.type("Coast", label)
-    tab.click("Share")
-    at_first = tab.copied()
+    at_first = share(tab)
     expect tab.is_disabled("Start this coast over")
     tab.type("Tuning", "Wild (every semitone)")
     tab.press_in(css("#cliff"), "up")
     tab.press("space")
     tab.reload()
     tab.click("Start this coast over")
-    tab.set_clipboard("")
-    tab.click("Share")
-    expect tab.copied() == at_first
+    expect share(tab) == at_first
   }
 }
