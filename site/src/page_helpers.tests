@@ -108,3 +108,13 @@ pub fn fog_code(height: Int, period: Int = 70, cliff: Str = "2304r") -> Text {
 pub fn fog_link(height: Int, period: Int = 70, cliff: Str = "2304r") -> Text {
   "/#{fog_code(height, period: period, cliff: cliff)}"
 }
+
+// Two shafts, 1 cell wide, rise to rows 11 and 15 from a hall in rows 8 and 9 that's 5 cells wide.
+// A shaft in rows 6 and 7 joins that to a tunnel in row 5. The clifftop above is at row 28.
+pub fn carve_twin_shafts(tab: BrowserTab) {
+  tab.type("Coast", "Bare cliff")
+  tab.click("Small brush")
+  stroke(tab, [(9, 5), (22, 5), (22, 8), (20, 8), (24, 8), (24, 15), (24, 9), (20, 9), (20, 11)])
+  tab.click("Vent")
+  stroke(tab, [(20, 11), (20, 33), (24, 33), (24, 15)])
+}

@@ -1,4 +1,6 @@
+import test_tabs { BrowserTab, becomes_true, css, wait }
 import ../coasts/presets { Preset }
+import ../page_helpers { open_page, point, stroke }
 import ../rules/bays { for_each_water }
 import ../rules/sketches { at, gate, sketch, twins }
 
@@ -33,4 +35,48 @@ test "a bay's voice gets advice if only a swell that it doesn't tick would reach
   expect advise(Organ(carved), sea, none) is none
   sea.swells[0].ticks[0] = false
   expect (advise(Organ(carved), sea, none) else "").starts_with("The sea never stands where")
+}
+
+fn hint(tab: BrowserTab) -> Text {
+  point(tab, 2, 34)
+  tab.texts(css("#hint")).join("")
+}
+
+test "the hints lead from a bare cliff to a first note" with test_tabs {
+  set_time_limit(120s)
+  tab = open_page()
+  tab.type("Coast", "Bare cliff")
+  expect hint(tab).starts_with("Drag from the sea") and tab.is_visible("No voices yet")
+  stroke(tab, [(8, 6), (25, 6)])
+  expect hint(tab).starts_with("The sea has no air to squeeze")
+  stroke(tab, [(25, 6), (25, 18)])
+  expect tab.has_text(css("#hint"), "It's silent, since it has no vent to the sky.")
+  expect hint(tab).starts_with("The sea can squeeze that air")
+  tab.click("Vent")
+  stroke(tab, [(25, 16), (25, 33)])
+  wait(200ms)
+  expect hint(tab).starts_with("Drag from a chamber") and tab.count(css(".sounding")) == 1
+}
+
+// Its one voice is awake from 2.5 m to 3.5 m.
+const low_cave = "267r4o62r2o60r2v2o1905r"
+
+test "the advice to drag the tide to a voice goes once it's been taken" with test_tabs {
+  tab = open_page(address: "/#fog.800-850-120.50-70_10-43.{low_cave}")
+  expect tab.has_text(css("#hint"), "The sea never stands where")
+  for _ in 0..26 { tab.press_in(css("#plot"), "down") }
+  wait(1s)
+  expect tab.count(css(".sounding")) == 1 and tab.has_text(css("#hint"), "Drag through the rock")
+}
+
+test "a voice that the running tide misses gets advice at just the held heights that miss it too"
+    with test_tabs {
+  set_time_limit(120s)
+  tab = open_page(address: "/#fog.420-420-120.30-20_20-20.{low_cave}")
+  for _ in 0..14 {
+    tab.press_in(css("#plot"), "down")
+    wait(1s)
+    is_heard = becomes_true(2s, () => tab.count(css(".sounding")) > 0)
+    expect tab.has_text(css("#hint"), "The sea never stands where") != is_heard
+  }
 }

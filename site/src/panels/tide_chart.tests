@@ -1,5 +1,7 @@
-import test_tabs { css, wait }
-import ../page_helpers { becalm, draw_sluice, open_gated, open_page, stroke, table_column }
+import test_tabs { BrowserTab, css, wait }
+import ../page_helpers {
+  becalm, carve_twin_shafts, draw_sluice, open_gated, open_page, stroke, table_column,
+}
 
 with test_tabs
 
@@ -144,4 +146,31 @@ test "at any height, every awake voice's lit bar has the table's note, sounding 
       }
     }
   }
+}
+
+// The heights of each match's bottom and top, in half meters on the cliff's own scale.
+fn drawn_heights(tab: BrowserTab, selector: Str) -> List<(F64, F64)> {
+  cliff = tab.bounding_box(css("#cliff"))
+  (seabed, scale) = (cliff.y + cliff.height, 36.0 / cliff.height)
+  tab.bounding_boxes(css(selector)).map(
+    box => (((seabed - box.y - box.height) * scale).round(), ((seabed - box.y) * scale).round())
+  )
+}
+
+test "the chart's bars and lines stand at their heights" {
+  set_time_limit(120s)
+  tab = open_page()
+  carve_twin_shafts(tab)
+  tab.type("Swell 2 height", "80")
+  expect drawn_heights(tab, "#tide-reach") == [(9.0, 14.0)]
+  expect drawn_heights(tab, "#swell-reach") == [(7.0, 16.0)]
+
+  // Halfway up rows 6 to 11, the first voice has 9.75, 9.25, 7.75, 5.25, 0.75 and 0.25 m³.
+  expect tab.texts(css(".rank:first-child .bar")) == ["A3", "D4", "G5", "E6"]
+  expect table_column(tab, "As the water rises")[0] == "A3 D4 G5 E6"
+  expect drawn_heights(tab, ".rank:first-child .bar")
+    == [(6.0, 9.0), (9.0, 10.0), (10.0, 11.0), (11.0, 12.0)]
+  becalm(tab, 500)
+  expect drawn_heights(tab, "#waterline") == [(10.0, 10.0)]
+  expect drawn_heights(tab, ".pocket") == [(10.0, 12.0), (10.0, 16.0)]
 }

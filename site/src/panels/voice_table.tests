@@ -1,0 +1,41 @@
+import test_tabs { css, wait }
+import ../page_helpers { becalm, carve_twin_shafts, open_page, table_column }
+
+with test_tabs
+
+test "the table, the labels and the chart agree with sums done by hand as a pocket splits" {
+  set_time_limit(120s)
+  tab = open_page()
+  carve_twin_shafts(tab)
+  expect table_column(tab, "Awake from") == ["3.0 m to 6.0 m", "3.0 m to 8.0 m"]
+  expect tab.texts(css(".tally")).join("") == "000000111122111100000000"
+
+  // 13 cells are 6.5 m³. 3000 / √(6.5 × 18) is 277 Hz, and 3000 / √(6.5 × 14) is 314 Hz.
+  becalm(tab, 450)
+  expect table_column(tab, "Now") == ["Waiting for a wave", "Waiting for a wave"]
+  expect table_column(tab, "Note") == ["C4", "D4"]
+  expect table_column(tab, "Pocket") == ["6.5 m³", "6.5 m³"]
+  expect table_column(tab, "Vent") == ["8.0 m", "6.0 m"]
+  expect tab.count(css(".pocket")) == 1
+
+  // The hall is under water. 3000 / √(0.8 × 18) is 791 Hz, and 3000 / √(2.8 × 14) is 479 Hz.
+  tab.type("High water", "520")
+  becalm(tab, 520)
+  expect table_column(tab, "Note") == ["G5", "A4"] == tab.texts(css(".bar.now"))
+  expect table_column(tab, "Pocket") == ["0.8 m³", "2.8 m³"]
+  expect tab.count(css(".pocket")) == 2
+
+  // The shorter shaft has drowned, and 3000 / √(1.5 × 14) is 655 Hz.
+  tab.type("High water", "650")
+  becalm(tab, 650)
+  expect table_column(tab, "Now") == ["Drowned", "Waiting for a wave"]
+  tab.press_in(css("#plot"), "down")
+  wait(200ms)
+  expect table_column(tab, "Now") == ["Drowned", "Breathing"] and tab.texts(css(".note")) == ["D5"]
+
+  // It settles at 1.7 m³ and 615 Hz, and the minor scale has no D.
+  tab.type("Tuning", "Dusk (minor pentatonic)")
+  wait(300ms)
+  expect tab.texts(css(".note")) == ["C5"] and table_column(tab, "Note") == ["–", "C5"]
+  expect table_column(tab, "As the water rises")[0] == "G3 B♭3 C4 G5 E♭6"
+}
