@@ -44,33 +44,6 @@ test "each card draws its own swell" {
   expect lines.size == 3 and lines[0].height > lines[2].height > lines[1].height
 }
 
-test "a slider's change is kept when the touch is interrupted" {
-  tab = open_page()
-  tab.finger_down("Swell 1 height", 20.0, 8.0)
-  tab.finger_move("Swell 1 height", 60.0, 8.0)
-  tab.cancel_touch()
-  expect tab.value("Swell 1 height") == "80"
-  tab.reload()
-  expect tab.value("Swell 1 height") == "80"
-}
-
-test "however a touch on any slider ends, what the page shows is what's saved" {
-  set_time_limit(120s)
-  is_canceled = each(true, false)
-  tab = open_page()
-  tab.resize(1280, 1400)
-  for slider in ["Swell 2 height", "Swell 3 period", "Low water", "High water", "Tide period"] {
-    before = tab.texts(css(".reading"))
-    box = tab.bounding_box(slider)
-    tab.finger_down(slider, box.width / 2.0, box.height / 2.0)
-    tab.finger_move(slider, box.width / 2.0 + 20.0, box.height / 2.0)
-    if is_canceled { tab.cancel_touch() } else { tab.finger_up() }
-    shown = tab.texts(css(".reading"))
-    tab.reload()
-    expect tab.texts(css(".reading")) == shown and shown != before
-  }
-}
-
 // A's ticks and lateness, and where the gate is.
 fn sluice_a(tab: BrowserTab) -> (List<Bool>, Text, Text?) {
   ticks =

@@ -1,3 +1,4 @@
+// The sliders under a mouse. touches.tests has them under a finger.
 import test_tabs { BrowserTab, css }
 import ../page_helpers { coast_sliders, open_page, reading, stroke }
 
@@ -73,30 +74,23 @@ fn coast(tab: BrowserTab) -> (Text, List<Text>, Text?) {
   (tab.value("Tuning"), tab.texts(css(".reading")), tab.stored(:local, "coasts"))
 }
 
-test "Undo or Redo during any slider's drag leaves the coast and its history as they were" {
-  set_time_limit(240s)
-
-  // The last finger has only rested when the key comes.
-  (key, is_touch, across) =
-    each(("ctrl+z", false, 20.0), ("ctrl+shift+z", true, 20.0), ("ctrl+z", true, 0.0))
+// Presses `key` in the middle of a drag on each of the coast's sliders, which the closures make.
+pub fn expect_dropped_drags(
+  key: Str,
+  begin: fn(BrowserTab, Str),
+  go_on: fn(BrowserTab, Str),
+  end: fn(BrowserTab),
+) {
   tab = open_between_steps()
   before = coast(tab)
   for slider in coast_sliders {
     setting = tab.value(slider)
-    if is_touch {
-      tab.finger_down(slider, 20.0, 12.0)
-      tab.finger_move(slider, 20.0 + across, 12.0)
-    } else {
-      tab.point_at(slider, 20.0, 12.0)
-      tab.pointer_down()
-      tab.point_at(slider, 20.0 + across, 12.0)
-    }
-
+    begin(tab, slider)
     tab.press(key)
     expect coast(tab) == before and tab.value(slider) == setting
-    if is_touch { tab.finger_move(slider, 70.0, 12.0) } else { tab.point_at(slider, 70.0, 12.0) }
+    go_on(tab, slider)
     expect coast(tab) == before and tab.value(slider) == setting
-    if is_touch { tab.finger_up() } else { tab.pointer_up() }
+    end(tab)
     expect coast(tab) == before and tab.value(slider) == setting
   }
 
@@ -104,6 +98,20 @@ test "Undo or Redo during any slider's drag leaves the coast and its history as 
   expect tab.value("Tuning") == "fair" and tab.is_disabled("Undo")
   for _ in 0..2 { tab.click("Redo") }
   expect tab.value("Tuning") == "fog" and tab.is_disabled("Redo")
+}
+
+test "Undo during any slider's drag leaves the coast and its history as they were" {
+  set_time_limit(240s)
+  expect_dropped_drags(
+    "ctrl+z",
+    (tab, slider) => {
+      tab.point_at(slider, 20.0, 12.0)
+      tab.pointer_down()
+      tab.point_at(slider, 40.0, 12.0)
+    },
+    (tab, slider) => tab.point_at(slider, 70.0, 12.0),
+    tab => tab.pointer_up(),
+  )
 }
 
 test "once a dropped drag has ended, its slider works again" {

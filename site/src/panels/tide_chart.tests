@@ -1,7 +1,5 @@
 import test_tabs { BrowserTab, css, wait }
-import ../page_helpers {
-  becalm, carve_twin_shafts, draw_sluice, open_gated, open_page, stroke, table_column,
-}
+import ../page_helpers { becalm, carve_twin_shafts, draw_sluice, open_gated, open_page, stroke, table_column }
 
 with test_tabs
 
@@ -32,25 +30,6 @@ test "the arrow keys move the tide, as far as its limit" {
   expect tab.texts(css("#tide-now")) == ["Tide held at 5.6 m"]
   for _ in 0..30 { tab.press("up") }
   expect tab.texts(css("#tide-now")) == ["Tide held at 11.0 m"]
-}
-
-test "an interrupted touch doesn't leave the tide held" {
-  tab = open_page()
-  tab.finger_down(css("#plot"), 100.0, 300.0)
-  expect tab.is_visible("Let the tide run")
-  tab.cancel_touch()
-  expect not tab.is_visible("Let the tide run")
-}
-
-test "scrolling past the chart on a phone leaves the tide where it was" {
-  tab = open_page()
-  tab.resize(390, 800)
-  tab.finger_down(css("#plot"), 100.0, 400.0)
-  wait(100ms)
-  tab.finger_move(css("#plot"), 100.0, 250.0)
-  tab.finger_up()
-  wait(1s)
-  expect tab.texts(css("#tide-now")) == ["Tide 5.9 m and rising"]
 }
 
 test "a bay's voice has its letter, and its column's mark and lit bar follow its own water" {

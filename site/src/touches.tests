@@ -1,7 +1,8 @@
-// Touches that begin on a slider or the chart, some of which scroll the page.
+// A finger on a slider or the chart, which may tap, drag, scroll the page or be interrupted.
 import sim { always }
 import test_tabs { BrowserTab, css, wait }
-import ./page_helpers { becalm, coast_sliders, open_phone, reading }
+import ./page_helpers { becalm, coast_sliders, open_page, open_phone, reading }
+import ./panels/slider { expect_dropped_drags }
 
 with test_tabs
 
@@ -46,9 +47,14 @@ test "the keys still work a slider that has been scrolled from" {
   expect reading(tab, "Swell 2 period") == "4.4 s"
 }
 
-test "a swipe up from the chart doesn't stir calm water, and a tap holds the tide" {
+test "a swipe up from the chart stirs neither a running tide nor calm water, and a tap holds the tide" {
   set_time_limit(120s)
   tab = open_phone(390, "/")
+  expect swipe(tab, chart, 0.5, [(0.0, -150.0)])
+  wait(700ms)
+  expect tab.texts(css("#tide-now")) == ["Tide 5.9 m and rising"]
+
+  tab.reload()
   becalm(tab, 300)
   surface = tab.attribute(css(".surface"), "d")
   always(
@@ -131,4 +137,55 @@ test "a touch that doesn't scroll sets any control, and is one step to undo on a
 
     expect tab.is_disabled("Undo")
   }
+}
+
+test "an interrupted touch doesn't leave the tide held" {
+  tab = open_page()
+  tab.finger_down(css("#plot"), 100.0, 300.0)
+  expect tab.is_visible("Let the tide run")
+  tab.cancel_touch()
+  expect not tab.is_visible("Let the tide run")
+}
+
+test "a slider's change is kept when the touch is interrupted" {
+  tab = open_page()
+  tab.finger_down("Swell 1 height", 20.0, 8.0)
+  tab.finger_move("Swell 1 height", 60.0, 8.0)
+  tab.cancel_touch()
+  expect tab.value("Swell 1 height") == "80"
+  tab.reload()
+  expect tab.value("Swell 1 height") == "80"
+}
+
+test "however a touch on any slider ends, what the page shows is what's saved" {
+  set_time_limit(120s)
+  is_canceled = each(true, false)
+  tab = open_page()
+  tab.resize(1280, 1400)
+  for slider in ["Swell 2 height", "Swell 3 period", "Low water", "High water", "Tide period"] {
+    before = tab.texts(css(".reading"))
+    box = tab.bounding_box(slider)
+    tab.finger_down(slider, box.width / 2.0, box.height / 2.0)
+    tab.finger_move(slider, box.width / 2.0 + 20.0, box.height / 2.0)
+    if is_canceled { tab.cancel_touch() } else { tab.finger_up() }
+    shown = tab.texts(css(".reading"))
+    tab.reload()
+    expect tab.texts(css(".reading")) == shown and shown != before
+  }
+}
+
+test "Undo or Redo during a touch on any slider leaves the coast and its history as they were" {
+  set_time_limit(240s)
+
+  // The second finger has only rested when the key comes.
+  (key, across) = each(("ctrl+shift+z", 20.0), ("ctrl+z", 0.0))
+  expect_dropped_drags(
+    key,
+    (tab, slider) => {
+      tab.finger_down(slider, 20.0, 12.0)
+      tab.finger_move(slider, 20.0 + across, 12.0)
+    },
+    (tab, slider) => tab.finger_move(slider, 70.0, 12.0),
+    tab => tab.finger_up(),
+  )
 }
