@@ -1,7 +1,13 @@
 import ../rules/pitch { Note }
+import ../rules/tones { Manner }
 
-fn hoot(note: Note) -> Tone {
-  Tone { mouth: Mouth { inside: 36, outside: 100 }, note, manner: :hooting, flow: 2_000_000 }
+pub fn tone(
+  note: Note,
+  manner: Manner = :hooting,
+  column: Int = 36,
+  flow: Int = 2_000_000,
+) -> Tone {
+  Tone { mouth: Mouth { inside: column, outside: column + 64 }, note, manner, flow }
 }
 
 // Xorshift never leaves zero, so this gives one steady value, which has no pitch.
@@ -27,7 +33,7 @@ pub fn pitch_after(edit playing: Pipe, seconds: F64, rate: F64) -> F64 {
 
 test "a new pipe starts on its note" {
   for note in 36..=100 {
-    var playing = Pipe(hoot(note))
+    var playing = Pipe(tone(note))
     expect (pitch_after(edit playing, 0.02, 48_000.0) - F64(note)).abs() < 0.01
   }
 }
@@ -35,28 +41,28 @@ test "a new pipe starts on its note" {
 test "after a tenth of a second, even the longest slide is within a tenth of a semitone" {
   (from, to) = each((100, 48), (36, 100), (88, 36), (36, 88), (79, 62), (62, 79), (37, 36))
   rate = each(22_050.0, 48_000.0, 96_000.0)
-  var playing = Pipe(hoot(from))
-  playing.blow(hoot(to))
+  var playing = Pipe(tone(from))
+  playing.blow(tone(to))
   expect (pitch_after(edit playing, 0.1, rate) - F64(to)).abs() < 0.1
 }
 
 // This needs Small speaker to go off just as the tiniest pocket joins the hugest.
 test "a slide from the top of one range to the foot of the other takes a hundredth more" {
-  var playing = Pipe(hoot(100))
-  playing.blow(hoot(36))
+  var playing = Pipe(tone(100))
+  playing.blow(tone(36))
   expect (pitch_after(edit playing, 0.11, each(22_050.0, 48_000.0, 96_000.0)) - 36.0).abs() < 0.1
 }
 
 test "a slide isn't a jump" {
-  var playing = Pipe(hoot(72))
-  playing.blow(hoot(84))
+  var playing = Pipe(tone(72))
+  playing.blow(tone(84))
   expect 73.0 < pitch_after(edit playing, 0.01, 48_000.0) < 83.0
 }
 
 test "a breath's rush of air rings at its note" {
   note: Note = each(36, 60, 88, 99, 100)
   rate = each(16_000.0, 24_000.0)
-  breath = Tone { ..hoot(note), manner: :breathing }
+  breath = tone(note, manner: :breathing)
 
   // Each note is tried in place of the hiss, to see which the pipe lets through best.
   energies = List.filled_by(65, step => {
@@ -75,7 +81,7 @@ test "a breath's rush of air rings at its note" {
 test "no note runs away, even at a telephone's sample rate" {
   rate = each(8000.0, 16_000.0, 48_000.0)
   for note in 36..=100 {
-    var playing = Pipe(hoot(note)), noise = Noise()
+    var playing = Pipe(tone(note)), noise = Noise()
     for _ in 0..4000 { expect playing.next(noise.next(), 1.0 / rate).abs() < 4.0 }
   }
 }

@@ -1,20 +1,10 @@
 import math { tau }
 import random
 import ../rules/pitch { Note, hertz }
-import ../rules/tones { Manner }
 import ../rules/vents { Mouth }
-import ./pipe { no_noise, pitch_after }
+import ./pipe { no_noise, pitch_after, tone }
 
 pub const rate = 24_000
-
-pub fn tone(
-  note: Note,
-  manner: Manner = :hooting,
-  column: Int = 36,
-  flow: Int = 2_000_000,
-) -> Tone {
-  Tone { mouth: Mouth { inside: column, outside: column + 64 }, note, manner, flow }
-}
 
 pub fn cue(sounding: [Tone], volume: F64 = 1.0) -> Cue {
   Cue(sounding, Surge { from: 0, to: 0, milliseconds: 16 }, volume)

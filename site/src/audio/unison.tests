@@ -3,7 +3,8 @@ import math { tau }
 import random
 import ../rules/pitch { Note, hertz }
 import ../rules/tones { Manner, Tone }
-import ./synth { Synth, amount_of, cue, dry_synth, rate, tone }
+import ./pipe { tone }
+import ./synth { Synth, amount_of, cue, dry_synth, rate }
 
 const a3 = 57
 const c4 = 60
