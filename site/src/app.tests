@@ -1,5 +1,5 @@
 import test_tabs { css, wait }
-import ./page_helpers { carving, open_page }
+import ./page_helpers { carving, open_page, tide_now }
 
 with test_tabs
 
@@ -26,7 +26,7 @@ test "a drag ends the same, whatever a stray finger does in the middle of it" {
     tab.point_at(target, 200.0, 300.0)
     tab.pointer_up()
     is_held = tab.is_visible("Let the tide run")
-    endings.push((carving(tab), if is_held { tab.texts(css("#tide-now"))[0] } else { none }))
+    endings.push((carving(tab), if is_held { tide_now(tab) } else { none }))
     expect endings.last() == endings[0]
     tab.click(if is_held { "Let the tide run" } else { "Undo" })
   }

@@ -118,3 +118,6 @@ pub fn carve_twin_shafts(tab: BrowserTab) {
   tab.click("Vent")
   stroke(tab, [(20, 11), (20, 33), (24, 33), (24, 15)])
 }
+
+// What the chart's heading says of the tide.
+pub fn tide_now(tab: BrowserTab) -> Text { tab.texts(css("#tide-now")).join(", ") }

@@ -1,12 +1,17 @@
 // A finger on a slider or the chart, which may tap, drag, scroll the page or be interrupted.
 import sim { always }
 import test_tabs { BrowserTab, css, wait }
-import ./page_helpers { becalm, coast_sliders, open_page, open_phone, reading }
+import ./page_helpers { becalm, coast_sliders, open_page, open_phone, reading, tide_now }
 import ./panels/slider { expect_dropped_drags }
 
 with test_tabs
 
 const chart = "Tide height"
+
+// How many pixels down the chart a height is. The chart is 18 m high.
+fn down_to(tab: BrowserTab, meters: F64) -> F64 {
+  tab.bounding_box(chart).height * (1.0 - meters / 18.0)
+}
 
 // Rests a finger this far along a control, and moves it to each offset in turn. Returns whether the
 // page scrolled.
@@ -52,7 +57,7 @@ test "a swipe up from the chart stirs neither a running tide nor calm water, and
   tab = open_phone(390, "/")
   expect swipe(tab, chart, 0.5, [(0.0, -150.0)])
   wait(700ms)
-  expect tab.texts(css("#tide-now")) == ["Tide 5.9 m and rising"]
+  expect tide_now(tab) == "Tide 5.9 m and rising"
 
   tab.reload()
   becalm(tab, 300)
@@ -60,14 +65,39 @@ test "a swipe up from the chart stirs neither a running tide nor calm water, and
   always(
     () => tab.attribute(css(".surface"), "d") == surface
       and tab.count(css(".sounding")) == 0
-      and tab.texts(css("#tide-now")) == ["Tide standing at 3.0 m"],
+      and tide_now(tab) == "Tide standing at 3.0 m",
     () => { expect swipe(tab, chart, 0.5, [(0.0, -200.0)]) },
   )
 
-  // The chart is 18 m high.
-  tab.finger_down(chart, 200.0, tab.bounding_box(chart).height * 2.0 / 3.0)
+  tab.finger_down(chart, 200.0, down_to(tab, 6.0))
   tab.finger_up()
-  expect tab.texts(css("#tide-now")) == ["Tide held at 6.0 m"]
+  expect tide_now(tab) == "Tide held at 6.0 m"
+}
+
+test "a finger that rests on the chart holds the tide at once only where it can't scroll" {
+  set_time_limit(120s)
+  (width, resting) = each((959, "Tide standing at 3.0 m"), (960, "Tide held at 6.0 m"))
+  tab = open_phone(width, "/")
+  becalm(tab, 300)
+  tab.finger_down(chart, 100.0, down_to(tab, 6.0))
+  wait(200ms)
+  expect tide_now(tab) == resting
+  tab.finger_up()
+  expect tide_now(tab) == "Tide held at 6.0 m"
+}
+
+test "a finger that sets off sideways drags the tide, which goes back if the touch is canceled" {
+  set_time_limit(120s)
+  tab = open_phone(390, "/")
+  tab.finger_down(chart, 100.0, down_to(tab, 6.0))
+  tab.finger_up()
+  tab.finger_down(chart, 100.0, down_to(tab, 4.0))
+  tab.finger_move(chart, 140.0, down_to(tab, 4.0))
+  expect tide_now(tab) == "Tide held at 4.0 m"
+  tab.finger_move(chart, 140.0, down_to(tab, 9.0))
+  expect tide_now(tab) == "Tide held at 9.0 m"
+  tab.cancel_touch()
+  expect tide_now(tab) == "Tide held at 6.0 m"
 }
 
 const controls = coast_sliders + ["Volume", chart]
@@ -116,7 +146,7 @@ test "no touch that scrolls changes anything, even for a moment, whatever contro
 }
 
 fn setting(tab: BrowserTab, control: Str) -> Text {
-  if control == chart { tab.texts(css("#tide-now"))[0] } else { tab.value(control) }
+  if control == chart { tide_now(tab) } else { tab.value(control) }
 }
 
 test "a touch that doesn't scroll sets any control, and is one step to undo on a coast's slider" {

@@ -1,5 +1,7 @@
 import test_tabs { BrowserTab, css, wait }
-import ../page_helpers { address_in, becalm, draw_sluice, open_gated, open_page, open_twins, reading, share }
+import ../page_helpers {
+  address_in, becalm, draw_sluice, open_gated, open_page, open_twins, reading, share,
+}
 
 with test_tabs
 

@@ -1,6 +1,6 @@
 // The sliders under a mouse. touches.tests has them under a finger.
 import test_tabs { BrowserTab, css }
-import ../page_helpers { coast_sliders, open_page, reading, stroke }
+import ../page_helpers { carving, coast_sliders, open_page, reading, stroke }
 
 with test_tabs
 
@@ -21,12 +21,17 @@ fn point_along(tab: BrowserTab, slider: Str, share: F64) {
   tab.point_at(slider, 8.0 + (box.width - 16.0) * share, box.height / 2.0)
 }
 
+// Drags Gannet Head's first swell from its 1.3 m, and keeps the button down.
+fn drag_first_swell(tab: BrowserTab, share: F64) {
+  point_along(tab, "Swell 1 height", 0.65)
+  tab.pointer_down()
+  point_along(tab, "Swell 1 height", share)
+}
+
 test "Undo during the drag of a swell's height leaves the vent that was cut before it" {
   set_time_limit(120s)
   tab = open_vented()
-  point_along(tab, "Swell 1 height", 0.65)
-  tab.pointer_down()
-  point_along(tab, "Swell 1 height", 0.95)
+  drag_first_swell(tab, 0.95)
   expect reading(tab, "Swell 1 height") == "1.9 m"
   tab.press("ctrl+z")
   point_along(tab, "Swell 1 height", 1.0)
@@ -41,6 +46,39 @@ test "Undo during the drag of a swell's height leaves the vent that was cut befo
   }
 
   expect voices(tab) == 6 and tab.value("Swell 1 height") == "130"
+}
+
+test "a second Undo during a drag is an ordinary one, and the rest of the drag does nothing" {
+  set_time_limit(120s)
+  tab = open_vented()
+  drag_first_swell(tab, 0.95)
+  tab.press("ctrl+z")
+  expect voices(tab) == 6 and reading(tab, "Swell 1 height") == "1.3 m"
+  tab.press("ctrl+z")
+  expect voices(tab) == 5
+  point_along(tab, "Swell 1 height", 1.0)
+  tab.pointer_up()
+  expect reading(tab, "Swell 1 height") == "1.3 m"
+  tab.click("Redo")
+  expect voices(tab) == 6
+}
+
+test "Escape leaves a slider's drag alone, and letting go over the cliff carves nothing" {
+  set_time_limit(120s)
+  tab = open_page()
+  tab.resize(1280, 1400)
+  uncarved = carving(tab)
+  drag_first_swell(tab, 0.9)
+  tab.press("escape")
+  expect reading(tab, "Swell 1 height") == "1.8 m"
+
+  (slider, cliff) = (tab.bounding_box("Swell 1 height"), tab.bounding_box(css("#cliff")))
+  middle = cliff.y + cliff.height / 2.0
+  tab.point_at("Swell 1 height", 8.0 + (slider.width - 16.0) * 0.9, middle - slider.y)
+  tab.pointer_up()
+  expect carving(tab) == uncarved and reading(tab, "Swell 1 height") == "1.8 m"
+  tab.press("ctrl+z")
+  expect reading(tab, "Swell 1 height") == "1.3 m" and tab.is_disabled("Undo")
 }
 
 test "Redo during the drag of high water leaves the vent still to be redone" {

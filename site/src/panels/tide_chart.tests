@@ -1,5 +1,7 @@
 import test_tabs { BrowserTab, css, wait }
-import ../page_helpers { becalm, carve_twin_shafts, draw_sluice, open_gated, open_page, stroke, table_column }
+import ../page_helpers {
+  becalm, carve_twin_shafts, draw_sluice, open_gated, open_page, stroke, table_column, tide_now,
+}
 
 with test_tabs
 
@@ -11,25 +13,25 @@ test "dragging on the chart holds the tide there until it's let go" {
 
   tab.point_at(css("#plot"), 100.0, box.height / 2.0)
   tab.pointer_down()
-  expect tab.texts(css("#tide-now")) == ["Tide held at 9.0 m"]
+  expect tide_now(tab) == "Tide held at 9.0 m"
   tab.point_at(css("#plot"), 100.0, box.height * 0.75)
   tab.pointer_up()
   tab.point_at(css("#plot"), 100.0, box.height / 2.0)
   wait(1s)
-  expect tab.texts(css("#tide-now")) == ["Tide held at 4.5 m"]
+  expect tide_now(tab) == "Tide held at 4.5 m"
 
   tab.click("Let the tide run")
-  expect tab.texts(css("#tide-now")) == ["Tide 4.5 m and rising"]
+  expect tide_now(tab) == "Tide 4.5 m and rising"
   wait(1s)
-  expect tab.texts(css("#tide-now")) == ["Tide 4.6 m and rising"]
+  expect tide_now(tab) == "Tide 4.6 m and rising"
 }
 
 test "the arrow keys move the tide, as far as its limit" {
   tab = open_page()
   tab.press_in(css("#plot"), "down")
-  expect tab.texts(css("#tide-now")) == ["Tide held at 5.6 m"]
+  expect tide_now(tab) == "Tide held at 5.6 m"
   for _ in 0..30 { tab.press("up") }
-  expect tab.texts(css("#tide-now")) == ["Tide held at 11.0 m"]
+  expect tide_now(tab) == "Tide held at 11.0 m"
 }
 
 test "a bay's voice has its letter, and its column's mark and lit bar follow its own water" {
@@ -82,7 +84,7 @@ test "the figure is called the tide, and no line runs over the heights" {
   set_time_limit(120s)
   tab = open_page()
   becalm(tab, 600)
-  expect tab.texts(css("#tide-now")) == ["Tide standing at 6.0 m"]
+  expect tide_now(tab) == "Tide standing at 6.0 m"
   for line in tab.bounding_boxes(css("#waterline, #tide-reach")) {
     expect tab.bounding_boxes(css(".mark")).all(label => label.x + label.width <= line.x)
   }

@@ -1,5 +1,5 @@
 import test_tabs { css, wait }
-import ../page_helpers { becalm, carve_twin_shafts, open_page, table_column }
+import ../page_helpers { becalm, carve_twin_shafts, open_page, stroke, table_column }
 
 with test_tabs
 
@@ -38,4 +38,38 @@ test "the table, the labels and the chart agree with sums done by hand as a pock
   wait(300ms)
   expect tab.texts(css(".note")) == ["C5"] and table_column(tab, "Note") == ["–", "C5"]
   expect table_column(tab, "As the water rises")[0] == "G3 B♭3 C4 G5 E♭6"
+}
+
+// README.md gives this as its example.
+test "a tunnel, a chamber and a vent make a first note" {
+  set_time_limit(120s)
+  tab = open_page()
+  tab.type("Coast", "Bare cliff")
+  stroke(tab, [(8, 6), (25, 6), (25, 18)])
+  tab.click("Vent")
+  stroke(tab, [(25, 18), (25, 33)])
+  becalm(tab, 600)
+  expect tab.texts(css("tbody tr > *")) == [
+    "1",
+    "Waiting for a wave",
+    "C4",
+    "11.0 m³",
+    "4.0 m",
+    "4.0 m to 10.0 m",
+    "A3 C4 D4 E4 G4 A4 C5 G5 E6",
+  ]
+}
+
+test "a cave that the sea can't get into says what it lacks, and its voice never wakes" {
+  set_time_limit(120s)
+  tab = open_page()
+  tab.type("Coast", "Bare cliff")
+  tab.click("Small brush")
+  stroke(tab, [(30, 20), (33, 20)])
+  expect tab.texts(css("#hint"))
+    == ["A pocket of 2.0 m³. To sound, it needs a way in for the sea, and a vent to the sky."]
+  tab.click("Vent")
+  stroke(tab, [(30, 20), (30, 33)])
+  expect tab.texts(css("tbody tr")) == ["1 Out of the sea's reach – – – Never"]
+  expect tab.count(css(".rank")) == 1 and tab.count(css(".bar")) == 0
 }

@@ -1,7 +1,9 @@
 import random
 import test_tabs { css, wait }
 import ../coasts/presets { Preset }
-import ../page_helpers { address_in, carving, fog_code, fog_link, menu, open_page, share, shared_menu, stroke }
+import ../page_helpers {
+  address_in, carving, fog_code, fog_link, menu, open_page, share, shared_menu, stroke,
+}
 import ../rules/sketches { twins_code }
 
 with test_tabs

@@ -1,5 +1,5 @@
 import test_tabs { css, wait }
-import ../page_helpers { open_page }
+import ../page_helpers { open_page, tide_now }
 
 with test_tabs
 
@@ -34,5 +34,5 @@ test "while someone is listening the sea keeps time, however seldom the page is 
 
   // In a twelfth of its turn, the tide goes halfway from 5.75 m to 8.5 m.
   wait(10s)
-  expect tab.texts(css("#tide-now")) == ["Tide 7.1 m and rising"]
+  expect tide_now(tab) == "Tide 7.1 m and rising"
 }

@@ -1,5 +1,5 @@
 import test_tabs { css, wait }
-import ../page_helpers { fog_link, menu, open_page, share }
+import ../page_helpers { fog_link, menu, open_page, reading, share }
 
 with test_tabs
 
@@ -81,4 +81,18 @@ test "every coast starts over as it first was, even after a reload" {
     tab.click("Start this coast over")
     expect share(tab) == at_first
   }
+}
+
+test "Undo keeps the last 200 steps, and each arrow key on a slider is one" {
+  set_time_limit(240s)
+  tab = open_page()
+  tab.set_frame_rate(1)
+  tab.type("Tuning", "Dusk (minor pentatonic)")
+  for key in ["right", "left", "right", "left"] {
+    for _ in 0..50 { tab.press_in("Swell 1 period", key) }
+  }
+
+  for _ in 0..200 { tab.click("Undo") }
+  expect tab.is_disabled("Undo")
+  expect reading(tab, "Swell 1 period") == "7.0 s" and tab.value("Tuning") == "dusk"
 }
