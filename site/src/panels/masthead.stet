@@ -46,11 +46,11 @@ view Listen() {
   <div class="listen">
     <div class="volume">
       <Slider
+        control={:volume}
         aria-label="Volume"
         min="0"
         max="100"
         setting={speaker.volume}
-        edits_coast={false}
         on.slide={speaker.set_volume(value)}
       />
     </div>

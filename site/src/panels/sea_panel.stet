@@ -12,7 +12,7 @@ import ./slider { Grip, Slider }
 import ./units { meters, seconds }
 
 pub view SeaPanel() {
-  <section class="sea" aria-label="The sea" on.change={workshop.settle()}>
+  <section class="sea" aria-label="The sea">
     for index, swell in workshop.sea.swells key index { <SwellCard index={index} swell={swell}/> }
     if workshop.sea.swells.size < most_swells {
       <button class="add" on.click={workshop.add_swell()}>
@@ -47,6 +47,7 @@ view SwellCard(index: Size, swell: Swell) {
     <label>
       "Height"
       <Slider
+        control={:swell_height(index)}
         aria-label="{@name} height"
         min="0"
         max="200"
@@ -59,6 +60,7 @@ view SwellCard(index: Size, swell: Swell) {
     <label>
       "Every"
       <Slider
+        control={:swell_period(index)}
         aria-label="{@name} period"
         min="20"
         max="160"
@@ -95,6 +97,7 @@ view TideCard() {
       </span>
     </header>
     <Grip
+      control={:tide_range}
       setting={@range}
       shown={edit @shown}
       on.slide={workshop.set_tide(Tide { ..@tide, low: value.low, high: value.high })}
@@ -112,6 +115,7 @@ view TideCard() {
     <label>
       "Every"
       <Slider
+        control={:tide_period}
         aria-label="Tide period"
         min="30"
         max="600"
@@ -150,6 +154,7 @@ view SluiceCard(letter: Letter) {
     <label>
       "Late by"
       <Slider
+        control={:lateness(letter)}
         aria-label="{@name} late by"
         aria-valuetext={seconds(@lateness)}
         min="0"

@@ -7,10 +7,10 @@ import ../rules/pitch { name_of }
 import ../rules/sea { TideHeight, centimeter }
 import ../rules/vents { Mouth }
 import ../rules/water { band_count, cell_height, highest_level, meter }
+import ../state/controls
 import ../state/playback
 import ../state/workshop
 import ./letter_badge { LetterBadge }
-import ./press { Press }
 import ./units { meters }
 
 const full_height = rows * cell_height
@@ -45,14 +45,12 @@ pub view TideChart() {
   </section>
 }
 
-// `held_before` is put back if the drag is interrupted.
-data Drag { press: Press, held_before: TideHeight? }
-
 // tide_chart.css only lets a finger scroll from the chart in such a window.
 const narrow_window = "(width < 60rem)"
 
 view Plot() {
-  var drag: Drag? = none
+  // This is put back if a drag is interrupted.
+  var held_before: TideHeight? = none
   live tide = playback.held else playback.waves.tide / centimeter
   live has_bays = not workshop.bay_letters.is_empty()
 
@@ -60,15 +58,15 @@ view Plot() {
     playback.hold(((@tide + 5) / 10 * 10 + centimeters).clamp(100, 1100))
   }
 
-  fn follow(event: PointerEvent) {
-    if edit @drag is some(drag) and drag.press.pointer == event.id {
-      drag.press.follow(event)
-      if not drag.press.may_scroll { playback.hold(height_at(event)) }
+  fn press(event: PointerEvent) {
+    if controls.press(:chart, event, can_scroll: Window.matches_media(narrow_window)) {
+      @held_before = playback.held
+      follow(event)
     }
   }
 
-  fn end_drag(event: PointerEvent) -> Drag? {
-    if @drag?.press.pointer == event.id { @drag.take() } else { none }
+  fn follow(event: PointerEvent) {
+    if controls.move(:chart, event) { playback.hold(height_at(event)) }
   }
 
   <div
@@ -81,18 +79,13 @@ view Plot() {
     aria-valuemax="1100"
     aria-valuenow={@tide / 10 * 10}
     aria-valuetext={meters(@tide * centimeter)}
-    on.pointerdown={
-      if event.button != 0 or @drag is not none { return }
-      press = Press(event, can_scroll: Window.matches_media(narrow_window))
-      @drag = Drag { press, held_before: playback.held }
-      follow(event)
-    }
+    on.pointerdown={press(event)}
     on.pointermove={follow(event)}
-    on.pointerup={if end_drag(event)?.press.may_scroll == true { playback.hold(height_at(event)) }}
+    on.pointerup={
+      if controls.lift(:chart, event) is :undecided(_) { playback.hold(height_at(event)) }
+    }
     on.pointercancel={
-      if end_drag(event) is some(drag) and not drag.press.may_scroll {
-        playback.hold(drag.held_before)
-      }
+      if controls.lose(:chart, event) is :working(_) { playback.hold(@held_before) }
     }
     on.keydown.up.prevent={nudge(20)}
     on.keydown.down.prevent={nudge(-20)}

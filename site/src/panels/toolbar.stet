@@ -3,7 +3,7 @@ import icons { Icon }
 import widgets/shortcuts { Command }
 import ../rules/cliff { Letter }
 import ../state/chisel { Brush, Tool }
-import ../state/drags
+import ../state/controls
 import ../state/playback
 import ../state/speaker
 import ../state/workshop
@@ -31,15 +31,12 @@ pub fn perform(wanted: Action) {
   match wanted {
     :choose(tool) => chisel.choose_tool(tool)
     :choose_sluice(letter) => chisel.choose_sluice(letter)
-    :undo => if not drop_gestures() { workshop.step_back() }
-    :redo => if not drop_gestures() { workshop.step_forward() }
-    :cancel => chisel.cancel()
+    :undo => if not controls.drop_all() { workshop.step_back() }
+    :redo => if not controls.drop_all() { workshop.step_forward() }
+    :cancel => controls.drop(:cliff)
     :listen => speaker.toggle()
   }
 }
-
-// Returns false if there was neither a stroke nor a slider's drag to drop.
-fn drop_gestures() -> Bool { [chisel.cancel(), drags.cancel()].has(true) }
 
 pub view Toolbar() {
   live advice = hints.advise(workshop.instrument, workshop.sea, playback.held)

@@ -21,11 +21,11 @@ pub view Cutaway() {
       role="application"
       aria-label="The cliff. Arrow keys move, Space carves, and Shift with an arrow carves a line."
       tabindex="0"
-      on.pointerdown={if event.button == 0 { chisel.press(event.id, cell_nearest(event)) }}
+      on.pointerdown={if event.button == 0 { chisel.press(event, cell_nearest(event)) }}
       on.pointermove={follow(event)}
-      on.pointerup={chisel.lift(event.id)}
-      on.pointercancel={chisel.lose(event.id)}
-      on.pointerleave={chisel.leave(event.id)}
+      on.pointerup={chisel.lift(event)}
+      on.pointercancel={chisel.lose(event)}
+      on.pointerleave={chisel.leave(event)}
       on.contextmenu.prevent={}
       on.keydown={press_key(event)}
     >
@@ -51,8 +51,8 @@ fn cell_nearest(event: PointerEvent) -> Cell {
 // A stroke that leaves the picture carves as far as its edge, but not along it.
 fn follow(event: PointerEvent) {
   is_inside = 0.0 <= event.x < event.width and 0.0 <= event.y < event.height
-  if is_inside or chisel.cursor is not none { chisel.move(event.id, cell_nearest(event)) }
-  if not is_inside { chisel.leave(event.id) }
+  if is_inside or chisel.cursor is not none { chisel.move(event, cell_nearest(event)) }
+  if not is_inside { chisel.leave(event) }
 }
 
 const middle_cell: Cell = rows / 2 * columns + columns / 2

@@ -1,6 +1,7 @@
 // The tool in the listener's hand, and the stroke that it's making.
 import ../rules/cliff { Ground, Letter }
 import ../rules/grid { Cell }
+import ./controls
 import ./workshop
 
 pub table Tool | label: Str | hint: Str {
@@ -22,9 +23,6 @@ pub var brush = Brush.medium
 pub var letter = Letter.a
 pub var cursor: Cell? = none
 
-// Only one pointer carves at a time, or a second finger would draw lines across to the first.
-var carving_pointer: Int? = none
-
 pub live width = if @tool is :vent | :sluice { 1 } else { @brush.width }
 
 live ground: Ground = match @tool {
@@ -42,47 +40,36 @@ pub fn choose_sluice(chosen: Letter) {
   @letter = chosen
 }
 
-pub fn press(pointer: Int, cell: Cell) {
-  if is_another_carving(pointer) { return }
-  @carving_pointer = pointer
+pub fn press(event: PointerEvent, cell: Cell) {
+  if is_another_carving(event) { return }
+  controls.press(:cliff, event, can_scroll: false)
   @cursor = cell
   cut_to(cell)
 }
 
-pub fn move(pointer: Int, cell: Cell) {
-  if is_another_carving(pointer) { return }
-  if @carving_pointer is none { @cursor = cell } else if @cursor != cell { cut_to(cell) }
+pub fn move(event: PointerEvent, cell: Cell) {
+  if is_another_carving(event) { return }
+  if not controls.move(:cliff, event) { @cursor = cell } else if @cursor != cell { cut_to(cell) }
 }
 
 // If the pointer comes back still carving, it starts afresh where it comes in.
-pub fn leave(pointer: Int) {
-  if not is_another_carving(pointer) { @cursor = none }
+pub fn leave(event: PointerEvent) {
+  if not is_another_carving(event) { @cursor = none }
 }
 
-pub fn lift(pointer: Int) {
-  if @carving_pointer != pointer { return }
-  @carving_pointer = none
-  workshop.settle()
+pub fn lift(event: PointerEvent) {
+  if controls.lift(:cliff, event) is :working(_) { workshop.settle() }
 }
 
-// The browser has taken this pointer away, as it does for a pinch or a palm.
-pub fn lose(pointer: Int) {
-  if @carving_pointer == pointer { cancel() }
-}
-
-// Takes back the stroke that's under way. Returns false if there's none.
-pub fn cancel() -> ignorable Bool {
-  if @carving_pointer is none { return false }
-  @carving_pointer = none
-  workshop.abandon()
-  true
+pub fn lose(event: PointerEvent) {
+  if controls.lose(:cliff, event) is :working(_) { workshop.abandon() }
 }
 
 // Another tab can remove the coast in the middle of a stroke, which mustn't go on in the next one.
 task drop_stroke {
   restart on workshop.listing
 
-  cancel()
+  controls.drop(:cliff)
 }
 
 // The keyboard's way to move, and to carve. If no cursor is showing, this only shows it.
@@ -94,7 +81,10 @@ pub fn step(from: Cell, to: Cell, is_cutting: Bool) {
   workshop.settle()
 }
 
-fn is_another_carving(pointer: Int) -> Bool { @carving_pointer is some(other) and other != pointer }
+// A second finger mustn't move the cursor, or the stroke would draw lines across to it.
+fn is_another_carving(event: PointerEvent) -> Bool {
+  controls.gesture_on(:cliff).pointer() is some(other) and other != event.id
+}
 
 fn cut_to(cell: Cell) {
   workshop.carve(@cursor else cell, cell, @width, @ground)

@@ -44,6 +44,7 @@ pub fn set_tide(tide: Tide) { @current.sea.tide = tide }
 
 pub fn set_tick(letter: Letter, index: Size, is_ticked: Bool) {
   @current.sea.swells[index].ticks[Int(letter)] = is_ticked
+  settle()
 }
 
 pub fn set_lateness(letter: Letter, lateness: Lateness) {
