@@ -1,3 +1,4 @@
+import ../rules/lineup { Lineup }
 import ../rules/organ { Organ }
 import ../rules/pitch { Tuning, Voicing }
 import ../rules/sea { Waves }
@@ -13,7 +14,7 @@ test "every voice of every coast hoots within one tide" {
   voicing = Voicing { tuning: made.tuning }
   var waves = Waves(made.sea), heard = Set<Mouth>()
   for _ in 0..made.sea.tide.period * 10 {
-    surges = waves.advance(made.sea, none, 100)
+    surges = waves.advance(made.sea, Lineup(), none, 100)
     for tone in tones_of(instrument.pockets_at(bands_of(waves.levels)), surges, voicing) {
       if tone.manner == :hooting { heard.add(tone.mouth) }
     }
@@ -31,7 +32,7 @@ test "the Three Sisters have a letter each, and answer each other for at least h
 
   var waves = Waves(made.sea), several = 0, answering = 0
   for _ in 0..made.sea.tide.period * 50 {
-    surges = waves.advance(made.sea, none, 20)
+    surges = waves.advance(made.sea, Lineup(), none, 20)
     sounding = tones_of(instrument.pockets_at(bands_of(waves.levels)), surges, voicing)
     if sounding.size > 1 { several += 1 }
     if Set.of(sounding.map(tone => tone.manner)).size == 2 { answering += 1 }
@@ -46,7 +47,7 @@ test "over a whole tide, Small speaker changes only the notes, and leaves none u
   instrument = Organ(made.cliff)
   var waves = Waves(made.sea), changed = 0
   for _ in 0..made.sea.tide.period * 2 {
-    surges = waves.advance(made.sea, none, 500)
+    surges = waves.advance(made.sea, Lineup(), none, 500)
     sealed = instrument.pockets_at(bands_of(waves.levels))
     off = tones_of(sealed, surges, Voicing { tuning })
     on = tones_of(sealed, surges, Voicing { tuning, is_small_speaker: true })

@@ -73,7 +73,7 @@ view SwellCard(index: Size, swell: Swell) {
 }
 
 fn lift(index: Size, swell: Swell, ahead: F64) -> F64 {
-  -0.11 * playback.waves.lift_in(index, swell, ahead) / F64(centimeter)
+  -0.11 * playback.waves.lift_in(workshop.lineup, index, swell, ahead) / F64(centimeter)
 }
 
 // The next 16 seconds of one swell.

@@ -112,7 +112,8 @@ fn surface_line(source: Source) -> Text {
 
   points = List.filled_by(23, step => {
     x = cliff_face * F64(step) / 22.0
-    Point { x, y: y_of(playback.waves.level_in(workshop.sea, :sea, (cliff_face - x) / wave_speed)) }
+    seconds = (cliff_face - x) / wave_speed
+    Point { x, y: y_of(playback.waves.level_in(workshop.sea, workshop.lineup, :sea, seconds)) }
   })
 
   "{shapes.polyline(points)}H{width}"

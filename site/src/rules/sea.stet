@@ -50,9 +50,8 @@ pub fn Sea.reach(self, source: Source) -> (Level, Level) {
 // water jump. The tide is low at the start of its turn. Each letter's water moves even while it has
 // no bay, so a stretch that's given to it takes up a move that's already under way.
 pub type Waves {
-  // These go by each swell's slot in the lineup, and not by its place among the sea's swells.
+  // These go by each swell's slot in the sea's lineup, and not by its place among the sea's swells.
   swell_turns: [F64; most_swells] = [0.0; most_swells],
-  lineup: Lineup = Lineup(),
   tide_turn: F64 = 0.25,
   pub readonly tide: Level,
   pub readonly levels: Waters<Level>,
@@ -62,7 +61,9 @@ pub type Waves {
 pub fn Waves.new(sea: Sea) -> Waves {
   middle: Level = (sea.tide.low + sea.tide.high) * centimeter / 2
   calm = Waves { tide: middle, levels: for_each_water(_ => middle) }
-  Waves { ..calm, levels: for_each_water(source => calm.level_in(sea, source, 0.0)) }
+
+  // No swell has turned yet, so any lineup will do.
+  Waves { ..calm, levels: for_each_water(source => calm.level_in(sea, Lineup(), source, 0.0)) }
 }
 
 pub fn Waves.standing_still(self) -> Waters<Surge> {
@@ -73,15 +74,19 @@ pub fn Waves.standing_still(self) -> Waters<Surge> {
   })
 }
 
-pub fn Waves.line_up(edit self, lineup: Lineup) { @lineup = lineup }
-
 pub fn Waves.is_tide_rising(self) -> Bool { @tide_turn < 0.5 }
 
 // This is 10 m a second, which no swells reach. It only softens a sudden change of settings.
 const fastest_rise = centimeter
 
 // While the tide is `held` it waits at that height.
-pub fn Waves.advance(edit self, sea: Sea, held: TideHeight?, milliseconds: Int) -> Waters<Surge> {
+pub fn Waves.advance(
+  edit self,
+  sea: Sea,
+  lineup: Lineup,
+  held: TideHeight?,
+  milliseconds: Int,
+) -> Waters<Surge> {
   require milliseconds > 0
   claim every source: Source {
     result.of(source).from == (old @levels).of(source)
@@ -92,7 +97,7 @@ pub fn Waves.advance(edit self, sea: Sea, held: TideHeight?, milliseconds: Int) 
   claim if held is not none { identical(@tide_turn, old @tide_turn) }
 
   seconds = F64(milliseconds) / 1000.0
-  @swell_turns = turned(@swell_turns, @lineup, sea.swells_for(:sea), seconds)
+  @swell_turns = turned(@swell_turns, lineup, sea.swells_for(:sea), seconds)
   if held is some(height) {
     @tide = ease(@tide, height * centimeter, seconds)
   } else {
@@ -100,30 +105,41 @@ pub fn Waves.advance(edit self, sea: Sea, held: TideHeight?, milliseconds: Int) 
     @tide = ease(@tide, sea.tide.level_at(@tide_turn), seconds)
   }
 
-  surges = for_each_water(source => @surge_in(sea, source, milliseconds))
+  surges = for_each_water(source => @surge_in(sea, lineup, source, milliseconds))
   @levels = for_each_water(source => surges.of(source).to)
   surges
 }
 
-fn Waves.surge_in(self, sea: Sea, source: Source, milliseconds: Int) -> Surge {
+fn Waves.surge_in(self, sea: Sea, lineup: Lineup, source: Source, milliseconds: Int) -> Surge {
   require milliseconds > 0
 
   from = @levels.of(source)
   farthest = fastest_rise * milliseconds
-  to = Int(@level_in(sea, source, 0.0)).clamp(from - farthest, from + farthest)
+  to = Int(@level_in(sea, lineup, source, 0.0)).clamp(from - farthest, from + farthest)
   Surge { from, to, milliseconds }
 }
 
 // Puts these waters where their settings would have them, without moving through what's between.
-pub fn Waves.skip_ahead(edit self, sea: Sea, sources: [Source]) {
+pub fn Waves.skip_ahead(edit self, sea: Sea, lineup: Lineup, sources: [Source]) {
   claim every source: Source {
     sources.has(source) or @levels.of(source) == (old @levels).of(source)
   }
 
   @levels = for_each_water(source => if sources.has(source) {
-    @level_in(sea, source, 0.0)
+    @level_in(sea, lineup, source, 0.0)
   } else {
     @levels.of(source)
+  })
+}
+
+// The latest moves, less any that a water has since skipped away from. That one stands still at its
+// new level, so that its jump makes no sound, and the others go on sounding.
+pub fn Waves.without_jumps(self, latest: Waters<Surge>) -> Waters<Surge> {
+  still = @standing_still()
+  for_each_water(source => if latest.of(source).to == @levels.of(source) {
+    latest.of(source)
+  } else {
+    still.of(source)
   })
 }
 
@@ -133,15 +149,15 @@ pub fn Waves.go_on_from(edit self, height: TideHeight, tide: Tide) {
 }
 
 // Where its swells will put one water in so many seconds, if the tide stays as it is.
-pub fn Waves.level_in(self, sea: Sea, source: Source, seconds: F64) -> Level {
+pub fn Waves.level_in(self, sea: Sea, lineup: Lineup, source: Source, seconds: F64) -> Level {
   lift =
-    total_lift(@swell_turns, @lineup, sea.swells_for(source), seconds - sea.seconds_late(source))
+    total_lift(@swell_turns, lineup, sea.swells_for(source), seconds - sea.seconds_late(source))
   (F64(@tide) + lift).to_int_clamped(0, highest_level)
 }
 
 // How far one swell will lift the water in so many seconds.
-pub fn Waves.lift_in(self, index: Size, swell: Swell, seconds: F64) -> F64 {
-  swell.lift_in(@swell_turns[@lineup.slot_of(index)], seconds)
+pub fn Waves.lift_in(self, lineup: Lineup, index: Size, swell: Swell, seconds: F64) -> F64 {
+  swell.lift_in(@swell_turns[lineup.slot_of(index)], seconds)
 }
 
 fn turned(
@@ -191,6 +207,7 @@ fn ease(from: Level, to: Level, seconds: F64) -> Level {
 // When a swell is removed, each of the others keeps its own rise and fall, past and to come.
 pub proof fn removal_disturbs_no_other(
   waves: Waves,
+  lineup: Lineup,
   removed: Size,
   kept: Size,
   swell: Swell,
@@ -198,9 +215,12 @@ pub proof fn removal_disturbs_no_other(
 ) {
   require removed < most_swells and kept < most_swells and kept != removed
 
-  spec after = Waves { ..waves, lineup: waves.lineup.without(removed) }
+  spec after = lineup.without(removed)
   spec place = if kept < removed { kept } else { kept - 1 }
-  claim identical(after.lift_in(place, swell, seconds), waves.lift_in(kept, swell, seconds))
+  claim identical(
+    waves.lift_in(after, place, swell, seconds),
+    waves.lift_in(lineup, kept, swell, seconds),
+  )
 }
 
 // The two seas are the same, but for this letter's ticks and lateness.
@@ -225,11 +245,11 @@ spec fn agree_outside(letter: Letter, one: Waves, other: Waves) -> Bool {
   }
 }
 
-fn Waves.after(self, sea: Sea, held: TideHeight?, milliseconds: Int) -> Waves {
+fn Waves.after(self, sea: Sea, lineup: Lineup, held: TideHeight?, milliseconds: Int) -> Waves {
   require milliseconds > 0
 
   var moved = self
-  _ = moved.advance(sea, held, milliseconds)
+  _ = moved.advance(sea, lineup, held, milliseconds)
   moved
 }
 
@@ -238,17 +258,18 @@ pub proof fn settings_move_only_their_own(
   letter: Letter,
   one: (Sea, Waves),
   other: (Sea, Waves),
+  lineup: Lineup,
   held: TideHeight?,
   milliseconds: Int,
 ) {
   require milliseconds > 0
-  require one.1.after(one.0, held, milliseconds) returns _
-    and other.1.after(other.0, held, milliseconds) returns _
+  require one.1.after(one.0, lineup, held, milliseconds) returns _
+    and other.1.after(other.0, lineup, held, milliseconds) returns _
   require differ_only_in(letter, one.0, other.0) and agree_outside(letter, one.1, other.1)
   claim agree_outside(
     letter,
-    one.1.after(one.0, held, milliseconds),
-    other.1.after(other.0, held, milliseconds),
+    one.1.after(one.0, lineup, held, milliseconds),
+    other.1.after(other.0, lineup, held, milliseconds),
   )
 
   prove every source: Source {

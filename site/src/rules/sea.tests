@@ -4,7 +4,7 @@ import ./lineup { Slot }
 const flat = Swell { height: 0, period: 40 }
 
 fn run(edit waves: Waves, sea: Sea, seconds: Int, held: TideHeight? = none) -> Int {
-  for _ in 0..seconds * 50 { _ = waves.advance(sea, held, 20) }
+  for _ in 0..seconds * 50 { _ = waves.advance(sea, Lineup(), held, 20) }
   (waves.levels.sea + centimeter / 2) / centimeter
 }
 
@@ -28,7 +28,7 @@ test "a held tide comes to a dead stop, and goes on from there" {
   sea = Sea { swells: [flat, flat], tide: Tide { low: 300, high: 700, period: 600 } }
   var waves = Waves(sea)
   _ = run(edit waves, sea, 2, held: 400)
-  expect waves.advance(sea, 400, 16).sea
+  expect waves.advance(sea, Lineup(), 400, 16).sea
     == Surge { from: 4_000_000, to: 4_000_000, milliseconds: 16 }
   waves.go_on_from(400, sea.tide)
   expect run(edit waves, sea, 1) == 402
@@ -43,13 +43,13 @@ test "changing a period doesn't make the water jump" {
   var waves = Waves(sea)
   expect run(edit waves, sea, 20) == 600
   sea.swells[0].period = 50
-  expect waves.advance(sea, none, 16).sea.to / centimeter == 599
+  expect waves.advance(sea, Lineup(), none, 16).sea.to / centimeter == 599
 }
 
 test "no sea moves any water faster than 10 m a second" (seas: List<Sea>, held: TideHeight?) {
   var waves = Waves(seas.first() else return)
   for sea in seas {
-    surges = waves.advance(sea, held, 100)
+    surges = waves.advance(sea, Lineup(), held, 100)
     for source in all_sources {
       expect (surges.of(source).to - surges.of(source).from).abs() <= 1_000_000
     }
@@ -107,8 +107,8 @@ test "a letter's settings move no other water" (sea: Sea, changes: List<(Latenes
   for (lateness, ticks) in changes {
     changed.lateness[letter] = lateness
     for i in 0..sea.swells.size { changed.swells[i].ticks[letter] = ticks[i] }
-    surges = waves.advance(sea, none, 100)
-    changed_surges = changed_waves.advance(changed, none, 100)
+    surges = waves.advance(sea, Lineup(), none, 100)
+    changed_surges = changed_waves.advance(changed, Lineup(), none, 100)
     for i, source in all_sources {
       expect i == letter + 1 or surges.of(source) == changed_surges.of(source)
     }
@@ -123,15 +123,16 @@ test "any sea goes on without a swell just as it would with that swell flat" (
   var sea = first, lineup = Lineup(), waves = Waves(first)
   for removed in removals {
     if sea.swells.size == 2 { sea.swells.push(extra) }
-    _ = waves.advance(sea, none, 700)
+    _ = waves.advance(sea, lineup, none, 700)
     var flattened = copy sea, flattened_waves = copy waves
+    flattened_lineup = lineup
     flattened.swells[removed].height = 0
 
     _ = sea.swells.remove(removed)
     lineup = lineup.without(removed)
-    waves.line_up(lineup)
     for _ in 0..5 {
-      expect waves.advance(sea, none, 300) == flattened_waves.advance(flattened, none, 300)
+      expect waves.advance(sea, lineup, none, 300)
+        == flattened_waves.advance(flattened, flattened_lineup, none, 300)
     }
   }
 }

@@ -9,7 +9,7 @@ import ./workshop
 pub action share() {
   skip if running
 
-  link = "{window.location.href.cut('#').0}#{workshop.current.code()}"
+  link = "{window.location.href.cut('#').0}#{workshop.coast.code()}"
   if await Clipboard.write(link) {
     toasts.show("Copied a link to this coast.", kind: :success)
   } else {

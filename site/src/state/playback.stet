@@ -1,5 +1,5 @@
 // The moving water, and what it's sounding now.
-import ../rules/bays { all_sources, for_each_water }
+import ../rules/bays { all_sources }
 import ../rules/chart { state_of }
 import ../rules/pitch { Note, Voicing, played_note }
 import ../rules/sea { TideHeight, Waves }
@@ -43,7 +43,9 @@ pub fn let_run() {
 }
 
 fn advance(milliseconds: Int) {
-  if milliseconds > 0 { @surges = @waves.advance(workshop.sea, @held, milliseconds) }
+  if milliseconds > 0 {
+    @surges = @waves.advance(workshop.sea, workshop.lineup, @held, milliseconds)
+  }
 }
 
 // When the last frame came, and by how many milliseconds the water has been moved since.
@@ -69,21 +71,15 @@ task start_afresh {
 
 var last_shore = workshop.instrument.shore
 
-task follow_coast {
-  restart on workshop.carved, workshop.lineup
+// Undo and starting over can bring back a bay together with its letter's settings. The bay takes
+// the level that those give at once, since a slide to it would be heard.
+task level_grown_bays {
+  restart on workshop.carved
 
-  @waves.line_up(workshop.lineup)
-
-  // Undo and starting over can bring back a bay together with its letter's settings. The bay takes
-  // the level that those give at once, since a slide to it would be heard.
-  @waves.skip_ahead(workshop.sea, workshop.instrument.shore.bays_grown_since(@last_shore))
-  @last_shore = workshop.instrument.shore
-  (moving, still) = (@surges, @waves.standing_still())
-  @surges = for_each_water(source => if moving.of(source).to == still.of(source).to {
-    moving.of(source)
-  } else {
-    still.of(source)
-  })
+  shore = workshop.instrument.shore
+  @waves.skip_ahead(workshop.sea, workshop.lineup, shore.bays_grown_since(@last_shore))
+  @surges = @waves.without_jumps(@surges)
+  @last_shore = shore
 }
 
 task move_water {

@@ -19,13 +19,14 @@ data Step { coast: Coast, lineup: Lineup = Lineup() }
 
 // `current` runs ahead of `settled` during a gesture, which then becomes one step to undo.
 var settled = Step { coast: shelf.load(@place) }
-pub var current = @settled.coast
-pub var lineup = @settled.lineup
+var current = @settled
 var history = undo.History<Step>.new(max_steps: 200)
 
-pub live carved = @current.cliff
-pub live sea = @current.sea
-pub live tuning = @current.tuning
+pub live coast = @current.coast
+pub live lineup = @current.lineup
+pub live carved = @current.coast.cliff
+pub live sea = @current.coast.sea
+pub live tuning = @current.coast.tuning
 pub live instrument = Organ(@carved)
 pub live letters = Letter.all.filter(letter => @carved.has_sluice(letter))
 pub live bay_letters = Letter.all.filter(letter => @instrument.shore.has_bay(letter))
@@ -36,54 +37,57 @@ pub live can_undo = @history.can_undo()
 pub live can_redo = @history.can_redo()
 
 pub fn carve(from: Cell, to: Cell, width: Int, ground: Ground) {
-  @current.cliff.carve_line(from, to, width, ground)
+  @current.coast.cliff.carve_line(from, to, width, ground)
 }
 
-pub fn set_swell(index: Size, swell: Swell) { @current.sea.swells[index] = swell }
-pub fn set_tide(tide: Tide) { @current.sea.tide = tide }
+pub fn set_swell(index: Size, swell: Swell) { @current.coast.sea.swells[index] = swell }
+pub fn set_tide(tide: Tide) { @current.coast.sea.tide = tide }
 
 pub fn set_tick(letter: Letter, index: Size, is_ticked: Bool) {
-  @current.sea.swells[index].ticks[Int(letter)] = is_ticked
+  @current.coast.sea.swells[index].ticks[Int(letter)] = is_ticked
   settle()
 }
 
 pub fn set_lateness(letter: Letter, lateness: Lateness) {
-  @current.sea.lateness[Int(letter)] = lateness
+  @current.coast.sea.lateness[Int(letter)] = lateness
 }
 
 pub fn add_swell() {
-  if @sea.swells.size < most_swells { @current.sea.swells.push(Swell { height: 40, period: 29 }) }
+  if @sea.swells.size < most_swells {
+    @current.coast.sea.swells.push(Swell { height: 40, period: 29 })
+  }
+
   settle()
 }
 
 pub fn remove_swell(index: Size) {
   if @sea.swells.size == most_swells {
-    _ = @current.sea.swells.remove(index)
-    @lineup = @lineup.without(index)
+    _ = @current.coast.sea.swells.remove(index)
+    @current.lineup = @lineup.without(index)
   }
 
   settle()
 }
 
 pub fn set_tuning(chosen: Tuning) {
-  @current.tuning = chosen
+  @current.coast.tuning = chosen
   settle()
 }
 
 pub fn start_over() {
-  (@current, @lineup) = (@original, Lineup())
+  @current = Step { coast: @original }
   settle()
 }
 
 pub fn settle() {
-  if @current == @settled.coast { return }
+  if @current.coast == @settled.coast { return }
   @history.record(@settled)
-  @settled = Step { coast: @current, lineup: @lineup }
-  shelf.save(@listing, @current)
+  @settled = @current
+  shelf.save(@listing, @settled.coast)
 }
 
 // Shows the settled coast, and so drops any gesture's changes.
-pub fn abandon() { (@current, @lineup) = (@settled.coast, @settled.lineup) }
+pub fn abandon() { @current = @settled }
 
 pub fn step_back() {
   if @history.undo(edit @settled) { shelf.save(@listing, @settled.coast) }
@@ -123,7 +127,10 @@ task follow_other_tabs {
 
   // This saves nothing, since tabs that all saved at once could undo the other's next change.
   if @is_removed { return move_to(shelf.listing(home)) }
-  coast = shelf.load(@place)
-  if coast == @settled.coast { return }
-  begin_at(Step { coast, lineup: @lineup.following(@settled.coast.sea.swells, coast.sea.swells) })
+  saved = shelf.load(@place)
+  if saved == @settled.coast { return }
+  begin_at(Step {
+    coast: saved,
+    lineup: @lineup.following(@settled.coast.sea.swells, saved.sea.swells),
+  })
 }
