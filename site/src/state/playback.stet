@@ -6,6 +6,7 @@ import ../rules/sea { TideHeight, Waves }
 import ../rules/tones { Tone, tones_of }
 import ../rules/vents { Mouth }
 import ../rules/water { Level, band_of, bands_of }
+import ./frame_clock
 import ./small_speaker
 import ./workshop
 
@@ -48,17 +49,12 @@ fn advance(milliseconds: Int) {
   }
 }
 
-// When the last frame came, and by how many milliseconds the water has been moved since.
-var last_drawn = Clock.monotonic()
-var caught_up = 0
+task move_water {
+  loop { advance(await frame_clock.next_frame()) }
+}
 
 // Brings the water up to date if the frames seem to have stopped.
-pub fn catch_up() {
-  waited = (Clock.monotonic() - @last_drawn).ms()
-  if waited < 200 { return }
-  advance(waited - @caught_up)
-  @caught_up = waited
-}
+pub fn catch_up() { advance(frame_clock.take_overdue()) }
 
 // Each coast opens at its own half tide.
 task start_afresh {
@@ -80,17 +76,4 @@ task level_grown_bays {
   @waves.skip_ahead(workshop.sea, workshop.lineup, shore.bays_grown_since(@last_shore))
   @surges = @waves.without_jumps(@surges)
   @last_shore = shore
-}
-
-task move_water {
-  var last_frame = await Window.next_frame()
-  loop {
-    now = await Window.next_frame()
-
-    // A long gap means that nobody was watching or listening, and counts as a short one.
-    advance((now.round() - last_frame.round() - F64(@caught_up)).to_int_clamped(0, 250))
-    last_frame = now
-    @last_drawn = Clock.monotonic()
-    @caught_up = 0
-  }
 }
