@@ -1,6 +1,7 @@
 // The coasts that come with the page.
 import ../rules/cliff { Cliff }
 import ../rules/coast { Coast }
+import ../rules/letters { PerLetter }
 import ../rules/sea { Sea, Swell, Tide }
 
 pub table Preset | label: Str {
@@ -52,11 +53,11 @@ pub fn Preset.coast(self) -> Coast {
       sea: Sea {
         swells: [
           Swell { height: 160, period: 72 },
-          Swell { height: 30, period: 24, ticks: [true, false, false] },
-          Swell { height: 40, period: 36, ticks: [false, true, false] },
+          Swell { height: 30, period: 24, ticks: PerLetter { a: true, b: false, c: false } },
+          Swell { height: 40, period: 36, ticks: PerLetter { a: false, b: true, c: false } },
         ],
         tide: Tide { low: 500, high: 800, period: 120 },
-        lateness: [0, 24, 48],
+        lateness: PerLetter { a: 0, b: 24, c: 48 },
       },
       tuning: :fair,
     }

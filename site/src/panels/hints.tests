@@ -2,6 +2,7 @@ import test_tabs { BrowserTab, becomes_true, css, wait }
 import ../coasts/presets { Preset }
 import ../page_helpers { open_page, point, stroke }
 import ../rules/bays { for_each_water }
+import ../rules/letters { PerLetter }
 import ../rules/sketches { at, gate, sketch, twins }
 
 test "a pocket is described by its size and what it lacks" {
@@ -23,7 +24,7 @@ test "a voice that the sea never plays gets advice, until the tide goes low enou
 test "a bay's pocket is described at its own water's level" {
   var carved = twins()
   gate(edit carved, 30, :a)
-  levels = Waters<Level> { sea: 6_500_000, a: 5_500_000, b: 0, c: 0 }
+  levels = Waters<Level> { sea: 6_500_000, bays: PerLetter { a: 5_500_000, b: 0, c: 0 } }
   expect describe(Organ(carved), at(41, 11), levels)
     == "A pocket of 18.0 m³. It sounds whenever the water moves."
 }
@@ -33,7 +34,7 @@ test "a bay's voice gets advice if only a swell that it doesn't tick would reach
   gate(edit carved, 14, :a)
   sea.tide = Tide { low: 1050, high: 1050, period: 60 }
   expect advise(Organ(carved), sea, none) is none
-  sea.swells[0].ticks[0] = false
+  sea.swells[0].ticks.set(:a, false)
   expect (advise(Organ(carved), sea, none) else "").starts_with("The sea never stands where")
 }
 

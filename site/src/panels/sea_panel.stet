@@ -3,7 +3,7 @@ import icons { Icon }
 import widgets/range_slider { Range }
 import ../picture/shapes { Point }
 import ../picture/voices
-import ../rules/cliff { Letter }
+import ../rules/letters { Letter }
 import ../rules/sea { Swell, Tide, centimeter, most_swells }
 import ../state/playback
 import ../state/workshop
@@ -130,7 +130,7 @@ view TideCard() {
 
 view SluiceCard(letter: Letter) {
   live name = "Sluice {letter.label}"
-  live lateness = workshop.sea.lateness[Int(letter)]
+  live lateness = workshop.sea.lateness.of(letter)
   live shut_off = describe_bays(letter)
 
   <div class="sluice" role="group" aria-label={@name}>
@@ -144,7 +144,7 @@ view SluiceCard(letter: Letter) {
           <input
             type="checkbox"
             aria-label="{@name} swell {index + 1}"
-            checked={swell.ticks[Int(letter)]}
+            checked={swell.ticks.of(letter)}
             on.change={workshop.set_tick(letter, index, checked)}
           />
           "Swell {index + 1}"

@@ -1,7 +1,7 @@
 // The tools, and the keys that go with them.
 import icons { Icon }
 import widgets/shortcuts { Command }
-import ../rules/cliff { Letter }
+import ../rules/letters { Letter }
 import ../state/chisel { Brush, Tool }
 import ../state/controls
 import ../state/playback

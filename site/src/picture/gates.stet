@@ -1,7 +1,8 @@
 // The sluices, which are drawn as gates with their letters on.
-import ../rules/cliff { Cliff, Letter }
+import ../rules/cliff { Cliff }
 import ../rules/flood { flood }
 import ../rules/grid { Cell, cell_count }
+import ../rules/letters { Letter }
 import ./shapes { center_of }
 
 // Brass, silver and copper.

@@ -1,7 +1,8 @@
 // Finds the bays that sluices shut off, each of which has the water of one letter.
-import ./cliff { Cliff, Letter, is_land }
+import ./cliff { Cliff, is_land }
 import ./flood { flood }
 import ./grid { Cell, cell_count, neighbors, row_of, touches }
+import ./letters { Letter, PerLetter, for_each_letter }
 import ./water { band_count }
 
 // Whose water stands in a cell.
@@ -14,18 +15,16 @@ pub fn Source.letter(self) -> Letter? {
 pub const all_sources: List<Source> = [:sea, :bay(:a), :bay(:b), :bay(:c)]
 
 // Something about each of the four waters, such as its level.
-pub data Waters<T: Copy> { sea: T, a: T, b: T, c: T }
+pub data Waters<T: Copy> { sea: T, bays: PerLetter<T> }
 
 pub fn for_each_water<T: Copy>(make: pure fn(Source) -> T) -> Waters<T> {
-  Waters { sea: make(:sea), a: make(:bay(:a)), b: make(:bay(:b)), c: make(:bay(:c)) }
+  Waters { sea: make(:sea), bays: for_each_letter(letter => make(:bay(letter))) }
 }
 
 pub fn Waters.of(self, source: Source) -> T {
   match source {
     :sea => @sea
-    :bay(:a) => @a
-    :bay(:b) => @b
-    :bay(:c) => @c
+    :bay(letter) => @bays.of(letter)
   }
 }
 

@@ -1,11 +1,6 @@
 // The cliff, and what the listener has cut into it.
 import ./grid { Cell, cell_at, cell_count, column_of, row_of }
-
-pub table Letter | label: Str {
-  a              | "A"
-  b              | "B"
-  c              | "C"
-}
+import ./letters { Letter }
 
 // `open` is the sky, the sea and the caves alike. A vent is a narrow crack. A sluice is a cave to
 // water, and rock to air.

@@ -1,10 +1,11 @@
 // Everything that a listener makes, and the code by which it's saved or shared.
 import ./cliff { Cliff, Ground }
 import ./grid { Cell, cell_count }
+import ./letters { Letter }
 import ./pitch { Tuning }
 import ./sea {
   Lateness, Sea, Swell, SwellHeight, SwellPeriod, Tide, TideHeight, TidePeriod, first_lateness,
-  most_swells,
+  first_ticks, most_swells,
 }
 
 pub data Coast { cliff: Cliff, sea: Sea, tuning: Tuning }
@@ -32,28 +33,29 @@ pub fn Coast.from_code(code: Str) -> Coast? {
 }
 
 fn has_first_settings(sea: Sea) -> Bool {
-  sea.lateness == [first_lateness; 3] and sea.swells.all(swell => swell.ticks == [true; 3])
+  sea.lateness == first_lateness and sea.swells.all(swell => swell.ticks == first_ticks)
 }
 
 // Gives each letter's lateness, and then a 1 or a 0 for each swell, as in "40-0-1_20-1-1_20-1-1".
 fn write_letters(sea: Sea) -> Text {
-  List
-    .filled_by(3, letter => {
-      ticks = sea.swells.map(swell => if swell.ticks[letter] { "1" } else { "0" })
-      "{sea.lateness[letter]}-{ticks.join("-")}"
+  Letter.all
+    .map(letter => {
+      ticks = sea.swells.map(swell => if swell.ticks.of(letter) { "1" } else { "0" })
+      "{sea.lateness.of(letter)}-{ticks.join("-")}"
     })
     .join("_")
 }
 
 fn with_letters(take sea: Sea, code: Str) -> Sea? {
   settings = code.split('_').list().map(numbers_in)
-  if settings.size != 3 { return none }
-  for letter, numbers in settings {
+  if settings.size != Letter.all.size { return none }
+  for at, letter in Letter.all {
+    numbers = settings[at]
     if numbers.size != 1 + sea.swells.size { return none }
-    sea.lateness[letter] = try Lateness.of(try numbers[0])
+    sea.lateness.set(letter, try Lateness.of(try numbers[0]))
     for i, tick in numbers[1..] {
       if tick != 0 and tick != 1 { return none }
-      sea.swells[i].ticks[letter] = tick == 1
+      sea.swells[i].ticks.set(letter, tick == 1)
     }
   }
 

@@ -1,3 +1,4 @@
+import ./letters { PerLetter }
 import ./sketches { sketch, twins, twins_code }
 
 test "a coast comes back from its code" (
@@ -49,8 +50,9 @@ test "a code with a bad part is refused" {
 
 test "a code with settings that was written by hand" {
   made = Coast.from_code(lettered) else panic("it wasn't read")
-  expect made.sea.lateness == [40, 20, 0]
-  expect made.sea.swells.map(swell => swell.ticks) == [[false, true, true], [true, true, false]]
+  expect made.sea.lateness == PerLetter { a: 40, b: 20, c: 0 }
+  expect made.sea.swells.map(swell => swell.ticks)
+    == [PerLetter { a: false, b: true, c: true }, PerLetter { a: true, b: true, c: false }]
 }
 
 test "a code with bad settings is refused" {

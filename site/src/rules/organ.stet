@@ -60,9 +60,9 @@ pub fn Organ.pockets_at(self, bands: Waters<Band>) -> List<Pocket> {
   }
 
   @pockets_of(:sea, bands.sea)
-    + @pockets_of(:bay(:a), bands.a)
-    + @pockets_of(:bay(:b), bands.b)
-    + @pockets_of(:bay(:c), bands.c)
+    + @pockets_of(:bay(:a), bands.bays.a)
+    + @pockets_of(:bay(:b), bands.bays.b)
+    + @pockets_of(:bay(:c), bands.bays.c)
 }
 
 fn Organ.pockets_of(self, source: Source, band: Band) -> List<Pocket> {
@@ -97,9 +97,9 @@ proof fn only_its_own_water_has(instrument: Organ, bands: Waters<Band>, cell: Ce
     == instrument.pockets(bands.of(own)).count(pocket => pocket.cells.has(cell))
 
   count_in_water(instrument.pockets(bands.sea), :sea, own, cell)
-  count_in_water(instrument.pockets(bands.a), :bay(:a), own, cell)
-  count_in_water(instrument.pockets(bands.b), :bay(:b), own, cell)
-  count_in_water(instrument.pockets(bands.c), :bay(:c), own, cell)
+  count_in_water(instrument.pockets(bands.bays.a), :bay(:a), own, cell)
+  count_in_water(instrument.pockets(bands.bays.b), :bay(:b), own, cell)
+  count_in_water(instrument.pockets(bands.bays.c), :bay(:c), own, cell)
 }
 
 proof fn count_in_water(layer: [Pocket], source: Source, own: Source, cell: Cell) {

@@ -1,7 +1,7 @@
 // The swells and the tide, and how they move the water.
 import math { tau }
 import ./bays { Source, Waters, for_each_water }
-import ./cliff { Letter }
+import ./letters { Letter, PerLetter, for_each_letter }
 import ./lineup { Lineup }
 import ./tones { Surge }
 import ./water { Level, highest_level, meter }
@@ -19,25 +19,28 @@ pub type TidePeriod = Int where 30 <= it <= 600
 
 // How long after the sea a letter's bays get each swell, in tenths of a second.
 pub type Lateness = Int where 0 <= it <= 80
-pub const first_lateness: Lateness = 20
 
-// `ticks` says which letters let the swell into their bays. Like `lateness`, it goes from A to C.
-pub data Swell { height: SwellHeight, period: SwellPeriod, ticks: [Bool; 3] = [true; 3] }
+// The settings that every letter begins with.
+pub const first_lateness: PerLetter<Lateness> = for_each_letter(_ => 20)
+pub const first_ticks = for_each_letter(_ => true)
+
+// `ticks` says which letters let the swell into their bays.
+pub data Swell { height: SwellHeight, period: SwellPeriod, ticks: PerLetter<Bool> = first_ticks }
 pub data Tide { low: TideHeight, high: TideHeight, period: TidePeriod } where low <= high
 
-pub data Sea { swells: List<Swell>, tide: Tide, lateness: [Lateness; 3] = [first_lateness; 3] }
+pub data Sea { swells: List<Swell>, tide: Tide, lateness: PerLetter<Lateness> = first_lateness }
   where 2 <= swells.size <= most_swells
 
 // The swells as one water feels them. To a bay, one that its letter hasn't ticked is flat.
 fn Sea.swells_for(self, source: Source) -> List<Swell> {
   @swells.map(swell => {
-    is_felt = if source is :bay(letter) { swell.ticks[Int(letter)] } else { true }
+    is_felt = if source is :bay(letter) { swell.ticks.of(letter) } else { true }
     Swell { height: if is_felt { swell.height } else { 0 }, period: swell.period }
   })
 }
 
 fn Sea.seconds_late(self, source: Source) -> F64 {
-  if source is :bay(letter) { F64(@lateness[Int(letter)]) / 10.0 } else { 0.0 }
+  if source is :bay(letter) { F64(@lateness.of(letter)) / 10.0 } else { 0.0 }
 }
 
 // The lowest and highest that one water goes, when its swells and the tide all agree.
@@ -232,8 +235,8 @@ spec fn differ_only_in(letter: Letter, one: Sea, other: Sea) -> Bool {
     })
     and every kept: Letter {
       kept == letter
-        or (one.lateness[Int(kept)] == other.lateness[Int(kept)] and every i, swell in one.swells {
-          swell.ticks[Int(kept)] == other.swells[i].ticks[Int(kept)]
+        or (one.lateness.of(kept) == other.lateness.of(kept) and every i, swell in one.swells {
+          swell.ticks.of(kept) == other.swells[i].ticks.of(kept)
         })
     }
 }

@@ -63,11 +63,11 @@ fn in_centimeters(waves: Waves) -> List<Int> {
 test "each letter's water is the tide plus its ticked swells, each that late" {
   sea = Sea {
     swells: [
-      Swell { height: 100, period: 80, ticks: [true, false, false] },
-      Swell { height: 200, period: 120, ticks: [true, true, false] },
+      Swell { height: 100, period: 80, ticks: PerLetter { a: true, b: false, c: false } },
+      Swell { height: 200, period: 120, ticks: PerLetter { a: true, b: true, c: false } },
     ],
     tide: Tide { low: 500, high: 500, period: 60 },
-    lateness: [60, 10, 0],
+    lateness: PerLetter { a: 60, b: 10, c: 0 },
   }
 
   var waves = Waves(sea)
@@ -82,7 +82,7 @@ test "a bay has the tide as it is now, held or running, however late its swells 
   sea = Sea {
     swells: [flat, flat],
     tide: Tide { low: 300, high: 700, period: 30 },
-    lateness: [80; 3],
+    lateness: for_each_letter(_ => 80),
   }
 
   var waves = Waves(sea)
@@ -98,19 +98,22 @@ test "a bay's water stays within 0 and 12 m" {
   sea = Sea { swells: [gale, gale], tide: Tide { low: tide, high: tide, period: 60 } }
   var waves = Waves(sea)
   _ = run(edit waves, sea, seconds)
-  expect waves.levels.a == level
+  expect waves.levels.of(:bay(:a)) == level
 }
 
-test "a letter's settings move no other water" (sea: Sea, changes: List<(Lateness, [Bool; 3])>) {
-  letter = each(0..3)
+test "a letter's settings move no other water" (
+  sea: Sea,
+  changes: List<(Lateness, [Bool; most_swells])>,
+) {
+  letter = each(Letter.a, :b, :c)
   var changed = sea, waves = Waves(sea), changed_waves = Waves(sea)
   for (lateness, ticks) in changes {
-    changed.lateness[letter] = lateness
-    for i in 0..sea.swells.size { changed.swells[i].ticks[letter] = ticks[i] }
+    changed.lateness.set(letter, lateness)
+    for i in 0..sea.swells.size { changed.swells[i].ticks.set(letter, ticks[i]) }
     surges = waves.advance(sea, Lineup(), none, 100)
     changed_surges = changed_waves.advance(changed, Lineup(), none, 100)
-    for i, source in all_sources {
-      expect i == letter + 1 or surges.of(source) == changed_surges.of(source)
+    for source in all_sources {
+      expect source == :bay(letter) or surges.of(source) == changed_surges.of(source)
     }
   }
 }

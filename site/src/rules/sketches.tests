@@ -1,7 +1,8 @@
 // Lets a test draw its caves as text, dig them by strokes, or generate them.
 import random
-import ./cliff { Cliff, Ground, Letter }
+import ./cliff { Cliff, Ground }
 import ./grid { Cell, cell_at }
+import ./letters { Letter }
 
 pub fn at(column: Int, row: Int) -> Cell { cell_at(column, row) else panic("that's off the grid") }
 

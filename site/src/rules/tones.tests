@@ -1,5 +1,6 @@
 import ./bays { for_each_water }
 import ./cliff { Cliff }
+import ./letters { PerLetter }
 import ./organ { Organ }
 import ./sketches { at, drag, gate, sketch, twins }
 
@@ -92,12 +93,10 @@ test "each pocket sounds by its own water" {
   gate(edit carved, 30, :b)
   rising = Surge { from: 6_500_000, to: 6_600_000, milliseconds: 1000 }
   (bay, expected) = each((5_600_000, "hooting A3, breathing G3"), (5_500_000, "hooting A3"))
-  surges = Waters {
-    ..for_each_water(_ => rising),
-    b: Surge { from: bay, to: 5_500_000, milliseconds: 1000 },
-  }
+  var surges = for_each_water(_ => rising)
+  surges.bays.b = Surge { from: bay, to: 5_500_000, milliseconds: 1000 }
 
-  sealed = Organ(carved).pockets_at(Waters { sea: 13, a: 13, b: 11, c: 13 })
+  sealed = Organ(carved).pockets_at(Waters { sea: 13, bays: PerLetter { a: 13, b: 11, c: 13 } })
   expect sealed.map(pocket => pocket.volume(surges.of(pocket.source).to))
     == [13_600_000, 18_000_000]
   expect tones_of(sealed, surges, Voicing { tuning: :fair })

@@ -1,8 +1,9 @@
 // How high the sea can stand, and which cells it fills.
 import ./bays { Source, Waters, are_kept_apart, find_sources, for_each_water }
-import ./cliff { Cliff, Letter }
+import ./cliff { Cliff }
 import ./flood { flood }
 import ./grid { Cell, cell_count, row_of }
+import ./letters { Letter }
 
 // Heights are whole micrometers, which is fine enough for the slowest tide to move in every frame.
 pub const meter = 1_000_000

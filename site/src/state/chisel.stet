@@ -1,6 +1,7 @@
 // The tool in the listener's hand, and the stroke that it's making.
-import ../rules/cliff { Ground, Letter }
+import ../rules/cliff { Ground }
 import ../rules/grid { Cell }
+import ../rules/letters { Letter }
 import ./controls
 import ./workshop
 

@@ -1,5 +1,5 @@
 // The controls that a pointer can drag, and the gesture that's under way on each.
-import ../rules/cliff { Letter }
+import ../rules/letters { Letter }
 import ./gesture { Gesture }
 import ./workshop
 

@@ -2,9 +2,10 @@
 import extra/undo
 import ../coasts/places { Place, home }
 import ../coasts/shelving { Listing }
-import ../rules/cliff { Ground, Letter }
+import ../rules/cliff { Ground }
 import ../rules/coast { Coast }
 import ../rules/grid { Cell }
+import ../rules/letters { Letter }
 import ../rules/lineup { Lineup }
 import ../rules/organ { Organ }
 import ../rules/pitch { Tuning }
@@ -44,12 +45,12 @@ pub fn set_swell(index: Size, swell: Swell) { @current.coast.sea.swells[index] =
 pub fn set_tide(tide: Tide) { @current.coast.sea.tide = tide }
 
 pub fn set_tick(letter: Letter, index: Size, is_ticked: Bool) {
-  @current.coast.sea.swells[index].ticks[Int(letter)] = is_ticked
+  @current.coast.sea.swells[index].ticks.set(letter, is_ticked)
   settle()
 }
 
 pub fn set_lateness(letter: Letter, lateness: Lateness) {
-  @current.coast.sea.lateness[Int(letter)] = lateness
+  @current.coast.sea.lateness.set(letter, lateness)
 }
 
 pub fn add_swell() {
