@@ -50,7 +50,7 @@ view SwellCard(index: Size, swell: Swell) {
         control={:swell_height(index)}
         aria-label="{@name} height"
         min="0"
-        max="200"
+        max={sea.highest_swell}
         step="10"
         setting={swell.height}
         on.slide={workshop.set_swell(index, Swell { ..swell, height: value })}
@@ -62,8 +62,8 @@ view SwellCard(index: Size, swell: Swell) {
       <Slider
         control={:swell_period(index)}
         aria-label="{@name} period"
-        min="20"
-        max="160"
+        min={sea.quickest_swell}
+        max={sea.slowest_swell}
         setting={swell.period}
         on.slide={workshop.set_swell(index, Swell { ..swell, period: value })}
       />
@@ -106,8 +106,8 @@ view TideCard() {
         aria-label="Tide range"
         low_label="Low water"
         high_label="High water"
-        min={100}
-        max={1100}
+        min={sea.lowest_tide}
+        max={sea.highest_tide}
         step={10}
         value={edit @shown}
       />
@@ -117,8 +117,8 @@ view TideCard() {
       <Slider
         control={:tide_period}
         aria-label="Tide period"
-        min="30"
-        max="600"
+        min={sea.quickest_tide}
+        max={sea.slowest_tide}
         step="30"
         setting={@tide.period}
         on.slide={workshop.set_tide(Tide { ..@tide, period: value })}
@@ -158,7 +158,7 @@ view SluiceCard(letter: Letter) {
         aria-label="{@name} late by"
         aria-valuetext={seconds(@lateness)}
         min="0"
-        max="80"
+        max={sea.most_lateness}
         setting={@lateness}
         on.slide={workshop.set_lateness(letter, value)}
       />

@@ -19,6 +19,23 @@ test "each slider changes its own reading, and is one step to undo" {
   expect tab.value("Low water") == "300" and tab.value("Swell 2 height") == "70"
 }
 
+test "each control goes from its setting's least to its most" {
+  tab = open_gated()
+  for (slider, least, most) in [
+    ("Swell 1 height", "0", "200"),
+    ("Swell 1 period", "20", "160"),
+    ("Tide period", "30", "600"),
+    ("Sluice A late by", "0", "80"),
+  ] {
+    expect tab.attribute(slider, "min") == least and tab.attribute(slider, "max") == most
+  }
+
+  expect tab.attribute("Low water", "min") == "100" == tab.attribute("Tide height", "aria-valuemin")
+  expect tab.attribute("High water", "max")
+    == "1100"
+    == tab.attribute("Tide height", "aria-valuemax")
+}
+
 test "there are always two or three swells" {
   tab = open_page()
   expect not tab.is_visible("Add a third swell")

@@ -4,7 +4,7 @@ import ../rules/bays { Source }
 import ../rules/chart { bars_of }
 import ../rules/grid { rows }
 import ../rules/pitch { name_of }
-import ../rules/sea { TideHeight, centimeter }
+import ../rules/sea { TideHeight, centimeter, highest_tide, lowest_tide }
 import ../rules/vents { Mouth }
 import ../rules/water { band_count, cell_height, highest_level, meter }
 import ../state/controls
@@ -19,7 +19,7 @@ fn percent(height: Int) -> F64 { (F64(height) * 10_000.0 / F64(full_height)).rou
 
 fn height_at(event: PointerEvent) -> TideHeight {
   decimeters = (1.0 - event.y / event.height) * F64(full_height / centimeter / 10)
-  decimeters.round().to_int_clamped(10, 110) * 10
+  (decimeters.round() * 10.0).to_int_clamped(lowest_tide, highest_tide)
 }
 
 pub view TideChart() {
@@ -55,7 +55,7 @@ view Plot() {
   live has_bays = not workshop.bay_letters.is_empty()
 
   fn nudge(centimeters: Int) {
-    playback.hold(((@tide + 5) / 10 * 10 + centimeters).clamp(100, 1100))
+    playback.hold(((@tide + 5) / 10 * 10 + centimeters).clamp(lowest_tide, highest_tide))
   }
 
   fn press(event: PointerEvent) {
@@ -75,8 +75,8 @@ view Plot() {
     tabindex="0"
     aria-label="Tide height"
     aria-orientation="vertical"
-    aria-valuemin="100"
-    aria-valuemax="1100"
+    aria-valuemin={lowest_tide}
+    aria-valuemax={highest_tide}
     aria-valuenow={@tide / 10 * 10}
     aria-valuetext={meters(@tide * centimeter)}
     on.pointerdown={press(event)}

@@ -10,15 +10,23 @@ pub const centimeter = meter / 100
 pub const most_swells = 3
 
 // Heights are in centimeters. A swell's is from trough to crest.
-pub type SwellHeight = Int where 0 <= it <= 200
-pub type TideHeight = Int where 100 <= it <= 1100
+pub const highest_swell = 200
+pub const lowest_tide = 100
+pub const highest_tide = 1100
+pub type SwellHeight = Int where 0 <= it <= highest_swell
+pub type TideHeight = Int where lowest_tide <= it <= highest_tide
 
 // A swell's period is in tenths of a second, and the tide's is in seconds.
-pub type SwellPeriod = Int where 20 <= it <= 160
-pub type TidePeriod = Int where 30 <= it <= 600
+pub const quickest_swell = 20
+pub const slowest_swell = 160
+pub const quickest_tide = 30
+pub const slowest_tide = 600
+pub type SwellPeriod = Int where quickest_swell <= it <= slowest_swell
+pub type TidePeriod = Int where quickest_tide <= it <= slowest_tide
 
 // How long after the sea a letter's bays get each swell, in tenths of a second.
-pub type Lateness = Int where 0 <= it <= 80
+pub const most_lateness = 80
+pub type Lateness = Int where 0 <= it <= most_lateness
 
 // The settings that every letter begins with.
 pub const first_lateness: PerLetter<Lateness> = for_each_letter(_ => 20)
