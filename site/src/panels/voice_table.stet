@@ -2,8 +2,9 @@
 import fields
 import extra/data_table { column }
 import ../picture/voices
-import ../rules/chart { Bar, bars_of, state_of }
-import ../rules/pitch { name_of, played_note }
+import ../rules/chart { Bar, bars_of }
+import ../rules/pitch { name_of }
+import ../rules/vents { Mouth }
 import ../rules/water { cell_height }
 import ../state/playback
 import ../state/workshop
@@ -75,21 +76,25 @@ view Name(voice: Size) {
 
 view Now(voice: Size, field: Str) {
   mouth = workshop.instrument.voices.get(voice) else return
-  state = state_of(workshop.instrument, mouth, playback.level_at(mouth))
 
-  match (field, state) {
-    ("state", _) => {
-      if playback.tone_at(mouth) is some(tone) {
-        <span class="manner" style.--hue={voices.hue(voice)} style.--strength={tone.strength()}>
-          if tone.manner == :hooting { "Hooting" } else { "Breathing" }
-        </span>
-      } else {
-        <span class="asleep">{state.label}</span>
-      }
+  if field == "state" {
+    if playback.tone_at(mouth) is some(tone) {
+      <span class="manner" style.--hue={voices.hue(voice)} style.--strength={tone.strength()}>
+        if tone.manner == :hooting { "Hooting" } else { "Breathing" }
+      </span>
+    } else {
+      <span class="asleep">{playback.state_at(mouth).label}</span>
     }
-    ("note", :awake(volume, length)) => "{name_of(played_note(volume, length, playback.voicing))}"
-    ("air", :awake(volume, _)) => "{cubic_meters(volume)}"
-    ("vent", :awake(_, length)) => "{meters(length * cell_height)}"
-    else => <span class="asleep">"–"</span>
+  } else if figure(mouth, field) is some(text) {
+    {text}
+  } else {
+    <span class="asleep">"–"</span>
   }
+}
+
+// The note, the pocket or the vent. A voice that's asleep has none of them.
+fn figure(mouth: Mouth, field: Str) -> Text? {
+  if field == "note" { return playback.note_of(mouth).map(name_of) }
+  :awake(volume, length) = playback.state_at(mouth) else return none
+  if field == "air" { cubic_meters(volume) } else { meters(length * cell_height) }
 }

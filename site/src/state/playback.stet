@@ -1,6 +1,6 @@
 // The moving water, and what it's sounding now.
 import ../rules/bays { all_sources }
-import ../rules/chart { state_of }
+import ../rules/chart { State, state_of }
 import ../rules/pitch { Note, Voicing, played_note }
 import ../rules/sea { TideHeight, Waves }
 import ../rules/tones { Tone, tones_of }
@@ -27,9 +27,11 @@ tested claim all_sources.all(source => @surges.of(source).to == @waves.levels.of
 // Where a voice's own water stands.
 pub fn level_at(mouth: Mouth) -> Level { @levels.of(workshop.instrument.source_of(mouth)) }
 
+pub fn state_at(mouth: Mouth) -> State { state_of(workshop.instrument, mouth, level_at(mouth)) }
+
 // A voice's note with its water where it is, sounding or not. One that's asleep has none.
 pub fn note_of(mouth: Mouth) -> Note? {
-  :awake(volume, length) = state_of(workshop.instrument, mouth, level_at(mouth)) else return none
+  :awake(volume, length) = state_at(mouth) else return none
   played_note(volume, length, @voicing)
 }
 
