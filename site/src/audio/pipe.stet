@@ -1,7 +1,7 @@
-// The sound of one vent: a hollow tone, and the rush of air that rings at the same pitch.
+// The sound of one vent: a hollow tone, and a rush of air at the same pitch.
 import math { pi, tau }
 import ../rules/grid { column_of, columns }
-import ../rules/pitch { Note, hertz }
+import ../rules/pitch { Note, hertz, highest_natural_note }
 import ../rules/tones { Tone }
 import ../rules/vents { Mouth }
 
@@ -121,19 +121,21 @@ pub fn Pipe.next(edit self, hiss: F64, seconds: F64) -> F64 {
 
   // Deep chambers are slower to speak.
   hoot = @hoot.step((4.0 + frequency / 50.0) * seconds)
-  ring = @resonate(hiss, filter_step(frequency, seconds))
+  rush = @resonate(hiss, filter_step(frequency, seconds))
   breath = @breath.step(breath_rate * seconds)
   _ = @counted_breath.step(breath_rate * seconds)
-  hoot * hollow_wave(@turn, hoot) * (1.0 + 0.25 * ring) + breath * (ring + 0.02 * hiss)
+  hoot * hollow_wave(@turn, hoot) * (1.0 + 0.25 * rush) + breath * (rush + 0.02 * hiss)
 }
 
-const e6 = hertz(88)
+const highest_natural_frequency = hertz(highest_natural_note)
 
-// The bare angle will do up to E6. Small speaker's top octave needs something near 2 sin(angle /
-// 2), or it would ring sharp, and run away at a low sample rate.
+// The exact step is 2 sin(angle / 2). Small speaker's top octave needs something near that, or its
+// rush of air would be sharp, and run away at a low sample rate. Lower notes keep the bare angle,
+// since the better formula would shift their breaths, and with Small speaker off a coast has to
+// sound as it did without the switch.
 fn filter_step(frequency: F64, seconds: F64) -> F64 {
   angle = tau * (frequency * seconds)
-  if frequency <= e6 { angle } else { angle * (1.0 - angle * angle / 24.0) }
+  if frequency <= highest_natural_frequency { angle } else { angle * (1.0 - angle * angle / 24.0) }
 }
 
 // A state-variable filter, scaled so that its noise is as strong at any pitch.

@@ -59,7 +59,7 @@ test "a slide isn't a jump" {
   expect 73.0 < pitch_after(edit playing, 0.01, 48_000.0) < 83.0
 }
 
-test "a breath's rush of air rings at its note" {
+test "a breath's rush of air is at its note" {
   note: Note = each(36, 60, 88, 99, 100)
   rate = each(16_000.0, 24_000.0)
   breath = tone(note, manner: :breathing)

@@ -41,11 +41,11 @@ test "the Three Sisters have a letter each, and answer each other for at least h
   expect several > made.sea.tide.period * 25 and 2 * answering >= several
 }
 
-test "over a whole tide, Small speaker changes only the notes, and leaves none under C3" {
+test "over a whole tide, Small speaker raises every note an octave, and changes nothing else" {
   made = each(Preset.gannet_head, :giants_stairs, :cathedral, :three_sisters).coast()
   tuning = each(Tuning.fair, :dusk, :fog, :wild)
   instrument = Organ(made.cliff)
-  var waves = Waves(made.sea), changed = 0
+  var waves = Waves(made.sea), compared = 0
   for _ in 0..made.sea.tide.period * 2 {
     surges = waves.advance(made.sea, Lineup(), none, 500)
     sealed = instrument.pockets_at(bands_of(waves.levels))
@@ -53,10 +53,11 @@ test "over a whole tide, Small speaker changes only the notes, and leaves none u
     on = tones_of(sealed, surges, Voicing { tuning, is_small_speaker: true })
     expect on.size == off.size
     for i, tone in on {
-      expect tone.note >= 48 and Tone { ..tone, note: off[i].note } == off[i]
-      if tone != off[i] { changed += 1 }
+      expect tone.note >= 48 and tone == Tone { ..off[i], note: off[i].note + 12 }
     }
+
+    compared += on.size
   }
 
-  expect changed > 0
+  expect compared > 0
 }

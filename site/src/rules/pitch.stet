@@ -1,10 +1,11 @@
 // The note that a pocket sounds through a vent.
 
-// Notes have their MIDI numbers. Pockets ring from C2 to E6, and Small speaker takes that up to E7.
+// Notes have their MIDI numbers. A pocket's natural note is from C2 to E6, and Small speaker takes
+// that up to E7.
 const octave = 12
 const lowest_note = 36
-const highest_ring = 88
-const highest_note = highest_ring + octave
+pub const highest_natural_note = 88
+const highest_note = highest_natural_note + octave
 pub type Note = Int where lowest_note <= it <= highest_note
 
 // `steps` has a 1 for each note of the octave that's in the scale, starting from C.
@@ -25,7 +26,7 @@ const frequencies =
 pub fn name_of(note: Note) -> Text { "{names[note % 12]}{note / 12 - 1}" }
 pub fn hertz(note: Note) -> F64 { frequencies[note] }
 
-// A pocket rings as a bottle does, at 3000 / √(volume × neck) Hz, with the volume in cubic meters.
+// A pocket sounds as a bottle does, at 3000 / √(volume × neck) Hz, with the volume in cubic meters.
 // This is that formula turned round: for each note, the largest product that still reaches it.
 const largest_loads =
   frequencies.map(frequency => (9e12 / (frequency * frequency)).to_int_clamped(0, Int.max_value()))
@@ -35,19 +36,19 @@ const end_correction = 2
 
 // The highest note of the scale that the pocket reaches. Volumes are in milliliters.
 fn note_for(volume: Int, vent_length: Size, tuning: Tuning) -> Note {
-  claim tuning.has(result) and result <= highest_ring
+  claim tuning.has(result) and result <= highest_natural_note
 
   note_under(volume * (vent_length + end_correction), tuning)
 }
 
 fn note_under(load: Int, tuning: Tuning) -> Note {
   claim tuning.has(result) and (result == lowest_note or load <= largest_loads[result])
-  claim result <= highest_ring
+  claim result <= highest_natural_note
   claim every note: Note {
-    if result < note <= highest_ring and tuning.has(note) { load > largest_loads[note] }
+    if result < note <= highest_natural_note and tuning.has(note) { load > largest_loads[note] }
   }
 
-  for note in reverse lowest_note..=highest_ring {
+  for note in reverse lowest_note..=highest_natural_note {
     if tuning.has(note) and load <= largest_loads[note] { return note }
   }
 
@@ -75,14 +76,6 @@ pub proof fn small_speaker_is_an_octave_up(volume: Int, vent_length: Size, tunin
   spec on = played_note(volume, vent_length, Voicing { tuning, is_small_speaker: true })
   claim on == off + 12
   claim 36 <= off <= 88 and 48 <= on <= 100
-}
-
-// So it keeps every tune and chord: any two notes are as far apart with it as without it.
-pub proof fn small_speaker_keeps_intervals(one: (Int, Size), other: (Int, Size), tuning: Tuning) {
-  spec off = Voicing { tuning, is_small_speaker: false }
-  spec on = Voicing { tuning, is_small_speaker: true }
-  claim played_note(one.0, one.1, on) - played_note(other.0, other.1, on)
-    == played_note(one.0, one.1, off) - played_note(other.0, other.1, off)
 }
 
 // With the same vent, a larger pocket never sounds higher.

@@ -14,7 +14,7 @@ fn open_calm(coast: Str, centimeters: Int) -> BrowserTab {
   tab
 }
 
-test "Gannet Head's deep voices go up an octave and back, with the same pockets, in silence" {
+test "Gannet Head's voices go up an octave and back, with the same pockets, in silence" {
   tab = open_calm("Gannet Head", 320)
   for expected in ["E2 A2 G2", "E3 A3 G3", "E2 A2 G2"] {
     expect notes(tab)[2..].join(" ") == expected
@@ -25,7 +25,7 @@ test "Gannet Head's deep voices go up an octave and back, with the same pockets,
   }
 }
 
-test "the labels and the lit bars give the raised notes, for hoots and for breaths" {
+test "the labels and the lit bars give the notes as they're played, for hoots and for breaths" {
   set_time_limit(120s)
   tab = open_calm("Gannet Head", 320)
   flip(tab)
@@ -43,7 +43,7 @@ test "the labels and the lit bars give the raised notes, for hoots and for breat
     == "3 Breathing, 3 Hooting, 4 Breathing, 4 Hooting, 5 Breathing, 5 Hooting"
 }
 
-test "the raised notes are in the tuning" {
+test "an octave up, the notes are still in the tuning" {
   tab = open_calm("Gannet Head", 320)
   tab.type("Tuning", "Dusk (minor pentatonic)")
   expect notes(tab)[2..] == ["F2", "G2", "G2"]
@@ -51,7 +51,7 @@ test "the raised notes are in the tuning" {
   expect notes(tab)[2..] == ["F3", "G3", "G3"]
 }
 
-test "The Cathedral's lowest note becomes C3" {
+test "the lowest note of all goes up an octave, from C2 to C3" {
   tab = open_calm("The Cathedral", 320)
   for note in ["C2", "C3"] {
     expect notes(tab) == [note; 5] and table_column(tab, "Pocket") == ["211.2 m³"; 5]
@@ -59,7 +59,7 @@ test "The Cathedral's lowest note becomes C3" {
   }
 }
 
-test "voices in bays are raised too, and their letters stay at the heads of their columns" {
+test "voices in bays go up an octave, and their letters stay at the heads of their columns" {
   set_time_limit(120s)
   tab = open_calm("Three Sisters", 170)
   for expected in ["A2 A2 G2", "A3 A3 G3"] {
@@ -82,13 +82,13 @@ test "Three Sisters keeps its chord and its tunes, an octave up" {
   expect notes(tab) == ["A♭3", "G♭3", "E3"] == tab.texts(css(".bar.now"))
 }
 
-test "Gannet Head's highest note becomes E7" {
+test "the highest note of all goes up an octave, from E6 to E7" {
   tab = open_calm("Gannet Head", 740)
   flip(tab)
   expect notes(tab)[1..] == ["A4", "E7", "A4", "D4"]
 }
 
-test "a chamber's note never drops as it fills, and its voice wakes at the same heights" {
+test "each note of a filling chamber goes up an octave, and its voice wakes at the same heights" {
   tab = open_page()
   tab.type("Coast", "Three Sisters")
   heights = table_column(tab, "Awake from")
