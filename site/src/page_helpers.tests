@@ -24,8 +24,8 @@ pub fn point(tab: BrowserTab, column: Int, row: Int) {
   tab.point_at(css("#cliff"), F64(column * 10 + 5), F64(355 - row * 10))
 }
 
-pub fn stroke(tab: BrowserTab, places: [(Int, Int)]) {
-  for i, (column, row) in places {
+pub fn stroke(tab: BrowserTab, squares: [(Int, Int)]) {
+  for i, (column, row) in squares {
     point(tab, column, row)
     if i == 0 { tab.pointer_down() }
   }

@@ -5,7 +5,7 @@ import ../rules/pitch { Tuning }
 import ../state/links
 import ../state/shelf
 import ../state/small_speaker
-import ../state/speaker
+import ../state/listening
 import ../state/workshop
 import ./slider { Slider }
 
@@ -50,12 +50,12 @@ view Listen() {
         aria-label="Volume"
         min="0"
         max="100"
-        setting={speaker.volume}
-        on.slide={speaker.set_volume(value)}
+        setting={listening.volume}
+        on.slide={listening.set_volume(value)}
       />
     </div>
-    <button class.primary={not speaker.is_listening} on.click={speaker.toggle()}>
-      if speaker.is_listening {
+    <button class.primary={not listening.is_on} on.click={listening.toggle()}>
+      if listening.is_on {
         <Icon name={icons.volume_x}/>"Mute"
       } else {
         <Icon name={icons.volume_2}/>"Listen"

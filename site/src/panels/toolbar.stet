@@ -5,7 +5,7 @@ import ../rules/letters { Letter }
 import ../state/chisel { Brush, Tool }
 import ../state/controls
 import ../state/playback
-import ../state/speaker
+import ../state/listening
 import ../state/workshop
 import ./hints
 import ./remove_button { RemoveButton }
@@ -34,7 +34,7 @@ pub fn perform(wanted: Action) {
     :undo => if not controls.drop_all() { workshop.step_back() }
     :redo => if not controls.drop_all() { workshop.step_forward() }
     :cancel => controls.drop(:cliff)
-    :listen => speaker.toggle()
+    :listen => listening.toggle()
   }
 }
 

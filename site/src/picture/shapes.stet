@@ -18,11 +18,11 @@ pub fn center_of(cell: Cell) -> Point { center((column_of(cell), row_of(cell))) 
 pub fn y_of(level: Int) -> F64 { F64(height) - F64(level * cell_size) / F64(cell_height) }
 
 // A column and a row, which may be off the grid.
-type Place = (Int, Int)
+type Square = (Int, Int)
 
-fn center(place: Place) -> Point {
+fn center(square: Square) -> Point {
   size = F64(cell_size)
-  Point { x: (F64(place.0) + 0.5) * size, y: F64(height) - (F64(place.1) + 0.5) * size }
+  Point { x: (F64(square.0) + 0.5) * size, y: F64(height) - (F64(square.1) + 0.5) * size }
 }
 
 pub fn polyline(points: [Point]) -> Text { "M" + points.map(point => point.text()).join("L") }
@@ -80,7 +80,7 @@ fn rounded(points: [Point]) -> Text {
 }
 
 // A side that a solid cell shares with one that isn't.
-data Face { solid: Place, clear: Place }
+data Face { solid: Square, clear: Square }
 
 // The weathered outline of the solid cells. Those that meet at a corner are drawn joined, since
 // nothing gets between them.
@@ -106,8 +106,8 @@ pub fn outline(is_solid: fn(Cell) -> Bool) -> Text {
 }
 
 // The grid's edge is repeated once, so that the outline turns its corners out of sight.
-fn has(solids: [Bool], place: Place) -> Bool {
-  (column, row) = place
+fn has(solids: [Bool], square: Square) -> Bool {
+  (column, row) = square
   -1 <= column <= columns
     and -1 <= row <= rows
     and solids[row.clamp(0, rows - 1) * columns + column.clamp(0, columns - 1)]
@@ -123,7 +123,7 @@ fn next_face(solids: [Bool], face: Face) -> Face {
   Face { solid: face.solid, clear: past_solid }
 }
 
-// The nudge depends only on the place, so digging in one spot doesn't shake the other walls.
+// The nudge depends only on the point, so digging in one spot doesn't shake the other walls.
 fn weathered(point: Point) -> Point {
   Point {
     x: point.x + 0.9 * (point.y * 0.23 + point.x * 1.7).sin(),

@@ -7,7 +7,7 @@ import ./tones { Surge, Tone, tones_of }
 import ./vents { Mouth }
 import ./water { Band, Level, band_count, band_of, cell_height }
 
-// An awake voice sounds whenever the sea moves.
+// An awake voice sounds whenever its own water moves.
 pub table State                         | label: Str {
   awake(volume: Int, vent_length: Size) | "Waiting for a wave"
   unreached                             | "Out of the sea's reach"

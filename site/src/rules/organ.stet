@@ -1,4 +1,4 @@
-// A cliff as an instrument: its pockets at every height of the sea. This is worked out once for
+// A cliff as an instrument: its pockets at every height of the water. This is worked out once for
 // each change to the cliff, so that a frame only has to look its pockets up.
 import ./air
 import ./bays { Source, Waters }

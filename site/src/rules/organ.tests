@@ -4,13 +4,13 @@ import ./grid { cell_count }
 import ./sketches { at, honeycomb, sluiced, warren }
 
 // A column and a row.
-type Place = (Int, Int)
+type Square = (Int, Int)
 
-fn cell_of(place: Place) -> Int { at(place.0, place.1) }
-fn ground(carved: Cliff, place: Place) -> Ground { carved.at(cell_of(place)) }
+fn cell_of(square: Square) -> Int { at(square.0, square.1) }
+fn ground(carved: Cliff, square: Square) -> Ground { carved.at(cell_of(square)) }
 
-fn beside(place: Place) -> List<Place> {
-  (x, y) = place
+fn beside(square: Square) -> List<Square> {
+  (x, y) = square
   [(x + 1, y), (x - 1, y), (x, y + 1), (x, y - 1)]
 }
 
@@ -18,10 +18,10 @@ fn beside(place: Place) -> List<Place> {
 data Corner { columns: Int, rows: Int }
 
 // Spreads marks to the cells beside them until nothing changes.
-fn Corner.spread(self, start: Place, can_enter: fn(Place) -> Bool) -> Set<Place> {
-  var marked = Set.of([start]), waiting: List<Place> = [start]
-  while waiting.pop() is some(place) {
-    for next in beside(place) {
+fn Corner.spread(self, start: Square, can_enter: fn(Square) -> Bool) -> Set<Square> {
+  var marked = Set.of([start]), waiting: List<Square> = [start]
+  while waiting.pop() is some(square) {
+    for next in beside(square) {
       is_inside = 0 <= next.0 < @columns and 0 <= next.1 < @rows
       if not is_inside or marked.has(next) or not can_enter(next) { continue }
       marked.add(next)
@@ -33,13 +33,13 @@ fn Corner.spread(self, start: Place, can_enter: fn(Place) -> Bool) -> Set<Place>
 }
 
 // Counts the cells from each part of a crack to the open air. It works inward, a ring at a time.
-fn depths_in(crack: [Place], open_air: Set<Place>) -> Map<Place, Int> {
-  var depths = Map<Place, Int>(), depth = 1
-  var ring = crack.filter(place => beside(place).any(next => open_air.has(next)))
+fn depths_in(crack: [Square], open_air: Set<Square>) -> Map<Square, Int> {
+  var depths = Map<Square, Int>(), depth = 1
+  var ring = crack.filter(square => beside(square).any(next => open_air.has(next)))
   while not ring.is_empty() {
-    for place in ring { depths[place] = depth }
+    for square in ring { depths[square] = depth }
     around = Set.of(ring.flat_map(beside))
-    ring = crack.filter(place => around.has(place) and not depths.has(place))
+    ring = crack.filter(square => around.has(square) and not depths.has(square))
     depth += 1
   }
 
@@ -52,7 +52,7 @@ PlainVent is Ordered
 PlainPocket is Ordered
 
 // A crack's vent starts where it's shortest, and of two such places, at the higher.
-fn vent_through(depths: Map<Place, Int>, pocket: [Place]) -> PlainVent? {
+fn vent_through(depths: Map<Square, Int>, pocket: [Square]) -> PlainVent? {
   var choices = List<PlainVent>()
   for inside in pocket {
     for outside in beside(inside) {
@@ -64,12 +64,12 @@ fn vent_through(depths: Map<Place, Int>, pocket: [Place]) -> PlainVent? {
   choices.min_by(vent => (vent.length, -vent.outside, -vent.inside))
 }
 
-fn Corner.pieces(self, places: [Place]) -> List<List<Place>> {
-  var left = Set.of(places), found = List<List<Place>>()
-  for seed in places {
+fn Corner.pieces(self, squares: [Square]) -> List<List<Square>> {
+  var left = Set.of(squares), found = List<List<Square>>()
+  for seed in squares {
     if not left.has(seed) { continue }
-    piece = @spread(seed, place => left.has(place)).keys()
-    for place in piece { left.swap_remove(place) }
+    piece = @spread(seed, square => left.has(square)).keys()
+    for square in piece { left.swap_remove(square) }
     found.push(piece)
   }
 
@@ -84,31 +84,31 @@ fn Corner.model(self, carved: Cliff) -> List<List<PlainPocket>> {
 // The pockets for each of several settings of the water, which give every cell its own band.
 fn Corner.model_at(self, carved: Cliff, settings: [List<Int>]) -> List<List<PlainPocket>> {
   seas = List.filled_by(min(@rows - 1, 24), row => {
-    @spread((0, 0), place => place.1 <= row and ground(carved, place) != :rock)
+    @spread((0, 0), square => square.1 <= row and ground(carved, square) != :rock)
   })
 
   hollows =
-    @spread((0, 0), _ => true).keys().filter(place => ground(carved, place) is :open | :vent)
+    @spread((0, 0), _ => true).keys().filter(square => ground(carved, square) is :open | :vent)
   top = (0, @rows - 1)
 
   settings.map(bands => {
-    air = Set.of(hollows.filter(place => {
-      band = bands[cell_of(place)]
-      not seas[seas.size - 1].has(place) or (place.1 >= band and seas[place.1].has(place))
+    air = Set.of(hollows.filter(square => {
+      band = bands[cell_of(square)]
+      not seas[seas.size - 1].has(square) or (square.1 >= band and seas[square.1].has(square))
     }))
 
-    open_air = @spread(top, place => air.has(place) and ground(carved, place) == :open)
+    open_air = @spread(top, square => air.has(square) and ground(carved, square) == :open)
     sky = @spread(
       top,
-      place => open_air.has(place) or (air.has(place) and ground(carved, place) == :vent),
+      square => open_air.has(square) or (air.has(square) and ground(carved, square) == :vent),
     )
-    cracks = @pieces(sky.keys().filter(place => not open_air.has(place)))
+    cracks = @pieces(sky.keys().filter(square => not open_air.has(square)))
       .map(crack => depths_in(crack, open_air))
-    @pieces(air.keys().filter(place => not sky.has(place)))
+    @pieces(air.keys().filter(square => not sky.has(square)))
       .map(pocket => PlainPocket {
         cells: pocket.map(cell_of).sorted(),
         surface: pocket.count(
-          place => place.1 == bands[cell_of(place)] and seas[place.1].has(place)
+          square => square.1 == bands[cell_of(square)] and seas[square.1].has(square)
         ),
         vents: cracks.filter_map(depths => vent_through(depths, pocket)).sorted(),
       })

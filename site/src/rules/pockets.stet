@@ -84,7 +84,7 @@ pub fn find_pockets(shore: Shore, band: Band) -> List<Pocket> {
   })
 }
 
-// Whether this is still a way to the open air when the sea is in this band.
+// Whether this is still a way to the open air when its water is in this band.
 pub spec fn is_open_in(shore: Shore, band: Band, vent: Vent) -> Bool {
   is_way_out(shore.cliff, Set.of(air.divide(shore, band).sky), vent)
 }
@@ -93,8 +93,8 @@ pub spec fn has_vent(shore: Shore, pocket: Pocket, vent: Vent) -> Bool {
   find_pockets(shore, pocket.band).has(pocket) and pocket.vents.has(vent)
 }
 
-// The vent from one mouth only gets longer when the sea rises and closes the shorter way.
-pub proof fn only_the_sea_lengthens(
+// The vent from one mouth only gets longer when its water rises and closes the shorter way.
+pub proof fn only_rising_water_lengthens(
   shore: Shore,
   first: Pocket,
   short: Vent,

@@ -12,8 +12,8 @@ pub fn at(column: Int, row: Int) -> Cell { cell_at(column, row) else panic("that
 pub fn sketch(picture: Str) -> Cliff { Cliff.drawn(picture, corner: at(11, 4)) }
 
 // Drags a brush through these columns and rows.
-pub fn drag(edit carved: Cliff, places: [(Int, Int)], width: Int, ground: Ground) {
-  cells = places.map(((column, row)) => at(column, row))
+pub fn drag(edit carved: Cliff, squares: [(Int, Int)], width: Int, ground: Ground) {
+  cells = squares.map(((column, row)) => at(column, row))
   for i in 1..cells.size { carved.carve_line(cells[i - 1], cells[i], width, ground) }
 }
 

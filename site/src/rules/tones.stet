@@ -104,7 +104,7 @@ pub fn Tone.strength(self) -> F64 { F64(@flow) / F64(@flow + cubic_meter) }
 pub spec data Sounding { pocket: Pocket, vent: Vent, level: Level }
 
 // One voice's larger pocket sounds higher only as a finger hole does. When the pocket is smaller
-// the sea stands higher, and has closed the larger one's way out, which leaves a longer way.
+// its water stands higher, and has closed the larger one's way out, which leaves a longer way.
 pub proof fn higher_only_by_a_finger_hole(
   shore: Shore,
   large: Sounding,
@@ -125,6 +125,6 @@ pub proof fn higher_only_by_a_finger_hole(
   }
 
   if large.vent.route.size < small.vent.route.size {
-    pockets.only_the_sea_lengthens(shore, large.pocket, large.vent, small.pocket, small.vent)
+    pockets.only_rising_water_lengthens(shore, large.pocket, large.vent, small.pocket, small.vent)
   }
 }

@@ -1,4 +1,4 @@
-// How high the sea can stand, and which cells it fills.
+// How high the water can stand, and which cells it fills.
 import ./bays { Source, Waters, are_kept_apart, find_sources, for_each_water }
 import ./cliff { Cliff }
 import ./flood { flood }
@@ -9,8 +9,8 @@ import ./letters { Letter }
 pub const meter = 1_000_000
 pub const cell_height = meter / 2
 
-// The sea is in band n while its surface is somewhere in row n. Pockets only split and join as it
-// goes from one band to the next.
+// A water is in band n while its surface is somewhere in row n. Pockets only split and join as
+// their own water goes from one band to the next.
 pub const band_count = 24
 pub const highest_level = band_count * cell_height - 1
 
@@ -23,8 +23,8 @@ pub fn bands_of(levels: Waters<Level>) -> Waters<Band> {
   for_each_water(source => band_of(levels.of(source)))
 }
 
-// A tidal cell fills and drains with the sea. A pool lies behind a sill that the sea can top, so
-// it's always full. The sea never gets to a dry cell.
+// A tidal cell fills and drains with its own water, which is its bay's or else the sea's. A pool
+// lies behind a sill that the water can top, so it's always full. No water gets to a dry cell.
 pub type Wetness = dry | tidal | pool
 
 // A cliff with the sea let in.

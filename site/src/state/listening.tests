@@ -15,13 +15,13 @@ test "sound waits to be asked for, and can be turned off and on again" {
 }
 
 test "the sea moves in a hidden tab only while someone is listening" {
-  is_heard = each(true, false)
+  is_listening = each(true, false)
   tab = open_page()
-  if is_heard { tab.click("Listen") }
+  if is_listening { tab.click("Listen") }
   tab.hide()
   before = tab.attribute(css(".surface"), "d")
   wait(1s)
-  expect (tab.attribute(css(".surface"), "d") != before) == is_heard
+  expect (tab.attribute(css(".surface"), "d") != before) == is_listening
 }
 
 // Any time that the sea loses is time for which notes were played over water that had stopped.

@@ -5,7 +5,7 @@ import widgets/toasts
 import ../audio/synth { Cue, Synth }
 import ./playback
 
-pub var is_listening = false
+pub var is_on = false
 pub var volume = 90
 
 live cue = Cue(playback.sounding, playback.surges.sea, F64(@volume) / 100.0)
@@ -18,7 +18,7 @@ var audio: AudioContext? = none
 pub fn toggle() {
   if not window.supports("AudioContext") { return give_up() }
   if @audio is none { @audio = AudioContext() }
-  @is_listening = not @is_listening
+  @is_on = not @is_on
 }
 
 task play {
@@ -30,9 +30,9 @@ task play {
     await sound.keep(context, () => Synth(rate), Synth.fill, channels: 2) else return give_up()
   node.connect(context.destination)
   loop {
-    await until @is_listening
+    await until @is_on
     await context.resume() catch _ { return give_up() }
-    while @is_listening {
+    while @is_on {
       next = @cue
       await player.run((edit it) => it.follow(next))
       await sleep(20ms)
@@ -49,7 +49,7 @@ task play {
 // A page gets no frames in a hidden tab, or in an iframe that's scrolled out of sight. The sea has
 // to go on moving for a listener, or its last chord would hang on.
 task play_while_not_drawn {
-  run while @is_listening
+  run while @is_on
 
   loop {
     await sleep(40ms)
@@ -58,7 +58,7 @@ task play_while_not_drawn {
 }
 
 fn give_up() {
-  @is_listening = false
+  @is_on = false
   @audio = none
   toasts.show(
     "The sound couldn't start. It needs Web Audio, and a page that's on https or localhost.",
