@@ -3,9 +3,9 @@ import icons { Icon }
 import ../coasts/places { Place }
 import ../rules/pitch { Tuning }
 import ../state/links
+import ../state/listening
 import ../state/shelf
 import ../state/small_speaker
-import ../state/listening
 import ../state/workshop
 import ./slider { Slider }
 

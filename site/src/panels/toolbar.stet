@@ -4,8 +4,8 @@ import widgets/shortcuts { Command }
 import ../rules/letters { Letter }
 import ../state/chisel { Brush, Tool }
 import ../state/controls
-import ../state/playback
 import ../state/listening
+import ../state/playback
 import ../state/workshop
 import ./hints
 import ./remove_button { RemoveButton }
