@@ -1,5 +1,7 @@
-import test_tabs { css, wait }
-import ../page_helpers { becalm, carve_twin_shafts, open_page, stroke, table_column }
+import test_tabs { becomes_true, css, wait }
+import ../page_helpers {
+  address_in, becalm, carve_twin_shafts, open_page, share, stroke, table_column,
+}
 
 with test_tabs
 
@@ -40,24 +42,27 @@ test "the table, the labels and the chart agree with sums done by hand as a pock
   expect table_column(tab, "As the water rises")[0] == "G3 B♭3 C4 G5 E♭6"
 }
 
+const first_note_link =
+  "/#fair.600-600-120.0-60_0-37.4o60r8o56r10o54r11o53r11o53r26o38r27o37r27o37r11o13r3o37r11"
+    + "o13r3o37r11o13r3o37r11o13r3o37r12o12r3o37r12o12r3o37r12o12r3o37r12o12r3o37r12o12r3o37r12"
+    + "o12r3o37r12o12r3o37r13o12r1o38r13o12r1v38r13o12r1v38r13o12r1v38r13o12r1v38r14o11r1v38r14"
+    + "o11r1v38r15o10r1v38r17o8r1v38r28o33r40o15r396o"
+
 // README.md gives this as its example.
-test "a tunnel, a chamber and a vent make a first note" {
+test "a tunnel, a chamber and a vent make a first note, which their link has too" {
   set_time_limit(120s)
   tab = open_page()
   tab.type("Coast", "Bare cliff")
   stroke(tab, [(8, 6), (25, 6), (25, 18)])
   tab.click("Vent")
   stroke(tab, [(25, 18), (25, 33)])
+  expect becomes_true(6s, () => table_column(tab, "Now") == ["Hooting"])
   becalm(tab, 600)
-  expect tab.texts(css("tbody tr > *")) == [
-    "1",
-    "Waiting for a wave",
-    "C4",
-    "11.0 m³",
-    "4.0 m",
-    "4.0 m to 10.0 m",
-    "A3 C4 D4 E4 G4 A4 C5 G5 E6",
-  ]
+  expect address_in(share(tab)) == first_note_link
+  for each_tab in [tab, open_page(address: first_note_link, browser: "friend")] {
+    expect each_tab.texts(css("tbody tr"))
+      == ["1 Waiting for a wave C4 11.0 m³ 4.0 m 4.0 m to 10.0 m A3 C4 D4 E4 G4 A4 C5 G5 E6"]
+  }
 }
 
 test "a cave that the sea can't get into says what it lacks, and its voice never wakes" {
