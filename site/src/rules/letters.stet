@@ -22,6 +22,11 @@ pub fn PerLetter.of(self, letter: Letter) -> T {
 }
 
 pub fn PerLetter.set(edit self, letter: Letter, take value: T) {
+  // No two letters share a thing, so setting one's leaves the others' alone.
+  claim every other: Letter {
+    identical(@of(other), if other == letter { old value } else { (old self).of(other) })
+  }
+
   match letter {
     :a => @a = value
     :b => @b = value
