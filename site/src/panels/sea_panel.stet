@@ -4,7 +4,8 @@ import widgets/range_slider { Range }
 import ../picture/shapes { Point }
 import ../picture/voices
 import ../rules/letters { Letter }
-import ../rules/sea { Swell, Tide, centimeter, most_swells }
+import ../rules/lineup { Lineup }
+import ../rules/sea { Swell, Tide, Waves, centimeter, most_swells }
 import ../state/playback
 import ../state/workshop
 import ./letter_badge { LetterBadge }
@@ -32,7 +33,7 @@ view SwellCard(index: Size, swell: Swell) {
       <h2>{@name}</h2>
       <svg viewBox="-4 -14 128 28" aria-hidden="true">
         <path d={coming_waves(index, swell)}/>
-        <circle cy={lift(index, swell, 0.0)} r="2.5"/>
+        <circle cy={lift(playback.waves, workshop.lineup, index, swell, 0.0)} r="2.5"/>
       </svg>
       if workshop.sea.swells.size == most_swells {
         <button
@@ -72,15 +73,16 @@ view SwellCard(index: Size, swell: Swell) {
   </div>
 }
 
-fn lift(index: Size, swell: Swell, ahead: F64) -> F64 {
-  -0.11 * playback.waves.lift_in(workshop.lineup, index, swell, ahead) / F64(centimeter)
+fn lift(waves: Waves, lineup: Lineup, index: Size, swell: Swell, ahead: F64) -> F64 {
+  -0.11 * waves.lift_in(lineup, index, swell, ahead) / F64(centimeter)
 }
 
 // The next 16 seconds of one swell.
 fn coming_waves(index: Size, swell: Swell) -> Text {
+  (waves, lineup) = (playback.waves, workshop.lineup)
   shapes.polyline(List.filled_by(81, step => Point {
     x: F64(step) * 1.5,
-    y: lift(index, swell, F64(step) / 5.0),
+    y: lift(waves, lineup, index, swell, F64(step) / 5.0),
   }))
 }
 

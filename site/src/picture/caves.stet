@@ -110,10 +110,11 @@ fn surface_line(source: Source) -> Text {
     return "M0 {y_of(playback.levels.of(source)).to_fixed(1)}H{width}"
   }
 
+  (waves, sea, lineup) = (playback.waves, workshop.sea, workshop.lineup)
   points = List.filled_by(23, step => {
     x = cliff_face * F64(step) / 22.0
     seconds = (cliff_face - x) / wave_speed
-    Point { x, y: y_of(playback.waves.level_in(workshop.sea, workshop.lineup, :sea, seconds)) }
+    Point { x, y: y_of(waves.level_in(sea, lineup, :sea, seconds)) }
   })
 
   "{shapes.polyline(points)}H{width}"
